@@ -1,0 +1,14 @@
+// Who may do what. Each kind of caller has its own list of tokens in the settings.
+import server/auth
+import server/config
+import server/http
+
+pub const staff_role = 3
+
+pub type Tokens { staff: config.Tokens }
+
+pub fn read_tokens() -> Tokens { Tokens { staff: config.tokens_from_env("STAFF_TOKENS") } }
+
+pub fn sign_in(tokens: Tokens, request: http.SignInRequest) -> auth.SignIn<Text> {
+  auth.by_proof(auth.verify_token(request.bearer(), tokens.staff), staff_role)
+}

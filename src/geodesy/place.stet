@@ -1,0 +1,7 @@
+// Points on the globe.
+
+pub type Latitude = F64 where -90.0 <= it <= 90.0
+pub type Longitude = F64 where -180.0 <= it <= 180.0
+
+// In degrees north and east.
+pub data Place { latitude: Latitude, longitude: Longitude }
