@@ -1,14 +1,42 @@
 // Who may do what. Each kind of caller has its own list of tokens in the settings.
+import error
+import settings
 import server/auth
 import server/config
-import server/http
+import server/http { SignedIn }
+import server/verbs
 
+pub const center_role = 1
 pub const staff_role = 3
 
-pub type Tokens { staff: config.Tokens }
+pub type Tokens { centers: config.Tokens, staff: config.Tokens }
 
-pub fn read_tokens() -> Tokens { Tokens { staff: config.tokens_from_env("STAFF_TOKENS") } }
+pub fn read_tokens() -> Tokens {
+  Tokens {
+    centers: if settings.has("CENTER_TOKENS") {
+      config.tokens_from_env("CENTER_TOKENS")
+    } else {
+      config.empty_tokens()
+    },
+    staff: config.tokens_from_env("STAFF_TOKENS"),
+  }
+}
 
 pub fn sign_in(tokens: Tokens, request: http.SignInRequest) -> auth.SignIn<Text> {
+  if auth.verify_token(request.bearer(), tokens.centers) is some(proof) {
+    return auth.by_proof(proof, center_role)
+  }
+
   auth.by_proof(auth.verify_token(request.bearer(), tokens.staff), staff_role)
+}
+
+// A processing center. Higher roles don't include this one, since positions are kept by center.
+pub check Center { pub caller: SignedIn<Text> }
+
+pub Center is verbs.Caller<Text> {
+  checks = ["center"]
+  fn admit(take by: SignedIn<Text>, _given: (), edit _tx: verbs.NoDatabase) -> Center {
+    if by.role != center_role { fail error.forbidden(code: "centers_only") }
+    Center { caller: by }
+  }
 }

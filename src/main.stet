@@ -9,11 +9,13 @@ import server/config
 import server/http
 import server/saved_state
 import ./access
+import ./positions
 import ./state { database }
 import ./stations
 
 fn add_routes(edit router: http.Router<Text>) {
   stations.add_routes(edit router)
+  positions.add_routes(edit router)
   router.health("/healthz", () => true)
 }
 

@@ -5,7 +5,12 @@ import ./main
 fn token_of(name: Str) -> Text { "{name}-0123456789abcdef" }
 
 pub fn with_server(scene: fn()) {
-  scenarios.run(main.main, settings: ["STAFF_TOKENS=sam:{token_of("sam")}"], scene)
+  settings: List<Text> = [
+    "STAFF_TOKENS=sam:{token_of("sam")}",
+    "CENTER_TOKENS=bern:{token_of("bern")},graz:{token_of("graz")}",
+  ]
+
+  scenarios.run(main.main, settings: settings, scene)
 }
 
 pub fn client(name: Str) -> TestClient {
@@ -13,6 +18,7 @@ pub fn client(name: Str) -> TestClient {
 }
 
 pub fn staff() -> TestClient { client("sam") }
+pub fn center() -> TestClient { client("bern") }
 
 pub fn add_station(code: Str, latitude: F64 = 46.0, longitude: F64 = 8.0) {
   body = "\{\"name\":\"Station {code}\",\"latitude\":{latitude},\"longitude\":{longitude}}"
