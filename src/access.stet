@@ -7,19 +7,21 @@ import server/http { SignedIn }
 import server/verbs
 
 pub const center_role = 1
+pub const technician_role = 2
 pub const staff_role = 3
 
-pub type Tokens { centers: config.Tokens, staff: config.Tokens }
+pub type Tokens { centers: config.Tokens, technicians: config.Tokens, staff: config.Tokens }
 
 pub fn read_tokens() -> Tokens {
   Tokens {
-    centers: if settings.has("CENTER_TOKENS") {
-      config.tokens_from_env("CENTER_TOKENS")
-    } else {
-      config.empty_tokens()
-    },
+    centers: optional_tokens("CENTER_TOKENS"),
+    technicians: optional_tokens("TECHNICIAN_TOKENS"),
     staff: config.tokens_from_env("STAFF_TOKENS"),
   }
+}
+
+fn optional_tokens(setting: Literal) -> config.Tokens {
+  if settings.has(setting) { config.tokens_from_env(setting) } else { config.empty_tokens() }
 }
 
 pub fn sign_in(tokens: Tokens, request: http.SignInRequest) -> auth.SignIn<Text> {
@@ -27,8 +29,15 @@ pub fn sign_in(tokens: Tokens, request: http.SignInRequest) -> auth.SignIn<Text>
     return auth.by_proof(proof, center_role)
   }
 
+  if auth.verify_token(request.bearer(), tokens.technicians) is some(proof) {
+    return auth.by_proof(proof, technician_role)
+  }
+
   auth.by_proof(auth.verify_token(request.bearer(), tokens.staff), staff_role)
 }
+
+// A technician, or one of the staff.
+pub type Technician = verbs.HasRole<Text, technician_role>
 
 // A processing center. Higher roles don't include this one, since positions are kept by center.
 pub check Center { pub caller: SignedIn<Text> }

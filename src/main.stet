@@ -9,6 +9,7 @@ import server/config
 import server/http
 import server/saved_state
 import ./access
+import ./events
 import ./positions
 import ./state { database }
 import ./stations
@@ -16,6 +17,7 @@ import ./stations
 fn add_routes(edit router: http.Router<Text>) {
   stations.add_routes(edit router)
   positions.add_routes(edit router)
+  events.add_routes(edit router)
   router.health("/healthz", () => true)
 }
 
@@ -27,7 +29,7 @@ pub fn main() {
   http_config = http.Config {
     max_body: 65_536,
     staff_role: access.staff_role,
-    logged_params: ["code"],
+    logged_params: ["code", "id"],
   }
 
   // Check the settings first, since opening the data may upgrade it, and that can't be undone.

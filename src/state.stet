@@ -3,6 +3,7 @@ import time { Date }
 import server/saved_state { Tx }
 import server/store
 import ./access
+import ./geodesy/event { Event }
 import ./geodesy/place { Place }
 
 pub type Code = Text where is_code(it), "must be 1 to 16 capital letters, digits, - or _"
@@ -24,6 +25,7 @@ pub type State {
   // By station, center and the first day of the month, in order of date. A row for each day would
   // take several times the memory, and make a start slow.
   pub positions: store.Table<(Text, Text, Date), List<Position>> = store.Table(),
+  pub events: store.Table<Text, Event> = store.Table(),  // by id
 }
 
 pub State is store.Tables
@@ -33,7 +35,7 @@ pub const database = saved_state.Database<State>.new()
 pub State is saved_state.Stored {
   fn rules(before: State, after: State, edit tx: Tx) {
     // A new table won't compile until it's listed here.
-    State { stations, positions } = after
+    State { stations, positions, events } = after
 
     by_staff = stations.all_changes(before.stations, (_, _, _) => tx.role == access.staff_role)
     tx.guard_rule("only staff change stations", by_staff)
@@ -43,5 +45,9 @@ pub State is saved_state.Stored {
     })
 
     tx.guard_rule("only a center changes its own positions", own_positions)
+
+    by_technician =
+      events.all_changes(before.events, (_, _, _) => tx.role >= access.technician_role)
+    tx.guard_rule("only technicians and staff change events", by_technician)
   }
 }
