@@ -1,0 +1,52 @@
+// A number for each of east, north and height. The three are always worked on separately.
+import sorted
+
+pub data Enu { east: F64, north: F64, height: F64 }
+
+pub const zero = Enu { east: 0.0, north: 0.0, height: 0.0 }
+
+pub fn Enu.each(self, f: fn(F64) -> F64) -> Enu {
+  Enu { east: f(@east), north: f(@north), height: f(@height) }
+}
+
+pub fn Enu.pair(self, other: Enu, f: fn(F64, F64) -> F64) -> Enu {
+  Enu {
+    east: f(@east, other.east),
+    north: f(@north, other.north),
+    height: f(@height, other.height),
+  }
+}
+
+pub fn Enu.plus(self, other: Enu) -> Enu { @pair(other, (a, b) => a + b) }
+pub fn Enu.minus(self, other: Enu) -> Enu { @pair(other, (a, b) => a - b) }
+pub fn Enu.times(self, factor: F64) -> Enu { @each(a => a * factor) }
+
+// The size of whichever of the three is furthest from zero.
+pub fn Enu.largest(self) -> F64 { max(@east.abs(), max(@north.abs(), @height.abs())) }
+
+pub fn mean(values: [Enu]) -> Enu {
+  require not values.is_empty()
+
+  var total = zero
+  for value in values { total = total.plus(value) }
+  total.times(1.0 / F64(values.size))
+}
+
+pub fn median(values: [Enu]) -> Enu {
+  require not values.is_empty()
+
+  Enu {
+    east: middle(values.map(it => it.east)),
+    north: middle(values.map(it => it.north)),
+    height: middle(values.map(it => it.height)),
+  }
+}
+
+fn middle(take values: List<F64>) -> F64 {
+  half = values.size / 2
+  sorted.select_nth(edit values, half, (a, b) => a < b)
+  if values.size % 2 == 1 { return values[half] }
+  var below = values[0]
+  for value in values[..half] { below = max(below, value) }
+  (below + values[half]) / 2.0
+}

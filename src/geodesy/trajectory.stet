@@ -1,0 +1,122 @@
+// Fits a station's trajectory by least squares: a level for each segment, and one curve of steady
+// motion and seasons for them all.
+//
+// The curve is fitted to each sample's distance from the mean of its own segment. So the size of a
+// step between two segments can't reach the rate.
+import math { tau }
+import ./enu { Enu }
+import ./series { Day, Sample, Segment }
+
+pub const days_per_year = 365.25
+pub const term_count = 5
+
+// Years since 2000, and the sine and cosine of the yearly and the half-yearly cycle.
+pub type Terms = [F64; term_count]
+pub type Matrix = [Terms; term_count]
+
+// What each term is multiplied by. The first is the rate, in millimeters a year.
+pub type Curve = [Enu; term_count]
+
+const epoch: Day = 10_957
+const leap_cycle = 1_461
+
+const seasons: List<(F64, F64)> = List.filled_by(leap_cycle, day => {
+  angle = tau * F64(day) / days_per_year
+  (angle.sin(), angle.cos())
+})
+
+pub fn terms_at(day: Day) -> Terms {
+  (sine, cosine) = seasons[(day - epoch).floor_mod(leap_cycle)]
+  years = F64(day - epoch) / days_per_year
+  [years, sine, cosine, 2.0 * sine * cosine, cosine * cosine - sine * sine]
+}
+
+pub fn combine(curve: Curve, terms: Terms) -> Enu {
+  var total = enu.zero
+  for i in 0..term_count { total = total.plus(curve[i].times(terms[i])) }
+  total
+}
+
+// Each term is pulled toward zero with this weight, where a day's position has a weight of 1.
+// That's too weak to matter on a long record, and gives even a record of one day a solution.
+pub const pull: Terms = [0.0001, 0.05, 0.05, 0.05, 0.05]
+
+pub data Fit {
+  curve: Curve,
+  levels: List<Enu>,        // For each segment. A position is its segment's level plus the curve.
+  mean_terms: List<Terms>,  // For each segment.
+  normal: Matrix,
+  inverse: Matrix,
+}
+
+pub fn fit(segments: [Segment]) -> Fit {
+  mean_terms = segments.map(segment => mean_terms_of(segment))
+  means = segments.map(segment => enu.mean(segment.map(it => it.position)))
+  var normal: Matrix = [[0.0; term_count]; term_count], sums: Curve = [enu.zero; term_count]
+  for i in 0..term_count { normal[i][i] = pull[i] }
+  for k, segment in segments {
+    for sample in segment {
+      terms = centered_terms(sample.day, mean_terms[k])
+      offset = sample.position.minus(means[k])
+      for i in 0..term_count {
+        sums[i] = sums[i].plus(offset.times(terms[i]))
+        for j in 0..term_count { normal[i][j] += terms[i] * terms[j] }
+      }
+    }
+  }
+
+  inverse = invert(normal)
+  var curve: Curve = [enu.zero; term_count]
+  for i in 0..term_count { curve[i] = combine(sums, inverse[i]) }
+  levels = List.filled_by(segments.size, k => means[k].minus(combine(curve, mean_terms[k])))
+  Fit { curve, levels, mean_terms, normal, inverse }
+}
+
+// What's left of each sample once the curve is taken off: its segment's level, and noise.
+pub fn Fit.flatten(self, segments: [Segment]) -> List<Segment> {
+  segments.map(segment => segment.map(sample => {
+    Sample {
+      day: sample.day,
+      position: sample.position.minus(combine(@curve, terms_at(sample.day))),
+    }
+  }))
+}
+
+// How many times the rate's variance grows because the seasons have to be fitted too. It's 1 if
+// they can be told apart perfectly.
+pub fn Fit.rate_inflation(self) -> F64 { @inverse[0][0] * @normal[0][0] }
+
+pub fn centered_terms(day: Day, mean: Terms) -> Terms {
+  var terms = terms_at(day)
+  for i in 0..term_count { terms[i] -= mean[i] }
+  terms
+}
+
+fn mean_terms_of(segment: Segment) -> Terms {
+  var mean: Terms = [0.0; term_count]
+  for sample in segment {
+    terms = terms_at(sample.day)
+    for i in 0..term_count { mean[i] += terms[i] }
+  }
+
+  for i in 0..term_count { mean[i] /= F64(segment.size) }
+  mean
+}
+
+// Gauss-Jordan elimination in place. The pull makes the matrix positive definite, so no pivot is
+// zero and no rows need to be swapped.
+fn invert(take matrix: Matrix) -> Matrix {
+  for p in 0..term_count {
+    pivot = matrix[p][p]
+    matrix[p][p] = 1.0
+    for j in 0..term_count { matrix[p][j] /= pivot }
+    for i in 0..term_count {
+      if i == p { continue }
+      factor = matrix[i][p]
+      matrix[i][p] = 0.0
+      for j in 0..term_count { matrix[i][j] -= factor * matrix[p][j] }
+    }
+  }
+
+  matrix
+}
