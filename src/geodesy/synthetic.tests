@@ -1,5 +1,6 @@
 // Made-up records whose true motion is known. Nothing here calls the code that's under test.
 import math { tau }
+import random
 import ./enu { Enu }
 import ./series { Day, Sample }
 
@@ -36,4 +37,35 @@ pub fn is_near(a: Enu, b: Enu, tolerance: F64) -> Bool {
   (a.east - b.east).abs() <= tolerance
     and (a.north - b.north).abs() <= tolerance
     and (a.height - b.height).abs() <= tolerance
+}
+
+// Adds white and flicker noise with these amplitudes, and three times as much in height. The
+// flicker is made by Hosking's fractional differencing, which isn't how the code models it.
+pub fn noisy(samples: [Sample], seed: Int, white: F64 = 1.0, flicker: F64 = 0.8) -> List<Sample> {
+  var rng = random.new(seed), response: List<F64> = [flicker]
+  for lag in 1..samples.size {
+    response.push(response[lag - 1] * (F64(lag) - 0.5) / F64(lag))
+  }
+
+  response.reverse()
+  var axes = List<List<F64>>()
+  for _ in 0..3 {
+    var shocks = List<F64>(), axis = List<F64>()
+    for i in 0..samples.size {
+      shocks.push(rng.normal())
+      axis.push(math.dot(shocks, response[samples.size - 1 - i..]) + white * rng.normal())
+    }
+
+    axes.push(axis)
+  }
+
+  List.filled_by(samples.size, i => Sample {
+    day: samples[i].day,
+    position: samples[i].position.plus(mm(axes[0][i], axes[1][i], 3.0 * axes[2][i])),
+  })
+}
+
+// A station that doesn't move at all.
+pub fn still(days: Size) -> List<Sample> {
+  List.filled_by(days, i => Sample { day: start + i, position: mm(0.0) })
 }

@@ -1,0 +1,46 @@
+// Finds days whose position is far from those around it.
+import ./enu { Enu }
+import ./noise
+import ./series { Sample, Segment }
+
+// The median of seven days follows a step, and ignores up to three bad days in a row.
+const neighborhood = 7
+const limit_in_sigmas = 5.0
+
+// Returns the segments without their outliers, and without any segment that had nothing else.
+// `flat` has the same days as `segments`, and its positions are the ones that are judged.
+pub fn remove(segments: [Segment], flat: [Segment]) -> List<Segment> {
+  variance = noise.daily_variance(flat)
+  var cleaned = List<Segment>()
+  for k, segment in segments {
+    factors = noise.local_factors(flat[k], variance)
+    var kept = List<Sample>()
+    for i, sample in segment {
+      limit =
+        variance.pair(factors[i], (usual, factor) => limit_in_sigmas * (usual * factor).sqrt())
+      if not is_outlier(flat[k], i, limit) { kept.push(sample) }
+    }
+
+    if not kept.is_empty() { cleaned.push(kept) }
+  }
+
+  cleaned
+}
+
+fn is_outlier(segment: Segment, at: Int, limit: Enu) -> Bool {
+  if segment.size < 3 { return false }  // Of two days that disagree, either may be the wrong one.
+  start = max(min(at - neighborhood / 2, segment.size - neighborhood), 0)
+  around = segment[start..min(start + neighborhood, segment.size)]
+  position = segment[at].position
+
+  // A day that's close to most of the others is close to their median, which is slower to find.
+  close = around.count(other => is_within(position.minus(other.position), limit))
+  if 2 * close > around.size { return false }
+  not is_within(position.minus(enu.median(around.map(it => it.position))), limit)
+}
+
+fn is_within(offset: Enu, limit: Enu) -> Bool {
+  offset.east.abs() <= limit.east
+    and offset.north.abs() <= limit.north
+    and offset.height.abs() <= limit.height
+}
