@@ -1,0 +1,33 @@
+// Works out which of one station's days to trust and where its record steps, and fits them.
+import ./jumps
+import ./outliers
+import ./series { Day, Sample, Segment }
+import ./trajectory { Fit }
+
+pub data Analysis {
+  cuts: List<Day>,          // The days of the events, and of the jumps that were found.
+  segments: List<Segment>,  // Exactly the samples that were fitted.
+  fit: Fit,
+}
+
+// Every event gets a step, whether or not one shows.
+pub fn analyze(samples: [Sample], event_days: [Day]) -> Analysis {
+  var cuts = copy event_days
+
+  // A blunder would bend the first curve, so the worst days are removed before there is one.
+  raw = series.split(samples, cuts)
+  screened = outliers.remove(raw, raw).flat_map(segment => segment)
+
+  // A large jump bends the curve too, so it's fitted before a smaller one is looked for.
+  var segments = series.split(screened, cuts), rough = trajectory.fit(segments)
+  while jumps.clearest(rough.flatten(segments)) is some(day) {
+    cuts.push(day)
+    segments = series.split(screened, cuts)
+    rough = trajectory.fit(segments)
+  }
+
+  // Now that motion can't be mistaken for noise, every day is judged afresh.
+  all = series.split(samples, cuts)
+  kept = outliers.remove(all, rough.flatten(all))
+  Analysis { cuts, fit: trajectory.fit(kept), segments: kept }
+}
