@@ -1,0 +1,38 @@
+import ./synthetic { exact, is_near, mm, shifted }
+
+fn from(center: Str, samples: [Sample], bias: Enu = enu.zero) -> CenterRecord {
+  CenterRecord { center, samples: shifted(samples, bias, 0) }
+}
+
+fn is_same(a: [Sample], b: [Sample]) -> Bool {
+  a.size == b.size and every i in 0..a.size {
+    a[i].day == b[i].day and is_near(a[i].position, b[i].position, 1e-5)
+  }
+}
+
+test "a handover between biased centers makes no step" {
+  all = exact(300)
+  records = [
+    from("c", all[240..], mm(-9.0)),
+    from("b", all[130..260], mm(4.0, 1.0, 7.0)),
+    from("a", all[..150]),
+  ]
+  expect is_same(combine(records), all)
+}
+
+test "two centers outvote a third's blunder" {
+  all = exact(50)
+  expect is_same(
+    combine([from("a", shifted(all, mm(1e4), 7, 8)), from("b", all), from("c", all)]),
+    all,
+  )
+}
+
+test "a center that shares too few days is taken as it is" {
+  all = exact(100)
+  expect is_same(
+    combine([from("a", all[..60]), from("b", all[60..], mm(5.0))]),
+    shifted(all, mm(5.0), 60),
+  )
+  expect combine([]).is_empty()
+}
