@@ -1,0 +1,92 @@
+// The steps in a station's record, and what caused each.
+import ./enu { Enu }
+import ./event { Event }
+import ./place { Place }
+import ./series { Day }
+
+// A recorded event, as it bears on one station.
+pub data Mark { id: Text, day: Day, is_equipment: Bool }
+
+pub fn marks_for(events: [(Text, Event)], code: Str, place: Place) -> List<Mark> {
+  // None of the station's equipment changes is missed, or taken for an earthquake.
+  claim every (_, recorded) in events {
+    if recorded.kind is :equipment_change(change) and change.station == code {
+      any mark in result { mark.is_equipment and mark.day == recorded.date.day_number() }
+    }
+  }
+
+  var marks = List<Mark>()
+  for (id, recorded) in events {
+    if recorded.affects(code, place) {
+      marks.push(Mark {
+        id,
+        day: recorded.date.day_number(),
+        is_equipment: recorded.kind is :equipment_change(_),
+      })
+    }
+  }
+
+  marks
+}
+
+pub type Cause = earthquake | equipment | equipment_and_earthquake | unexplained
+
+// Whether the ground may have moved, though nobody can say by how much.
+pub fn Cause.is_in_doubt(self) -> Bool { self is :equipment_and_earthquake | :unexplained }
+
+pub data Step {
+  before: Day,       // The last day that was used before it.
+  after: Day,        // The first day that was used after it.
+  day: Day,          // The first day that it's applied to.
+  unsure_from: Day,  // On these days, the station may have been on either side of it.
+  unsure_through: Day,
+  cause: Cause,
+  event_ids: List<Text>,
+  size: Enu,
+  sigma: Enu,
+}
+
+pub spec fn has_equipment_change(marks: [Mark], before: Day, after: Day) -> Bool {
+  any mark in marks { mark.is_equipment and before < mark.day <= after }
+}
+
+pub spec fn has_earthquake(marks: [Mark], before: Day, after: Day) -> Bool {
+  any mark in marks { not mark.is_equipment and before < mark.day <= after }
+}
+
+// Describes the step between two days that were used, with every event that falls between them.
+pub fn between(marks: [Mark], before: Day, after: Day, size: Enu, sigma: Enu) -> Step {
+  claim result.before == before and result.after == after
+  claim (result.cause is :earthquake)
+    == (has_earthquake(marks, before, after) and not has_equipment_change(marks, before, after))
+
+  inside = marks.filter(mark => before < mark.day <= after)
+  days = inside.map(mark => mark.day)
+  Step {
+    before,
+    after,
+    day: days.min() else after,
+    unsure_from: days.min() else (before + 1),
+    unsure_through: days.max() else (after - 1),
+    cause: cause_of(
+      inside.any(mark => mark.is_equipment),
+      inside.any(mark => not mark.is_equipment),
+    ),
+    event_ids: inside.map(mark => mark.id),
+    size,
+    sigma,
+  }
+}
+
+table cause_of(has_equipment_change: Bool, has_earthquake: Bool) -> Cause {
+  true  | true  => :equipment_and_earthquake
+  true  | false => :equipment
+  false | true  => :earthquake
+  false | false => :unexplained
+}
+
+pub fn total(steps: [Step]) -> Enu {
+  var sum = enu.zero
+  for step in steps { sum = sum.plus(step.size) }
+  sum
+}
