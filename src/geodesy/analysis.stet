@@ -31,3 +31,5 @@ pub fn analyze(samples: [Sample], event_days: [Day]) -> Analysis {
   kept = outliers.remove(all, rough.flatten(all))
   Analysis { cuts, fit: trajectory.fit(kept), segments: kept }
 }
+
+pub fn Analysis.days(self) -> List<Day> { @segments.flat_map(segment => segment).map(it => it.day) }

@@ -1,0 +1,120 @@
+// One station's part of a solution. It holds all that's needed to give the station's position on
+// any date, so that nothing posted later can change an answer.
+import server/store
+import ./analysis { Analysis }
+import ./days { Run }
+import ./enu { Enu }
+import ./noise { Noise }
+import ./series { Day }
+import ./steps { Mark, Step }
+import ./trajectory { Curve }
+import ./uncertainty { Propagation, Spread }
+
+// Steps that come at the same time each year can leave even a long record's rate tangled with the
+// seasons. A rate isn't given if that more than doubles its variance.
+const max_rate_inflation = 2.0
+
+// In millimeters a year.
+pub data Rate { value: Enu, sigma: Enu }
+
+// For one segment, the spread of the ground's level and of the level that the antenna measures.
+pub data Spreads { ground: Spread, measured: Spread }
+
+pub type Model {
+  pub readonly first_day: Day,
+  pub readonly last_day: Day,
+  pub readonly used: List<Run>,
+  // Every event that bears on the station, even outside its record.
+  pub readonly marks: List<Mark>,
+  pub readonly first_level: Enu,
+  pub readonly curve: Curve,
+  pub readonly rate: Rate?,
+  pub readonly steps: List<Step>,
+  pub readonly curve_spreads: List<Spread>,   // For each term.
+  pub readonly level_spreads: List<Spreads>,  // For each segment.
+}
+  // No rate comes from a record of under two and a half years.
+  claim if @rate is not none { @last_day - @first_day + 1 >= 913 }
+
+  // No step at an equipment change is put down to an earthquake.
+  claim every step in @steps {
+    every mark in @marks {
+      if mark.is_equipment and step.before < mark.day <= step.after {
+        step.cause is not :earthquake
+      }
+    }
+  }
+
+pub Model is store.Row
+
+pub fn Model.new(found: Analysis, marks: [Mark], noise: Noise) -> Model {
+  require not found.segments.is_empty()
+  claim result.marks == marks
+
+  // It lists the days of the samples that were fitted, and no others.
+  claim every day: Day { days.lists(result.used, day) == found.days().has(day) }
+
+  used = found.days()
+  errors = Propagation(found.segments, found.fit, noise)
+  curve_spreads = errors.curve_spreads()
+  has_rate = days.is_long_enough_for_rate(used) and found.fit.rate_inflation() <= max_rate_inflation
+  rate = Rate { value: found.fit.curve[0], sigma: curve_spreads[0].variance.each(it => it.sqrt()) }
+  all_steps = measure_steps(found, marks, errors)
+  Model {
+    first_day: used[0],
+    last_day: used[used.size - 1],
+    used: days.to_runs(used),
+    marks,
+    first_level: found.fit.levels[0],
+    curve: found.fit.curve,
+    rate: if has_rate { rate } else { none },
+    level_spreads: level_spreads(all_steps, errors),
+    steps: all_steps,
+    curve_spreads,
+  }
+}
+
+fn measure_steps(found: Analysis, marks: [Mark], errors: Propagation) -> List<Step> {
+  claim every step in result {
+    if steps.has_equipment_change(marks, step.before, step.after) { step.cause is not :earthquake }
+  }
+
+  var measured = List<Step>()
+  for k in 1..found.segments.size {
+    earlier = found.segments[k - 1]
+    size = found.fit.levels[k].minus(found.fit.levels[k - 1])
+    sigma = errors.spread(step_weights(errors, k)).variance.each(it => it.sqrt())
+    measured.push(
+      steps.between(marks, earlier[earlier.size - 1].day, found.segments[k][0].day, size, sigma)
+    )
+  }
+
+  measured
+}
+
+fn step_weights(errors: Propagation, into_segment: Int) -> uncertainty.Weights {
+  uncertainty.add(errors.level_weights(into_segment), errors.level_weights(into_segment - 1), -1.0)
+}
+
+fn level_spreads(all_steps: [Step], errors: Propagation) -> List<Spreads> {
+  var ground = errors.level_weights(0), spreads = List<Spreads>()
+  for k in 0..=all_steps.size {
+    if k > 0 and all_steps[k - 1].cause is :earthquake {
+      ground = uncertainty.add(ground, step_weights(errors, k), 1.0)
+    }
+
+    spreads.push(Spreads {
+      ground: errors.spread(ground),
+      measured: errors.spread(errors.level_weights(k)),
+    })
+  }
+
+  spreads
+}
+
+// The sizes of the yearly cycle and the half-yearly one, from their middles to their peaks. They
+// can be told from steady motion only where there's a rate.
+pub fn Model.amplitudes(self) -> (Enu, Enu)? {
+  if @rate is none { return none }
+  (@curve[1].pair(@curve[2], (a, b) => a.hypot(b)), @curve[3].pair(@curve[4], (a, b) => a.hypot(b)))
+}

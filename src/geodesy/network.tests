@@ -1,0 +1,92 @@
+import ./solving { antenna, model_of, quake, record }
+import ./synthetic { exact, is_near, mm, noisy, shifted, start, true_rate }
+
+fn rate_of(solved: Solved) -> Enu { solved.model?.rate?.value else panic("it has a rate") }
+
+fn listed(runs: [Run]) -> List<Int> {
+  runs.flat_map(run => List.filled_by(run.through - run.from + 1, i => run.from + i - start))
+}
+
+test "each kind of step is measured and named, and none reaches the rate" {
+  var samples = noisy(exact(2_000), 1)
+  samples = shifted(samples, mm(3.0, -4.0, 25.0), 400)
+  samples = shifted(samples, mm(-120.0, 60.0), 900)
+  samples = shifted(samples, mm(0.0, 30.0), 1_500)
+  found = model_of(samples, [quake(900), antenna(400)])
+  expect found.steps.map(it => (it.day - start, it.cause))
+    == [(400, :equipment), (900, :earthquake), (1_500, :unexplained)]
+  expect is_near(found.steps[1].size, mm(-120.0, 60.0), 3.0 * found.steps[1].sigma.height)
+  expect found.rate is some(rate) and is_near(rate.value, true_rate, 3.0 * rate.sigma.height)
+}
+
+type Offset = Int where 0 <= it < 1_200
+
+test "an antenna step of any size, on any day, changes no station's rate" (
+  at: Offset,
+  east: i16,
+  height: i32,
+) {
+  common = noisy(exact(1_200), 9, white: 3.0)
+  var records = List.filled_by(4, seed => record(noisy(common, seed), [quake(600)]))
+  records[0].marks.push(antenna(at))
+  without = solve(records)
+  records[0].samples = shifted(records[0].samples, mm(F64(east), 0.0, F64(height)), at)
+  for s, solved in solve(records) { expect is_near(rate_of(solved), rate_of(without[s]), 1e-4) }
+}
+
+test "a rate takes two and a half years of days that were used" {
+  expect model_of(exact(913)).rate is not none and model_of(exact(913)).amplitudes() is not none
+  expect model_of(exact(912)).rate is none and model_of(exact(912)).amplitudes() is none
+  expect model_of(shifted(exact(913), mm(500.0), 912)).rate is none
+  expect model_of(exact(913), [antenna(0)]).rate is none
+}
+
+test "a change of antenna every spring leaves the rate tangled with the seasons" {
+  expect model_of(exact(1_826), List.filled_by(5, year => antenna(100 + 365 * year))).rate is none
+  expect model_of(exact(1_826), [antenna(100), antenna(900), antenna(1_300)]).rate is not none
+}
+
+test "days that aren't listed as used don't bear on a station's answer" {
+  samples = shifted(noisy(exact(1_000), 2), mm(400.0), 700, 702)
+  solved = solve([record(samples, [antenna(300)])])[0]
+  expect listed(solved.event_days) == [300] and listed(solved.outliers) == [700, 701]
+
+  used = listed(solved.model?.used else [])
+  again = model_of(samples.filter(it => used.has(it.day - start)), [antenna(300)])
+  expect again.curve == solved.model?.curve and again.first_level == solved.model?.first_level
+}
+
+type Near = Int where 0 <= it < 40
+type Reading = small(i8) | huge(Bool)
+
+test "any odd records get finite answers, and each day is listed once" (
+  stations: List<List<(Near, Reading)>>,
+  events: List<(Near, Bool)>,
+) {
+  marks = events.map(((at, is_antenna)) => if is_antenna { antenna(at) } else { quake(at) })
+  records = stations.map(rows => {
+    by_day = Map.of(
+      rows,
+      ((at, reading)) => (
+        start + at,
+        match reading {
+          :small(n) => F64(n)
+          :huge(is_up) => if is_up { 1e11 } else { -1e11 }
+        },
+      ),
+    )
+
+    record(
+      by_day.map((day, east) => Sample { day, position: mm(east, -east) }).sorted_by(it => it.day),
+      marks,
+    )
+  })
+
+  for s, solved in solve(records) {
+    all = listed(solved.model?.used else []) + listed(solved.event_days) + listed(solved.outliers)
+    expect all.sorted() == records[s].samples.map(it => it.day - start)
+    found = solved.model else continue
+    expect found.rate is none and is_near(found.first_level, enu.zero, 1e20)
+    expect found.steps.all(it => is_near(it.size, enu.zero, 1e20) and it.sigma.east > 0.0)
+  }
+}

@@ -1,0 +1,24 @@
+// Helpers that solve made-up records.
+import ./model { Model }
+import ./network { Record }
+import ./place { Place }
+import ./series { Sample }
+import ./steps { Mark }
+import ./synthetic { start }
+
+// `offset` counts from the start of a made-up record.
+pub fn antenna(offset: Int) -> Mark {
+  Mark { id: "antenna", day: start + offset, is_equipment: true }
+}
+
+pub fn quake(offset: Int) -> Mark {
+  Mark { id: "quake", day: start + offset, is_equipment: false }
+}
+
+pub fn record(samples: [Sample], marks: [Mark] = []) -> Record {
+  Record { code: "TEST", place: Place { latitude: 46.0, longitude: 8.0 }, samples, marks }
+}
+
+pub fn model_of(samples: [Sample], marks: [Mark] = []) -> Model {
+  network.solve([record(samples, marks)])[0].model else panic("the record has a usable day")
+}
