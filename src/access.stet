@@ -5,6 +5,7 @@ import server/auth
 import server/config
 import server/http { SignedIn }
 import server/verbs
+import ./state { Solution }
 
 pub const center_role = 1
 pub const technician_role = 2
@@ -48,4 +49,11 @@ pub Center is verbs.Caller<Text> {
     if by.role != center_role { fail error.forbidden(code: "centers_only") }
     Center { caller: by }
   }
+}
+
+// Anyone who reads solutions. Surveyors don't sign in.
+pub type Reader = http.IfSignedIn<Text>
+
+pub fn may_see(reader: Reader, solution: Solution) -> Bool {
+  solution.status is :published or reader.caller?.role == staff_role
 }

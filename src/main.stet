@@ -11,6 +11,8 @@ import server/saved_state
 import ./access
 import ./events
 import ./positions
+import ./solutions
+import ./solving
 import ./state { database }
 import ./stations
 
@@ -18,6 +20,8 @@ fn add_routes(edit router: http.Router<Text>) {
   stations.add_routes(edit router)
   positions.add_routes(edit router)
   events.add_routes(edit router)
+  solutions.add_routes(edit router)
+  solving.add_worker(edit router)
   router.health("/healthz", () => true)
 }
 

@@ -1,5 +1,8 @@
 // Helpers for the tests that run the real server on a simulated network, disk and clock.
-import server/scenarios { TestClient, as_user }
+import json
+import time { Date }
+import server/scenarios { TestClient, as_user, becomes_true }
+import ./geodesy/series { Sample }
 import ./main
 
 fn token_of(name: Str) -> Text { "{name}-0123456789abcdef" }
@@ -25,4 +28,43 @@ pub fn technician() -> TestClient { client("tess") }
 pub fn add_station(code: Str, latitude: F64 = 46.0, longitude: F64 = 8.0) {
   body = "\{\"name\":\"Station {code}\",\"latitude\":{latitude},\"longitude\":{longitude}}"
   expect staff().put("/stations/{code}", body).status() == 201
+}
+
+pub fn date_of(day: Int) -> Date { Date.from_day_number(day) }
+
+pub fn post_record(code: Str, samples: [Sample], from: Str = "bern") {
+  items = samples.map(it => {
+    meters = it.position.times(0.001)
+    json.object()
+      .put("station", code)
+      .put("date", "{date_of(it.day)}")
+      .put("east", meters.east)
+      .put("north", meters.north)
+      .put("height", meters.height)
+      .finish()
+  })
+
+  expect client(from).post("/positions", `{"positions":[` + items.join(",") + "]}").status() == 200
+}
+
+// Returns the event's id.
+pub fn change_antenna(code: Str, day: Int) -> Text {
+  body =
+    json.object().put("station", code).put("date", "{date_of(day)}").put("equipment", "antenna")
+  technician().post("/equipment-changes", body.finish()).text_at("id")
+}
+
+pub fn status_of(id: Str) -> Text { staff().get("/solutions/{id}").text_at("status") }
+
+// Returns the solution's id, once it has been computed.
+pub fn draft() -> Text {
+  id = staff().post("/solutions", `{"title":"Test"}`).text_at("id")
+  expect becomes_true(1m, () => status_of(id) == "draft")
+  id
+}
+
+pub fn published() -> Text {
+  id = draft()
+  expect staff().post("/solutions/{id}/publish", "").status() == 200
+  id
 }

@@ -4,6 +4,7 @@ import server/saved_state { Tx }
 import server/store
 import ./access
 import ./geodesy/event { Event }
+import ./geodesy/network { Solved }
 import ./geodesy/place { Place }
 
 pub type Code = Text where is_code(it), "must be 1 to 16 capital letters, digits, - or _"
@@ -20,22 +21,49 @@ pub type Meters = F64 where -1e8 <= it <= 1e8
 
 pub data Position { date: Date, east: Meters, north: Meters, height: Meters }
 
+pub type Status = computing | failed | draft | published
+
+pub data Solution {
+  title: Name,
+  requested_at: Moment,
+  status: Status = :computing,
+  events_version: Int = 0,  // The State's, when this was computed.
+  published_at: Moment? = none,
+}
+
+pub data StationResult { centers: List<Text>, solved: Solved }
+
 pub type State {
   pub stations: store.Table<Text, Station> = store.Table(),  // by code
   // By station, center and the first day of the month, in order of date. A row for each day would
   // take several times the memory, and make a start slow.
   pub positions: store.Table<(Text, Text, Date), List<Position>> = store.Table(),
   pub events: store.Table<Text, Event> = store.Table(),  // by id
+  // Counts the changes to events, and to the stations that they may reach.
+  pub events_version: Int = 0,
+  pub solutions: store.Table<Text, Solution> = store.Table(),  // by id
+  pub results: store.Table<(Text, Text), StationResult> = store.Table(),  // by solution and station
+  pub current: Text? = none,  // The id of the solution that was published last.
 }
 
 pub State is store.Tables
 
 pub const database = saved_state.Database<State>.new()
 
+fn State.is_published(self, id: Str) -> Bool { @solutions.get(id)?.status == :published }
+
 pub State is saved_state.Stored {
+  keeps_jobs = true
+
+  fn add_to_change(before: State, edit after: State, edit _tx: Tx) {
+    is_unchanged = after.events.all_changes(before.events, (_, _, _) => false)
+      and after.stations.all_old_rows(before.stations, _ => false)
+    if not is_unchanged { after.events_version += 1 }
+  }
+
   fn rules(before: State, after: State, edit tx: Tx) {
     // A new table won't compile until it's listed here.
-    State { stations, positions, events } = after
+    State { stations, positions, events, solutions, results, events_version: _, current: _ } = after
 
     by_staff = stations.all_changes(before.stations, (_, _, _) => tx.role == access.staff_role)
     tx.guard_rule("only staff change stations", by_staff)
@@ -49,5 +77,26 @@ pub State is saved_state.Stored {
     by_technician =
       events.all_changes(before.events, (_, _, _) => tx.role >= access.technician_role)
     tx.guard_rule("only technicians and staff change events", by_technician)
+
+    is_final = solutions.all_old_rows(
+      before.solutions,
+      solution => solution.status is not :published,
+    ) and results.all_changes(before.results, ((id, _), _, _) => not before.is_published(id))
+    kept_final = tx.keeps_rule("a published solution never changes", is_final)
+    proved require kept_final
+
+    // A stale draft could count the step at a newly recorded antenna change as steady motion.
+    is_fresh = solutions.all_changes(before.solutions, (_, _, new) => {
+      new?.status != :published or new?.events_version == before.events_version
+    })
+
+    kept_fresh = tx.keeps_rule("only a draft that has every event is published", is_fresh)
+    proved require kept_fresh
+
+    staff_publish = solutions.all_changes(before.solutions, (_, _, new) => {
+      new?.status != :published or tx.role == access.staff_role
+    })
+
+    tx.guard_rule("only staff publish", staff_publish)
   }
 }

@@ -37,6 +37,7 @@ pub type Model {
   claim if @rate is not none { @last_day - @first_day + 1 >= 913 }
 
   // No step at an equipment change is put down to an earthquake.
+  // allow(slow-guard): only the store reads a Model, and a station has tens of steps and events.
   claim every step in @steps {
     every mark in @marks {
       if mark.is_equipment and step.before < mark.day <= step.after {

@@ -1,0 +1,101 @@
+import tasks
+import server/scenarios { Reply, anonymous, becomes_true }
+import ./geodesy/synthetic { exact, start }
+import ./scenes {
+  add_station, center, change_antenna, draft, post_record, published, staff, status_of, technician,
+  with_server,
+}
+
+with scenarios
+
+fn with_one_station(scene: fn()) {
+  with_server(() => {
+    add_station("ZIMM")
+    post_record("ZIMM", exact(20))
+    scene()
+  })
+}
+
+fn try_to_publish(id: Str) -> Reply { staff().post("/solutions/{id}/publish", "") }
+
+test "a draft is for staff alone, until it's published and becomes the current solution" {
+  with_one_station(() => {
+    id = draft()
+    for outsider in [anonymous(), center(), technician()] {
+      expect outsider.get("/solutions/{id}").status() == 404
+      expect outsider.get("/solutions").int_at("solutions.size") == 0
+      expect outsider.post("/solutions/{id}/publish", "").status() is 401 | 403
+    }
+
+    expect anonymous().get("/solutions/current").status() == 404
+    expect try_to_publish(id).text_at("status") == "published"
+    expect anonymous().get("/solutions/current").text_at("id") == id
+
+    newer = published()
+    expect anonymous().get("/solutions/current").text_at("id") == newer
+    expect try_to_publish(id).text_at("error") == "not_a_draft"
+    expect anonymous().get("/solutions").text_at("solutions.1.id") == id
+  })
+}
+
+test "a draft can be deleted, and a published solution can't" {
+  with_one_station(() => {
+    (kept, dropped) = (published(), draft())
+    expect staff().delete("/solutions/{kept}").status() == 409
+    expect staff().delete("/solutions/{dropped}").status() == 204
+    expect staff().get("/solutions").int_at("solutions.size") == 1
+  })
+}
+
+test "a draft goes stale when an event is added or withdrawn, or a station is moved" {
+  with_one_station(() => {
+    first = draft()
+    event_id = change_antenna("ZIMM", start + 10)
+    expect try_to_publish(first).text_at("error") == "stale_draft"
+
+    second = draft()
+    expect technician().delete("/events/{event_id}").status() == 204
+    expect try_to_publish(second).text_at("error") == "stale_draft"
+
+    third = draft()
+    expect staff().put("/stations/ZIMM", `{"name":"Z","latitude":1,"longitude":1}`).status() == 200
+    expect try_to_publish(third).text_at("error") == "stale_draft"
+
+    fourth = draft()
+    add_station("WAB2")
+    post_record("ZIMM", exact(30))
+    expect try_to_publish(fourth).status() == 200
+  })
+}
+
+test "a solution with no stations isn't published" {
+  with_server(() => {
+    expect try_to_publish(draft()).text_at("error") == "empty_draft"
+  })
+}
+
+test "when a draft is published and deleted at once, only one succeeds" {
+  with_one_station(() => {
+    id = draft()
+    statuses = simulate(only: [], () => tasks.map_index(2, i => {
+      if i == 0 { try_to_publish(id).status() } else { staff().delete("/solutions/{id}").status() }
+    }))
+
+    expect statuses == [200, 409] or statuses == [404, 204]
+  })
+}
+
+test "whatever fails, a solution that was asked for is computed, once" {
+  with_one_station(() => {
+    asker = staff().with_header("idempotency-key", "k")
+    simulate(() => {
+      _ = asker.post("/solutions", `{"title":"Test"}`)
+      scenarios.wait(1s)
+    })
+
+    id = asker.post("/solutions", `{"title":"Test"}`).text_at("id")
+    expect becomes_true(30m, () => status_of(id) == "draft")
+    expect staff().get("/solutions").int_at("solutions.size") == 1
+    expect try_to_publish(id).status() == 200
+  })
+}
