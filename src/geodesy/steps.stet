@@ -31,9 +31,6 @@ pub fn marks_for(events: [(Text, Event)], code: Str, place: Place) -> List<Mark>
 
 pub type Cause = earthquake | equipment | equipment_and_earthquake | unexplained
 
-// Whether the ground may have moved, though nobody can say by how much.
-pub fn Cause.is_in_doubt(self) -> Bool { self is :equipment_and_earthquake | :unexplained }
-
 pub data Step {
   before: Day,       // The last day that was used before it.
   after: Day,        // The first day that was used after it.
@@ -44,6 +41,13 @@ pub data Step {
   event_ids: List<Text>,
   size: Enu,
   sigma: Enu,
+}
+
+pub fn Step.is_unsure_on(self, day: Day) -> Bool { @unsure_from <= day <= @unsure_through }
+
+// Whether it may have moved the ground by `day`, though nobody can say by how much.
+pub fn Step.casts_doubt_on(self, day: Day) -> Bool {
+  @day <= day and @cause is :equipment_and_earthquake | :unexplained
 }
 
 pub spec fn has_equipment_change(marks: [Mark], before: Day, after: Day) -> Bool {

@@ -1,0 +1,121 @@
+// A station's position on any date, from its model alone.
+//
+// Published coordinates depend on this code and on `trajectory.terms_at`, so neither may ever give
+// a different answer for a model that's already saved. model.tests pins some.
+import ./enu { Enu }
+import ./model { Model }
+import ./series { Day }
+import ./steps { Step }
+import ./trajectory { days_per_year }
+import ./uncertainty
+
+// How fast a station with no rate may be moving, in millimeters a year, as one standard deviation.
+// The fastest plates move at about twice this.
+const unknown_speed = 50.0
+
+pub type Warning =
+  | no_rate  // The record gives no rate, so outside it the position is that of its nearer end.
+  | outside_record
+  | during_step  // The station may have been on either side of a step.
+  // The ground may have moved at a step that isn't counted as ground movement.
+  | after_doubtful_step
+  | unmeasured_earthquake  // One lies between the record and the date, and its size is unknown.
+  | unmeasured_equipment_change
+
+pub data Location {
+  ground: Enu,  // Moved only by steady motion, the seasons and earthquakes.
+  ground_sigma: Enu,
+  measured: Enu,  // What the station's equipment would report on that day, with every step.
+  measured_sigma: Enu,
+  warnings: List<Warning>,
+}
+
+// The steps that have moved the ground by `day`.
+fn ground_steps(model: Model, day: Day) -> List<Step> {
+  // A step at a recorded equipment change never counts as ground movement.
+  claim every step in result {
+    not steps.has_equipment_change(model.marks, step.before, step.after)
+  }
+
+  // Every step that's an earthquake's alone does count, from its day on.
+  claim every step in model.steps {
+    if step.cause is :earthquake and step.day <= day {
+      any counted in result { identical(counted, step) }
+    }
+  }
+
+  model.steps.filter(step => step.cause is :earthquake and step.day <= day)
+}
+
+// The day at which the curve is read. Following it past the record would give out a rate by the
+// back door.
+fn curve_day(model: Model, day: Day) -> Day {
+  claim if model.rate is none and model.first_day <= model.last_day {
+    model.first_day <= result <= model.last_day
+  }
+
+  claim if model.rate is not none or model.first_day <= day <= model.last_day { result == day }
+
+  if model.rate is not none { day } else { min(max(day, model.first_day), model.last_day) }
+}
+
+fn smooth_position(model: Model, day: Day) -> Enu {
+  model.first_level.plus(
+    trajectory.combine(model.curve, trajectory.terms_at(curve_day(model, day)))
+  )
+}
+
+pub fn locate(model: Model, day: Day) -> Location {
+  claim identical(
+    result.ground,
+    smooth_position(model, day).plus(steps.total(ground_steps(model, day))),
+  )
+
+  passed = model.steps.filter(step => step.day <= day)
+  smooth = smooth_position(model, day)
+  (ground_variance, measured_variance) = variances(model, day, passed.size)
+  Location {
+    ground: smooth.plus(steps.total(ground_steps(model, day))),
+    ground_sigma: ground_variance.each(it => it.sqrt()),
+    measured: smooth.plus(steps.total(passed)),
+    measured_sigma: measured_variance.each(it => it.sqrt()),
+    warnings: Warning.all.filter(warning => applies(warning, model, day)),
+  }
+}
+
+// Returns the ground's and the measured position's. A step that may or may not apply adds its size.
+fn variances(model: Model, day: Day, segment: Int) -> (Enu, Enu) {
+  on_curve = curve_day(model, day)
+  terms = trajectory.terms_at(on_curve)
+  drift = unknown_speed * F64(day - on_curve) / days_per_year
+  spreads = model.level_spreads[segment]
+  var ground = uncertainty.variance_at(spreads.ground, model.curve_spreads, terms)
+  var measured = uncertainty.variance_at(spreads.measured, model.curve_spreads, terms)
+  for step in model.steps {
+    square = step.size.each(it => it * it)
+    if step.is_unsure_on(day) { measured = measured.plus(square) }
+    if (step.is_unsure_on(day) and step.cause is not :equipment) or step.casts_doubt_on(day) {
+      ground = ground.plus(square)
+    }
+  }
+
+  (ground.each(it => it + drift * drift), measured.each(it => it + drift * drift))
+}
+
+fn applies(warning: Warning, model: Model, day: Day) -> Bool {
+  match warning {
+    :no_rate => model.rate is none
+    :outside_record => day < model.first_day or day > model.last_day
+    :during_step => model.steps.any(step => step.is_unsure_on(day))
+    :after_doubtful_step => model.steps.any(step => step.casts_doubt_on(day))
+    :unmeasured_earthquake =>
+      model.marks.any(it => not it.is_equipment and is_crossed(model, it.day, day))
+    :unmeasured_equipment_change =>
+      model.marks.any(it => it.is_equipment and is_crossed(model, it.day, day))
+  }
+}
+
+// Whether an event lies between the model's record and `day`.
+fn is_crossed(model: Model, event_day: Day, day: Day) -> Bool {
+  day <= event_day < model.first_day or model.last_day < event_day <= day
+}

@@ -1,0 +1,98 @@
+import ./solving { antenna, model_of, quake }
+import ./synthetic { exact, is_near, mm, noisy, shifted, start, truth }
+
+test "an earthquake moves the ground, and a new antenna only what's measured" {
+  (lift, slip) = (mm(0.0, 0.0, 40.0), mm(-90.0, 30.0))
+  found = model_of(shifted(shifted(exact(1_500), lift, 400), slip, 900), [antenna(400), quake(900)])
+  for (offset, ground, equipment) in [
+    (399, enu.zero, enu.zero),
+    (401, enu.zero, lift),
+    (899, enu.zero, lift),
+    (901, slip, lift),
+    (3_000, slip, lift),
+  ] {
+    at = locate(found, start + offset)
+    expect is_near(at.ground, truth(start + offset).plus(ground), 0.02)
+    expect is_near(at.measured, at.ground.plus(equipment), 0.02)
+  }
+
+  expect locate(found, start + 901).warnings.is_empty()
+  expect locate(found, start + 900).warnings == [:during_step]
+  expect locate(found, start + 900).ground_sigma.east >= 89.9
+  expect locate(found, start + 400).ground_sigma.height < 1.0
+}
+
+type Offset = Int where 0 <= it < 1_200
+
+test "the size of an antenna's step never shows in the ground's position" (
+  at: Offset,
+  quake_at: Offset,
+  size: i16,
+  day: Offset,
+) {
+  (samples, marks) = (noisy(exact(1_200), 1), [antenna(at), quake(quake_at)])
+  step = mm(F64(size), 0.0, F64(size))
+  moved = model_of(shifted(samples, step, at), marks)
+
+  // The ground is tied to the record's first antenna, which is the new one if no day comes before
+  // it.
+  datum = if moved.first_day > start + at { step } else { enu.zero }
+  expected = locate(model_of(samples, marks), start + day).ground.plus(datum)
+  expect is_near(locate(moved, start + day).ground, expected, 1e-3)
+}
+
+test "a step that may or may not be the ground's is left out, and widens its uncertainty" {
+  samples = shifted(exact(1_200), mm(50.0), 600).filter(it => not (590 < it.day - start < 610))
+  choices: List<List<steps.Mark>> = [[antenna(595), quake(600)], []]
+  for marks in choices {
+    found = model_of(samples, marks)
+    at = locate(found, start + 700)
+    expect is_near(at.ground, truth(start + 700), 0.02) and at.warnings == [:after_doubtful_step]
+    expect at.ground_sigma.east > 49.9 and at.measured_sigma.east < 1.0
+    expect locate(found, start + 500).ground_sigma.east < 1.0
+  }
+}
+
+test "a short record isn't extrapolated, and its uncertainty covers the motion" {
+  found = model_of(noisy(exact(400), 2))
+  (last, later) = (locate(found, start + 399), locate(found, start + 1_200))
+  expect later.ground == last.ground and later.warnings == [:no_rate, :outside_record]
+  expect is_near(last.ground, truth(start + 399), 3.0 * last.ground_sigma.height)
+  expect is_near(later.ground, truth(start + 1_200), later.ground_sigma.east)
+  expect locate(found, start - 900).ground == locate(found, start).ground
+}
+
+test "an event beyond the record is warned of, on its far side" {
+  found = model_of(exact(1_000), [antenna(-10), quake(1_010)])
+  expect locate(found, start + 1_009).warnings == [:outside_record]
+  expect locate(found, start + 1_010).warnings == [:outside_record, :unmeasured_earthquake]
+  expect locate(found, start - 9).warnings == [:outside_record]
+  expect locate(found, start - 11).warnings == [:outside_record, :unmeasured_equipment_change]
+}
+
+test "records of any length give the ground within two sigmas about 19 times in 20" {
+  for length in [1, 10, 60, 400, 1_100] {
+    covered = List.filled_by(200, seed => {
+      samples = shifted(shifted(noisy(exact(length), seed), mm(9.0), 300), mm(70.0), 800)
+      day = start + length - 1
+      at = locate(model_of(samples, [antenna(300), quake(800)]), day)
+      (at.ground.east - truth(day).east - if length > 800 { 70.0 } else { 0.0 }).abs()
+        <= 2.0 * at.ground_sigma.east
+    })
+
+    expect covered.count(it => it) >= 180
+  }
+}
+
+type AnyDay = Int where -719_528 <= it <= 2_932_896
+
+test "every date has a finite position and uncertainty" (day: AnyDay) {
+  for length in [1, 2, 1_000] {
+    at = locate(model_of(exact(length), [quake(500)]), day)
+    for value in [at.ground, at.measured, at.ground_sigma, at.measured_sigma] {
+      expect is_near(value, enu.zero, 1e10)
+    }
+
+    expect at.ground_sigma.east > 0.0
+  }
+}
