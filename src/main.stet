@@ -11,6 +11,7 @@ import server/saved_state
 import ./access
 import ./events
 import ./positions
+import ./results
 import ./solutions
 import ./solving
 import ./state { database }
@@ -21,6 +22,7 @@ fn add_routes(edit router: http.Router<Text>) {
   positions.add_routes(edit router)
   events.add_routes(edit router)
   solutions.add_routes(edit router)
+  results.add_routes(edit router)
   solving.add_worker(edit router)
   router.health("/healthz", () => true)
 }

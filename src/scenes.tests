@@ -1,9 +1,9 @@
 // Helpers for the tests that run the real server on a simulated network, disk and clock.
 import json
-import time { Date }
 import server/scenarios { TestClient, as_user, becomes_true }
 import ./geodesy/series { Sample }
 import ./main
+import ./replies { date_of }
 
 fn token_of(name: Str) -> Text { "{name}-0123456789abcdef" }
 
@@ -29,8 +29,6 @@ pub fn add_station(code: Str, latitude: F64 = 46.0, longitude: F64 = 8.0) {
   body = "\{\"name\":\"Station {code}\",\"latitude\":{latitude},\"longitude\":{longitude}}"
   expect staff().put("/stations/{code}", body).status() == 201
 }
-
-pub fn date_of(day: Int) -> Date { Date.from_day_number(day) }
 
 pub fn post_record(code: Str, samples: [Sample], from: Str = "bern") {
   items = samples.map(it => {

@@ -20,11 +20,21 @@ pub fn add_routes(edit router: http.Router<Text>) {
 
 // Returns a solution and its real id, since "current" stands for the one that was published last.
 // One that the reader may not see gets 404, as if it didn't exist.
-pub fn find(state: State, reader: Reader, id: Str) -> (Text, Solution) {
+fn find(state: State, reader: Reader, id: Str) -> (Text, Solution) {
   real_id: Text = if id == "current" { error.found(state.current) } else { id }
   solution = error.found(state.solutions.get(real_id))
   if not access.may_see(reader, solution) { fail error.not_found() }
   (real_id, solution)
+}
+
+// Returns the real id of a solution whose results the reader may have.
+pub fn find_computed(state: State, reader: Reader, id: Str) -> Text {
+  (real_id, solution) = find(state, reader, id)
+  if solution.status is :computing | :failed {
+    fail error.conflict("this solution has no results", code: "not_computed")
+  }
+
+  real_id
 }
 
 data SolutionReply is Json {

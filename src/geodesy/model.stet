@@ -17,6 +17,8 @@ const max_rate_inflation = 2.0
 // In millimeters a year.
 pub data Rate { value: Enu, sigma: Enu }
 
+pub type NoRate = record_too_short | tangled_with_seasons
+
 // For one segment, the spread of the ground's level and of the level that the antenna measures.
 pub data Spreads { ground: Spread, measured: Spread }
 
@@ -29,6 +31,7 @@ pub type Model {
   pub readonly first_level: Enu,
   pub readonly curve: Curve,
   pub readonly rate: Rate?,
+  pub readonly no_rate_reason: NoRate?,
   pub readonly steps: List<Step>,
   pub readonly curve_spreads: List<Spread>,   // For each term.
   pub readonly level_spreads: List<Spreads>,  // For each segment.
@@ -58,7 +61,7 @@ pub fn Model.new(found: Analysis, marks: [Mark], noise: Noise) -> Model {
   used = found.days()
   errors = Propagation(found.segments, found.fit, noise)
   curve_spreads = errors.curve_spreads()
-  has_rate = days.is_long_enough_for_rate(used) and found.fit.rate_inflation() <= max_rate_inflation
+  no_rate_reason = why_no_rate(used, found.fit.rate_inflation())
   rate = Rate { value: found.fit.curve[0], sigma: curve_spreads[0].variance.each(it => it.sqrt()) }
   all_steps = measure_steps(found, marks, errors)
   Model {
@@ -68,11 +71,17 @@ pub fn Model.new(found: Analysis, marks: [Mark], noise: Noise) -> Model {
     marks,
     first_level: found.fit.levels[0],
     curve: found.fit.curve,
-    rate: if has_rate { rate } else { none },
+    rate: if no_rate_reason is none { rate } else { none },
+    no_rate_reason,
     level_spreads: level_spreads(all_steps, errors),
     steps: all_steps,
     curve_spreads,
   }
+}
+
+fn why_no_rate(used: [Day], rate_inflation: F64) -> NoRate? {
+  if not days.is_long_enough_for_rate(used) { return :record_too_short }
+  if rate_inflation <= max_rate_inflation { none } else { :tangled_with_seasons }
 }
 
 fn measure_steps(found: Analysis, marks: [Mark], errors: Propagation) -> List<Step> {

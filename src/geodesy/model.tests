@@ -18,6 +18,7 @@ fn saved_model() -> Model {
     first_level: mm(1_000.0),
     curve: [mm(20.0), mm(2.0), mm(3.0), mm(0.5), mm(-0.25)],
     rate: Rate { value: mm(20.0), sigma: mm(0.1) },
+    no_rate_reason: none,
     steps: [
       steps.between(marks, 18_499, 18_501, mm(8.0), enu.zero),
       steps.between(marks, 18_999, 19_001, mm(-70.0), enu.zero),

@@ -44,6 +44,10 @@ test "a rate takes two and a half years of days that were used" {
 test "a change of antenna every spring leaves the rate tangled with the seasons" {
   expect model_of(exact(1_826), List.filled_by(5, year => antenna(100 + 365 * year))).rate is none
   expect model_of(exact(1_826), [antenna(100), antenna(900), antenna(1_300)]).rate is not none
+
+  // Three pieces of about a year each say little more about the seasons than one does.
+  pieces = model_of(exact(1_096), [antenna(400), quake(700)])
+  expect pieces.rate is none and pieces.no_rate_reason == :tangled_with_seasons
 }
 
 test "days that aren't listed as used don't bear on a station's answer" {

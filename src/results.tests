@@ -1,0 +1,138 @@
+import server/scenarios { Reply, anonymous, power_loss }
+import ./geodesy/synthetic { exact, mm, noisy, shifted, start, truth }
+import ./scenes {
+  add_station, center, change_antenna, draft, post_record, published, staff, technician,
+  with_server,
+}
+
+with scenarios
+
+fn is_about(reply: Reply, path: Str, expected: F64, tolerance: F64) -> Bool {
+  reply.json_at(path).to_float() is some(value) and (value - expected).abs() <= tolerance
+}
+
+fn position_on(date: Str, code: Str = "ZIMM") -> Reply {
+  anonymous().get("/solutions/current/stations/{code}/position?date={date}")
+}
+
+// Nearly four years, with a new antenna on 2021-02-04 and an earthquake on 2021-12-01.
+fn post_eventful_station() {
+  add_station("ZIMM")
+  post_record("ZIMM", shifted(shifted(exact(1_400), mm(0.0, 0.0, 40.0), 400), mm(-90.0), 700))
+  _ = change_antenna("ZIMM", start + 400)
+  quake = `{"date":"2021-12-01","latitude":46.1,"longitude":8,"magnitude":6}`
+  expect technician().post("/earthquakes", quake).status() == 201
+}
+
+test "a surveyor gets a station's rate, seasons, steps and position" {
+  with_server(() => {
+    post_eventful_station()
+    _ = published()
+    station = anonymous().get("/solutions/current/stations/ZIMM")
+    expect is_about(station, "rate.mm_per_year.east", 20.0, 0.01)
+    expect is_about(station, "rate.mm_per_year.height", -2.0, 0.01)
+    expect is_about(station, "seasons.yearly_mm.height", 5.0, 0.01)
+    expect is_about(station, "seasons.half_yearly_mm.height", 1.0, 0.01)
+    expect station.text_at("steps.0.cause") == "equipment"
+      and station.json_at("steps.0.is_ground_movement") == "false"
+    expect station.text_at("steps.1.date") == "2021-12-01"
+      and station.json_at("steps.1.is_ground_movement") == "true"
+    expect is_about(station, "steps.1.size_mm.east", -90.0, 0.01)
+
+    (at, expected) = (position_on("2024-01-01"), truth(start + 1_461).times(0.001))
+    expect is_about(at, "ground.position_m.east", expected.east - 0.09, 2e-5)
+    expect is_about(at, "ground.position_m.north", expected.north, 2e-5)
+    expect is_about(at, "ground.position_m.height", expected.height, 2e-5)
+    expect is_about(at, "measured.position_m.height", expected.height + 0.04, 2e-5)
+    expect at.json_at("warnings") == `["outside_record"]`
+    for date in ["0000-01-01", "9999-12-31"] { expect position_on(date).status() == 200 }
+  })
+}
+
+test "a short record has a position, and no rate" {
+  with_server(() => {
+    for (code, length) in [("LONG", 913), ("NEW", 912), ("ONE", 1)] {
+      add_station(code)
+      post_record(code, exact(length))
+    }
+
+    _ = published()
+    rates = anonymous().get("/solutions/current/rates")
+    expect is_about(rates, "stations.0.rate.mm_per_year.north", 15.0, 0.01)
+    expect rates.json_at("stations.1") == `{"station":"NEW","rate":null}`
+    new = anonymous().get("/solutions/current/stations/NEW")
+    expect new.json_at("seasons") == "null" and new.text_at("no_rate_reason") == "record_too_short"
+    expect position_on("2020-01-01", "ONE").json_at("warnings") == `["no_rate"]`
+  })
+}
+
+test "a solution lists the days that it used from every center, and why it left others out" {
+  with_server(() => {
+    add_station("ZIMM")
+    samples = shifted(noisy(exact(100), 1), mm(300.0), 9, 10)
+    post_record("ZIMM", samples[..60])
+    post_record("ZIMM", samples[40..70] + samples[80..], from: "graz")
+    _ = change_antenna("ZIMM", start + 31)
+    station = anonymous().get("/solutions/{published()}/stations/ZIMM")
+    expect station.json_at("centers") == `["bern","graz"]`
+    expect station.int_at("days.used_count") == 88
+    expect station.json_at("days.used")
+      == `[{"from":"2020-01-01","through":"2020-01-09"},`
+        + `{"from":"2020-01-11","through":"2020-01-31"},{"from":"2020-02-02","through":"2020-03-10"},`
+        + `{"from":"2020-03-21","through":"2020-04-09"}]`
+    expect station.json_at("days.outliers") == `[{"from":"2020-01-10","through":"2020-01-10"}]`
+    expect station.json_at("days.event_days") == `[{"from":"2020-02-01","through":"2020-02-01"}]`
+  })
+}
+
+fn answers(id: Str) -> List<Text> {
+  paths = [
+    "", "/rates", "/stations/ZIMM", "/stations/ZIMM/position?date=2021-06-01",
+    "/stations/ZIMM/position?date=2030-01-01",
+  ]
+  paths.map(path => {
+    reply = anonymous().get("/solutions/{id}{path}")
+    expect reply.status() == 200
+    copy reply.body
+  })
+}
+
+test "a published solution's answers outlast every later change, and a power failure" {
+  with_server(() => {
+    post_eventful_station()
+    id = published()
+    first = answers(id)
+
+    post_record("ZIMM", noisy(exact(1_600), 2))
+    expect center().delete("/stations/ZIMM/positions?from=2020-01-01&through=2020-06-30").status()
+      == 200
+    event_id = anonymous().get("/events").text_at("events.0.id")
+    expect technician().delete("/events/{event_id}").status() == 204
+    _ = change_antenna("ZIMM", start + 1_200)
+    expect staff().put("/stations/ZIMM", `{"name":"Z","latitude":1,"longitude":1}`).status() == 200
+    newer = published()
+    expect position_on("2021-06-01").text_at("solution") == newer
+    expect answers(id) == first
+
+    power_loss()
+    scenarios.start([])
+    expect answers(id) == first
+  })
+}
+
+test "a draft's results are for staff, and a station without a usable day has no position" {
+  with_server(() => {
+    for code in ["ZIMM", "NONE"] { add_station(code) }
+    post_record("ZIMM", exact(1))
+    _ = change_antenna("ZIMM", start)
+    id = draft()
+    for path in ["rates", "stations/ZIMM", "stations/ZIMM/position?date=2020-01-01"] {
+      expect technician().get("/solutions/{id}/{path}").status() == 404
+    }
+
+    expect staff().get("/solutions/{id}/stations/ZIMM").int_at("days.used_count") == 0
+    expect staff().get("/solutions/{id}/stations/ZIMM/position?date=2020-01-01").text_at("error")
+      == "no_usable_days"
+    expect staff().get("/solutions/{id}/stations/NONE").status() == 404
+  })
+}
