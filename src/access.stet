@@ -54,6 +54,7 @@ pub Center is verbs.Caller<Text> {
 // Anyone who reads solutions. Surveyors don't sign in.
 pub type Reader = http.IfSignedIn<Text>
 
-pub fn may_see(reader: Reader, solution: Solution) -> Bool {
-  solution.status is :published or reader.caller?.role == staff_role
+// `role` is none for someone who isn't signed in.
+pub fn may_see(role: Int?, solution: Solution) -> Bool {
+  solution.status is :published or role == staff_role
 }

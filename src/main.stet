@@ -12,6 +12,7 @@ import ./access
 import ./events
 import ./positions
 import ./results
+import ./review
 import ./solutions
 import ./solving
 import ./state { database }
@@ -23,6 +24,7 @@ fn add_routes(edit router: http.Router<Text>) {
   events.add_routes(edit router)
   solutions.add_routes(edit router)
   results.add_routes(edit router)
+  review.add_routes(edit router)
   solving.add_worker(edit router)
   router.health("/healthz", () => true)
 }

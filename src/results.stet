@@ -20,7 +20,7 @@ pub fn add_routes(edit router: http.Router<Text>) {
 }
 
 fn find_result(state: State, reader: Reader, id: Str, code: Str) -> (Text, StationResult) {
-  real_id = solutions.find_computed(state, reader, id)
+  real_id = solutions.find_computed(state, reader.caller?.role, id)
   station = error.found(state.results.get((real_id, code)))
   (real_id, station)
 }
@@ -40,7 +40,7 @@ data RatesReply is Json { solution: Text, stations: List<StationRate> }
 
 fn list_rates(reader: Reader, request: Request, id: Str) -> RatesReply {
   database.read(request, state => {
-    solution = solutions.find_computed(state, reader, id)
+    solution = solutions.find_computed(state, reader.caller?.role, id)
     var stations = List<StationRate>()
     for row in state.results.all().under(solution) {
       stations.push(StationRate {

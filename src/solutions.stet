@@ -19,17 +19,17 @@ pub fn add_routes(edit router: http.Router<Text>) {
 }
 
 // Returns a solution and its real id, since "current" stands for the one that was published last.
-// One that the reader may not see gets 404, as if it didn't exist.
-fn find(state: State, reader: Reader, id: Str) -> (Text, Solution) {
+// One that this role may not see gets 404, as if it didn't exist.
+fn find(state: State, role: Int?, id: Str) -> (Text, Solution) {
   real_id: Text = if id == "current" { error.found(state.current) } else { id }
   solution = error.found(state.solutions.get(real_id))
-  if not access.may_see(reader, solution) { fail error.not_found() }
+  if not access.may_see(role, solution) { fail error.not_found() }
   (real_id, solution)
 }
 
-// Returns the real id of a solution whose results the reader may have.
-pub fn find_computed(state: State, reader: Reader, id: Str) -> Text {
-  (real_id, solution) = find(state, reader, id)
+// Returns the real id of a solution whose results this role may have.
+pub fn find_computed(state: State, role: Int?, id: Str) -> Text {
+  (real_id, solution) = find(state, role, id)
   if solution.status is :computing | :failed {
     fail error.conflict("this solution has no results", code: "not_computed")
   }
@@ -54,15 +54,17 @@ data SolutionsReply is Json { solutions: List<SolutionReply> }
 
 fn list(reader: Reader, request: Request) -> SolutionsReply {
   database.read(request, state => {
-    visible =
-      state.solutions.all().reversed().to_list().filter(((_, it)) => access.may_see(reader, it))
+    visible = state.solutions.all()
+      .reversed()
+      .to_list()
+      .filter(((_, it)) => access.may_see(reader.caller?.role, it))
     SolutionsReply { solutions: visible.map(((id, solution)) => solution_reply(id, solution)) }
   })
 }
 
 fn show(reader: Reader, request: Request, id: Str) -> SolutionReply {
   database.read(request, state => {
-    (real_id, solution) = find(state, reader, id)
+    (real_id, solution) = find(state, reader.caller?.role, id)
     solution_reply(real_id, solution)
   })
 }

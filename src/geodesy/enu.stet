@@ -24,6 +24,10 @@ pub fn Enu.times(self, factor: F64) -> Enu { @each(a => a * factor) }
 // The size of whichever of the three is furthest from zero.
 pub fn Enu.largest(self) -> F64 { max(@east.abs(), max(@north.abs(), @height.abs())) }
 
+pub fn Enu.is_within(self, limit: Enu) -> Bool {
+  @east.abs() <= limit.east and @north.abs() <= limit.north and @height.abs() <= limit.height
+}
+
 pub fn mean(values: [Enu]) -> Enu {
   require not values.is_empty()
 
@@ -40,6 +44,14 @@ pub fn median(values: [Enu]) -> Enu {
     north: middle(values.map(it => it.north)),
     height: middle(values.map(it => it.height)),
   }
+}
+
+// The standard deviation of offsets from zero, ignoring a few wild ones. Half of a normal
+// distribution is within 0.6745 standard deviations of its middle.
+pub fn robust_sigma(offsets: [Enu]) -> Enu {
+  require not offsets.is_empty()
+
+  median(offsets.map(it => it.each(x => x.abs()))).times(1.0 / 0.6745)
 }
 
 fn middle(take values: List<F64>) -> F64 {

@@ -3,6 +3,7 @@ import ./analysis { Analysis }
 import ./days { Run }
 import ./enu { Enu }
 import ./model { Model }
+import ./neighbors { Comparison, Moving }
 import ./noise { Noise }
 import ./place { Place }
 import ./series { Day, Sample }
@@ -13,12 +14,12 @@ pub data Record { code: Text, place: Place, samples: List<Sample>, marks: List<M
 
 // Each of the record's days is in just one of the model's `used`, `event_days` and `outliers`.
 pub data Solved {
-  place: Place,
   model: Model?,  // None if no day could be used.
   event_days: List<Run>,
   outliers: List<Run>,
   raw_scatter: Enu,  // One day's standard deviation, with the wobble and without.
   scatter: Enu,
+  comparison: Comparison? = none,  // None if it has no rate, or too few neighbors with one.
 }
 
 // Returns one for each record.
@@ -26,7 +27,22 @@ pub fn solve(records: [Record]) -> List<Solved> {
   usable = records.map(record => without_event_days(record))
   first = List.filled_by(records.size, s => analysis.analyze(usable[s], event_days_of(records[s])))
   filtered = wobble.remove(usable, first)
-  List.filled_by(records.size, s => solve_station(records[s], first[s], filtered[s]))
+  var solved = List.filled_by(records.size, s => solve_station(records[s], first[s], filtered[s]))
+
+  moving = List.filled_by(records.size, s => {
+    solved[s].model?.rate.map(rate => Moving {
+      code: records[s].code,
+      place: records[s].place,
+      rate,
+    })
+  })
+
+  rated = moving.filter_map(it => it)
+  for s, station in moving {
+    if station is some(it) { solved[s].comparison = neighbors.compare(it, rated) }
+  }
+
+  solved
 }
 
 fn event_days_of(record: Record) -> List<Day> { record.marks.map(mark => mark.day) }
@@ -52,7 +68,6 @@ fn solve_station(record: Record, unfiltered: Analysis, filtered: [Sample]) -> So
   (used, event_days) = (Set.of(found.days()), Set.of(event_days_of(record)))
   unused = record.samples.map(sample => sample.day).filter(day => not used.has(day))
   Solved {
-    place: record.place,
     model: if found.segments.is_empty() { none } else { Model(found, record.marks, worst) },
     event_days: days.to_runs(unused.filter(day => event_days.has(day))),
     outliers: days.to_runs(unused.filter(day => not event_days.has(day))),

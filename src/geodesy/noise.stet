@@ -77,11 +77,7 @@ pub fn local_factors(segment: Segment, overall: Enu) -> List<Enu> {
 }
 
 // The variance of values whose differences these are.
-fn variance_of(differences: [Enu]) -> Enu {
-  // Half of a normal distribution is within 0.6745 standard deviations of its middle.
-  sigma = enu.median(differences.map(it => it.each(x => x.abs()))).times(1.0 / 0.6745)
-  sigma.each(x => x * x / 2.0)
-}
+fn variance_of(differences: [Enu]) -> Enu { enu.robust_sigma(differences).each(x => x * x / 2.0) }
 
 fn daily_differences(samples: [Sample]) -> List<Enu> {
   List.filled_by(max(samples.size - 1, 0), i => samples[i + 1].position.minus(samples[i].position))

@@ -34,13 +34,7 @@ fn is_outlier(segment: Segment, at: Int, limit: Enu) -> Bool {
   position = segment[at].position
 
   // A day that's close to most of the others is close to their median, which is slower to find.
-  close = around.count(other => is_within(position.minus(other.position), limit))
+  close = around.count(other => position.minus(other.position).is_within(limit))
   if 2 * close > around.size { return false }
-  not is_within(position.minus(enu.median(around.map(it => it.position))), limit)
-}
-
-fn is_within(offset: Enu, limit: Enu) -> Bool {
-  offset.east.abs() <= limit.east
-    and offset.north.abs() <= limit.north
-    and offset.height.abs() <= limit.height
+  not position.minus(enu.median(around.map(it => it.position))).is_within(limit)
 }
