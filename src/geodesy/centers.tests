@@ -20,6 +20,16 @@ test "a handover between biased centers makes no step" {
   expect is_same(combine(records), all)
 }
 
+test "a short record links two longer ones that don't meet" {
+  all = exact(300)
+  records = [
+    from("a", all[..160]),
+    from("b", all[160..], mm(6.0)),
+    from("c", all[140..180], mm(-3.0)),
+  ]
+  expect is_same(combine(records), all)
+}
+
 test "two centers outvote a third's blunder" {
   all = exact(50)
   expect is_same(
