@@ -1,0 +1,28 @@
+import server/access_test { Customer }
+import server/request_search
+import server/scenarios
+import ./geodesy/synthetic { exact, start }
+import ./scenes {
+  add_station, center, change_antenna, draft, post_record, published, staff, technician,
+  with_server,
+}
+
+with scenarios
+
+// Passes through every state, so that the search below has real requests to vary.
+fn set_up(name: Str) -> Customer {
+  code = name.upper_ascii()
+  add_station(code)
+  post_record(code, exact(5))
+  _ = change_antenna(code, start + 2)
+  _ = technician()
+    .post("/earthquakes", `{"date":"2020-01-04","latitude":46,"longitude":8,"magnitude":6}`)
+  _ = (published(), draft())
+  Customer { people: [staff(), technician(), center()] }
+}
+
+// This sends thousands of generated requests, and fails if one breaks a rule in state.stet, causes
+// a panic or gets a 500.
+test "no sequence of requests breaks a rule" (seed: request_search.Seed) {
+  request_search.run(with_server, seed, set_up)
+}
