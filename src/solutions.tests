@@ -85,8 +85,14 @@ test "when a draft is published and deleted at once, only one succeeds" {
   })
 }
 
-test "whatever fails, a solution that was asked for is computed, once" {
-  with_one_station(() => {
+test "whatever fails, a solution that was asked for is computed whole, once" {
+  with_server(() => {
+    // More stations than one change saves.
+    for i in 0..12 {
+      add_station("S{i}")
+      post_record("S{i}", exact(3))
+    }
+
     asker = staff().with_header("idempotency-key", "k")
     simulate(() => {
       _ = asker.post("/solutions", `{"title":"Test"}`)
@@ -96,6 +102,7 @@ test "whatever fails, a solution that was asked for is computed, once" {
     id = asker.post("/solutions", `{"title":"Test"}`).text_at("id")
     expect becomes_true(30m, () => status_of(id) == "draft")
     expect staff().get("/solutions").int_at("solutions.size") == 1
+    expect staff().get("/solutions/{id}/rates").int_at("stations.size") == 12
     expect try_to_publish(id).status() == 200
   })
 }

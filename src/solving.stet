@@ -4,6 +4,7 @@ import error
 import tasks
 import server/http
 import server/jobs
+import server/rules
 import server/saved_state { Tx }
 import ./geodesy/centers { CenterRecord }
 import ./geodesy/enu { Enu }
@@ -23,11 +24,27 @@ pub fn add_worker(edit router: http.Router<Text>) {
     limits: tasks.Limits { cpu: :total(2h) },
   }
 
-  router.background(() => Queue {}.run(database, :exact, _ => compute(), save, options))
+  router.background(() => Queue {}.run(database, :exact, job => run(job.value), finish, options))
 }
 
 data Inputs { events_version: Int, records: List<Record>, centers: List<List<Text>> }
 data Computed { events_version: Int, results: List<(Text, StationResult)> }
+
+// A national network's results are too large for one change.
+const stations_per_change = 10
+
+// Computes and saves a solution's results, which nobody can read until `finish` makes it a draft.
+// Returns the version of the events that it used, or none if it failed.
+fn run(id: Str) -> Int? {
+  // An earlier try may have saved some results, from data that has changed since.
+  database.change(rules.no_caller(), (state, _) => clear(edit state, id))
+  computed = try compute()
+  for batch in computed.results.chunks(stations_per_change) {
+    database.change(rules.no_caller(), (state, _) => save(edit state, id, batch))
+  }
+
+  computed.events_version
+}
 
 // Returns none if the computation was stopped, as for lack of memory. The same data would stop it
 // again, so it's not retried.
@@ -84,16 +101,26 @@ fn solve(inputs: Inputs) -> Computed {
   Computed { events_version: inputs.events_version, results }
 }
 
-fn save(edit state: State, edit _tx: Tx, id: Text, outcome: Computed?) {
-  var solution = state.solutions.get(id) else return  // It was deleted meanwhile.
-  if solution.status is not :computing { return }
-  if outcome is some(computed) {
-    for (code, station) in computed.results { state.results.put((id, code), station) }
-    solution.status = :draft
-    solution.events_version = computed.events_version
-  } else {
-    solution.status = :failed
-  }
+// It's false once the solution has been deleted, which staff may do at any time.
+fn is_computing(state: State, id: Str) -> Bool { state.solutions.get(id)?.status == :computing }
 
-  state.solutions.put(id, solution)
+fn clear(edit state: State, id: Str) {
+  if is_computing(state, id) { _ = state.results.remove_range(:under(id)) }
+}
+
+fn save(edit state: State, id: Str, batch: [(Text, StationResult)]) {
+  if not is_computing(state, id) { return }
+  for (code, station) in batch { state.results.put((id, code), station) }
+}
+
+fn finish(edit state: State, edit _tx: Tx, id: Text, events_version: Int?) {
+  if not is_computing(state, id) { return }
+  _ = state.solutions.update(id, solution => {
+    if events_version is some(version) {
+      solution.status = :draft
+      solution.events_version = version
+    } else {
+      solution.status = :failed
+    }
+  })
 }
