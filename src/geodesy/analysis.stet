@@ -12,6 +12,8 @@ pub data Analysis {
 
 // Every event gets a step, whether or not one shows.
 pub fn analyze(samples: [Sample], event_days: [Day]) -> Analysis {
+  claim identical(result.fit, trajectory.fit(result.segments))
+
   var cuts = copy event_days
 
   // A blunder would bend the first curve, so the worst days are removed before there is one.

@@ -57,6 +57,7 @@ pub fn Model.new(found: Analysis, marks: [Mark], noise: Noise) -> Model {
 
   // It lists the days of the samples that were fitted, and no others.
   claim every day: Day { days.lists(result.used, day) == found.days().has(day) }
+  claim found.days().has(result.first_day) and found.days().has(result.last_day)
 
   used = found.days()
   errors = Propagation(found.segments, found.fit, noise)
