@@ -18,6 +18,33 @@
 2. No yearly rate is given for a record too short to separate it from the seasons.
 3. A published solution always returns the same coordinates.
 4. A solution lists exactly which days it used.
-5. A position is never given as more certain than it is.
+5. A position's uncertainty covers its likely error, or a warning says what it leaves out.
 6. Only a center changes its own positions, only technicians and staff record events, and only
    staff publish.
+
+## Other rules
+- Positions and events are dated from 1980-01-06 to today. A batch can't have a station's day twice.
+- There may be 5,000 stations, 100,000 events and 10,000 solutions.
+- Every kind of equipment change is treated as an antenna change is.
+- An earthquake gives a step to each station within 10^(magnitude / 2 − 0.79) km, unless it has a
+  radius of its own. Slow creep after an earthquake isn't modeled, and may show as jumps.
+- The position on an event's own day isn't used.
+- A station's centers are shifted to agree with the one that has the most days, and a day's position
+  is their median. A center that shares under 10 days with the others isn't shifted.
+- A station's wobble is the median of the other stations' residuals that day, across the whole
+  network. It takes three others, and days that end up as outliers count toward it.
+- A day is an outlier if it's five standard deviations from the median of the seven around it.
+- A jump takes five standard deviations and four days on each side, so a new one shows as outliers
+  for its first three days. It's fitted as a step. A smaller one is missed, and biases the rate.
+- Toward the 913 days that a rate takes, an outage counts for at most 30.
+- A rate is also withheld if fitting the seasons more than doubles its variance, as when steps cut a
+  record into pieces of about a year. A station with no rate has no seasons either.
+- Outside its record, a station with no rate gains 50 mm of uncertainty a year.
+- `ground` is tied to the equipment on the record's first day that was used.
+- Uncertainties allow for white and flicker noise, with the wobble left in, since its slow part
+  can't be told from motion. No day's position is trusted to better than 0.5 mm.
+- A station is compared with its nearest three to eight within 300 km that have a rate. It's unlike
+  them if it differs from their median by three standard deviations, and by over 1 mm a year.
+- A draft can't be published if it has no stations, or if an event was added or withdrawn or a
+  station was corrected after it was computed. New positions don't stop it.
+- A station with no positions isn't in a solution.
