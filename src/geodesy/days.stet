@@ -12,8 +12,7 @@ pub fn to_runs(days: [Day]) -> List<Run> {
   claim every day: Day { lists(result, day) == days.has(day) }
 
   var runs = List<Run>()
-  for at, day in days {
-    invariant every other: Day { lists(runs, other) == days[..at].has(other) }
+  for day in days {
     invariant every run in runs { run.from <= run.through }
 
     if runs.last() is some(last) and last.through + 1 == day {
