@@ -1,5 +1,5 @@
-import ./locate { locate }
-import ./synthetic { mm }
+import ./locate { Location, locate }
+import ./synthetic { is_near, mm }
 
 // Stands for a model that was published long ago.
 fn saved_model() -> Model {
@@ -43,4 +43,189 @@ test "a saved model gives the coordinates that it always has" {
     expect (at.ground.east - ground).abs() < 1e-6 and (at.measured.east - measured).abs() < 1e-6
     expect (at.ground_sigma.east - sigma).abs() < 1e-6
   }
+}
+
+// A covariance that's twice as large in north as in east, and nine times in height.
+fn covariance(east: F64) -> Enu { mm(east, 2.0 * east, 9.0 * east) }
+
+// Differs for each `n`, so that reading another segment's would show.
+fn level_spread(n: Int) -> Spread {
+  var spread = Spread { variance: covariance(4.0 + F64(n)), with_curve: [enu.zero; 5] }
+  for i in 0..5 {
+    spread.with_curve[i] = covariance(-0.01 * F64(i + 1) - 0.001 * F64(n))
+  }
+
+  spread
+}
+
+fn term_spread(term: Int) -> Spread {
+  var with_curve: Curve = [covariance(0.001); 5]
+  with_curve[term] = covariance(0.01 * F64(term + 1))
+  Spread { variance: with_curve[term], with_curve }
+}
+
+fn step_on(day: Day, cause: steps.Cause, size: Enu) -> Step {
+  Step {
+    before: day - 1,
+    after: day + 1,
+    day,
+    unsure_from: day,
+    unsure_through: day,
+    cause,
+    event_ids: [],
+    size,
+    sigma: enu.zero,
+  }
+}
+
+// A saved model with a step of each cause, and an event beyond each end of its record.
+fn eventful_model(has_rate: Bool) -> Model {
+  events = [
+    (18_000, true),
+    (18_500, true),
+    (18_700, false),
+    (18_895, true),
+    (18_905, false),
+    (19_600, false),
+  ]
+  mixed = step_on(18_895, :equipment_and_earthquake, mm(14.0, -22.0, 5.0))
+  jump = step_on(19_110, :unexplained, mm(-35.0, 45.0, 20.0))
+  rate = Rate { value: mm(20.0, -15.0, -2.0), sigma: mm(0.1, 0.14, 0.3) }
+  Model {
+    first_day: 18_262,
+    last_day: 19_500,
+    used: [
+      (18_262, 18_499),
+      (18_501, 18_699),
+      (18_701, 18_893),
+      (18_906, 19_090),
+      (19_110, 19_500),
+    ].map(((from, through)) => Run { from, through }),
+    marks: events.map(((day, is_equipment)) => Mark { id: "{day}", day, is_equipment }),
+    first_level: mm(1_000.0, -2_000.0, 900.0),
+    curve: [
+      rate.value,
+      mm(2.0, 0.5, 4.5),
+      mm(3.0, -1.0, -2.0),
+      mm(0.5, 0.8, 0.3),
+      mm(-0.25, 0.6, 1.0),
+    ],
+    rate: if has_rate { rate } else { none },
+    no_rate_reason: if has_rate { none } else { :tangled_with_seasons },
+    steps: [
+      step_on(18_500, :equipment, mm(8.0, -4.0, 40.0)),
+      step_on(18_700, :earthquake, mm(-70.0, 30.0, -12.0)),
+      Step { ..mixed, before: 18_893, after: 18_906, unsure_through: 18_905 },
+      Step { ..jump, before: 19_090, after: 19_110, unsure_from: 19_091, unsure_through: 19_109 },
+    ],
+    curve_spreads: List.filled_by(5, term => term_spread(term)),
+    level_spreads: List.filled_by(5, k => Spreads {
+      ground: level_spread(k),
+      measured: level_spread(10 + k),
+    }),
+  }
+}
+
+fn is_at(saved: Model, day: Day, expected: Location) -> Bool {
+  at = locate(saved, day)
+  is_near(at.ground, expected.ground, 1e-6)
+    and is_near(at.ground_sigma, expected.ground_sigma, 1e-6)
+    and is_near(at.measured, expected.measured, 1e-6)
+    and is_near(at.measured_sigma, expected.measured_sigma, 1e-6)
+    and at.warnings == expected.warnings
+}
+
+// These numbers, and those of the next test, were worked out apart from this program too.
+test "a saved model gives the same east, north and height at each kind of step" {
+  saved = eventful_model(has_rate: true)
+  expect is_at(saved, 17_000, Location {
+    ground: mm(1327.514586, -2246.416377, 868.586273),
+    ground_sigma: mm(2.535145, 3.585237, 7.605436),
+    measured: mm(1327.514586, -2246.416377, 868.586273),
+    measured_sigma: mm(4.011639, 5.673314, 12.034917),
+    warnings: [:outside_record, :unmeasured_equipment_change],
+  })
+
+  expect is_at(saved, 18_500, Location {
+    ground: mm(1410.217953, -2309.043219, 856.144028),
+    ground_sigma: mm(2.977857, 4.211326, 8.933572),
+    measured: mm(1418.217953, -2313.043219, 896.144028),
+    measured_sigma: mm(9.081308, 7.276010, 42.026557),
+    warnings: [:during_step],
+  })
+
+  expect is_at(saved, 18_700, Location {
+    ground: mm(1357.323013, -2287.831737, 848.622246),
+    ground_sigma: mm(70.071879, 30.333750, 15.317102),
+    measured: mm(1365.323013, -2291.831737, 888.622246),
+    measured_sigma: mm(70.140025, 30.647123, 17.905518),
+    warnings: [:during_step],
+  })
+
+  expect is_at(saved, 18_701, Location {
+    ground: mm(1357.330175, -2287.888192, 848.644773),
+    ground_sigma: mm(3.173661, 4.488235, 9.520984),
+    measured: mm(1365.330175, -2291.888192, 888.644773),
+    measured_sigma: mm(4.430366, 6.265483, 13.291097),
+    warnings: [],
+  })
+
+  expect is_at(saved, 18_900, Location {
+    ground: mm(1363.144328, -2297.247525, 839.061382),
+    ground_sigma: mm(14.397895, 22.507749, 11.255862),
+    measured: mm(1385.144328, -2323.247525, 884.061382),
+    measured_sigma: mm(14.727662, 22.930504, 14.599183),
+    warnings: [:during_step, :after_doubtful_step],
+  })
+
+  expect is_at(saved, 19_100, Location {
+    ground: mm(1376.932629, -2304.591360, 847.280318),
+    ground_sigma: mm(37.848853, 50.319692, 22.996115),
+    measured: mm(1398.932629, -2330.591360, 892.280318),
+    measured_sigma: mm(35.300193, 45.466551, 24.288530),
+    warnings: [:during_step, :after_doubtful_step],
+  })
+
+  expect is_at(saved, 19_110, Location {
+    ground: mm(1376.691447, -2304.939593, 847.422447),
+    ground_sigma: mm(37.861625, 50.338905, 23.184566),
+    measured: mm(1363.691447, -2285.939593, 912.422447),
+    measured_sigma: mm(4.698409, 6.644553, 14.095226),
+    warnings: [:after_doubtful_step],
+  })
+
+  expect is_at(saved, 25_000, Location {
+    ground: mm(1696.256287, -2545.621156, 815.059140),
+    ground_sigma: mm(37.983709, 50.522514, 24.917056),
+    measured: mm(1683.256287, -2526.621156, 880.059140),
+    measured_sigma: mm(5.567953, 7.874275, 16.703860),
+    warnings: [:outside_record, :after_doubtful_step, :unmeasured_earthquake],
+  })
+}
+
+test "a saved model with no rate gives the same coordinates, inside its record and past each end" {
+  saved = eventful_model(has_rate: false)
+  expect is_at(saved, 18_100, Location {
+    ground: mm(1402.750000, -2300.400000, 859.000000),
+    ground_sigma: mm(22.347331, 22.516776, 23.668950),
+    measured: mm(1402.750000, -2300.400000, 859.000000),
+    measured_sigma: mm(22.560213, 22.937419, 25.421629),
+    warnings: [:no_rate, :outside_record],
+  })
+
+  expect is_at(saved, 18_800, Location {
+    ground: mm(1356.438238, -2290.725217, 848.628910),
+    ground_sigma: mm(3.185729, 4.505301, 9.557186),
+    measured: mm(1364.438238, -2294.725217, 888.628910),
+    measured_sigma: mm(4.441120, 6.280692, 13.323360),
+    warnings: [:no_rate],
+  })
+
+  expect is_at(saved, 19_599, Location {
+    ground: mm(1396.227288, -2320.431936, 845.523580),
+    ground_sigma: mm(40.219303, 52.139411, 26.925810),
+    measured: mm(1383.227288, -2301.431936, 910.523580),
+    measured_sigma: mm(14.357688, 15.120182, 19.645783),
+    warnings: [:no_rate, :outside_record, :after_doubtful_step],
+  })
 }
