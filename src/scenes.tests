@@ -7,14 +7,17 @@ import ./replies { date_of }
 
 fn token_of(name: Str) -> Text { "{name}-0123456789abcdef" }
 
-pub fn with_server(scene: fn()) {
+pub fn with_server(scene: fn()) { with_saved_server([], scene) }
+
+// The server's disk starts with `files`, each a path and its bytes.
+pub fn with_saved_server(files: [(Str, [u8])], scene: fn()) {
   settings: List<Text> = [
     "STAFF_TOKENS=sam:{token_of("sam")}",
     "TECHNICIAN_TOKENS=tess:{token_of("tess")}",
     "CENTER_TOKENS=bern:{token_of("bern")},graz:{token_of("graz")}",
   ]
 
-  scenarios.run(main.main, settings: settings, scene)
+  scenarios.run(main.main, settings: settings, files: files, scene)
 }
 
 pub fn client(name: Str) -> TestClient {

@@ -1,7 +1,7 @@
 // A station's position on any date, from its model alone.
 //
 // Published coordinates depend on this code and on `trajectory.terms_at`, so neither may ever give
-// a different answer for a model that's already saved. model.tests pins some.
+// a different answer for a model that's already saved. model.tests and ../golden.tests pin some.
 import ./enu { Enu }
 import ./model { Model }
 import ./series { Day }

@@ -1,0 +1,2 @@
+
+738910053 26807 23 2 3969

@@ -1,0 +1,1 @@
+0ЃХСЫ–Ъ	Іwc*Џ@ЙR>ЇёђRъ;MХҐЄ)ћTШAК 
