@@ -29,6 +29,14 @@ data RateReply is Json { mm_per_year: Triple, sigma_mm_per_year: Triple }
 
 fn rate_reply(model: Model?) -> RateReply? {
   claim if result is not none { model is some(it) and it.last_day - it.first_day + 1 >= 913 }
+  claim if result is not none { model is some(it) and days.counted_length(it.used) >= 913 }
+
+  // Two visits get no rate unless they have nearly 913 days between them, and so on for more.
+  claim if result is not none {
+    model is some(it) and days.day_count(it.used) + 29 * (it.used.size - 1) >= 913
+  }
+
+  claim (result is none) == (model?.rate is none)
 
   rate = try model?.rate
   RateReply { mm_per_year: millimeters(rate.value), sigma_mm_per_year: millimeters(rate.sigma) }

@@ -66,6 +66,19 @@ test "a short record has a position, and no rate" {
   })
 }
 
+test "two short visits three years apart get no rate" {
+  with_server(() => {
+    add_station("ZIMM")
+    record = exact(1_300)
+    post_record("ZIMM", record[..200] + record[1_100..])
+    _ = published()
+    station = anonymous().get("/solutions/current/stations/ZIMM")
+    expect station.int_at("days.used_count") == 400 and station.json_at("rate") == "null"
+    expect station.text_at("no_rate_reason") == "record_too_short"
+    expect anonymous().get("/solutions/current/rates").json_at("stations.0.rate") == "null"
+  })
+}
+
 test "a solution lists the days that it used from every center, and why it left others out" {
   with_server(() => {
     add_station("ZIMM")

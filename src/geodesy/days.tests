@@ -17,4 +17,5 @@ test "a stray day or a long outage doesn't make a record long" {
   expect not is_long_enough_for_rate([0] + span(5_000, 800))
   expect not is_long_enough_for_rate(span(0, 200) + span(3_000, 200))
   expect is_long_enough_for_rate(span(0, 442) + span(3_000, 442))
+  expect not is_long_enough_for_rate(span(0, 442) + span(3_000, 441))
 }

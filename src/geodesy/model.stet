@@ -39,6 +39,9 @@ pub type Model {
   // No rate comes from a record of under two and a half years.
   claim if @rate is not none { @last_day - @first_day + 1 >= 913 }
 
+  // Nor does one come from a few short visits, however far apart they are.
+  claim if @rate is not none { days.counts_for_rate(@used) }
+
   // No step at an equipment change is put down to an earthquake.
   // allow(slow-guard): only the store reads a Model, and a station has tens of steps and events.
   claim every step in @steps {
@@ -58,6 +61,11 @@ pub fn Model.new(found: Analysis, marks: [Mark], noise: Noise) -> Model {
   // It lists the days of the samples that were fitted, and no others.
   claim every day: Day { days.lists(result.used, day) == found.days().has(day) }
   claim found.days().has(result.first_day) and found.days().has(result.last_day)
+  claim days.day_count(result.used) == found.days().size
+
+  // A rate is withheld only from a record that's too short, or tangled with the seasons.
+  claim (result.rate is not none)
+    == (days.counted_length(result.used) >= 913 and found.fit.rate_inflation() <= 2.0)
 
   used = found.days()
   errors = Propagation(found.segments, found.fit, noise)
