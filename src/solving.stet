@@ -27,7 +27,9 @@ pub fn add_worker(edit router: http.Router<Text>) {
   router.background(() => Queue {}.run(database, :exact, job => run(job.value), finish, options))
 }
 
-data Inputs { events_version: Int, records: List<Record>, centers: List<List<Text>> }
+type Inputs { events_version: Int, records: List<Record>, centers: List<List<Text>> }
+  claim every record in @records { series.is_in_order(record.samples) }
+
 data Computed { events_version: Int, results: List<(Text, StationResult)> }
 
 // A national network's results are too large for one change.

@@ -11,7 +11,9 @@ const min_shared_days = 10
 // the one with the most days comes first, and each of the others is shifted to agree with those
 // before it. A day's position is their median.
 pub fn combine(records: [CenterRecord]) -> List<Sample> {
-  if records is [only] { return copy only.samples }
+  claim series.is_in_order(result)
+
+  if records is [only] { return only.samples.sorted_by(it => it.day) }
   var by_day = Map<Day, List<Enu>>()
   var waiting = records.sorted_by(it => (-it.samples.size, it.center[..]))
   while not waiting.is_empty() {

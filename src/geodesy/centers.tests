@@ -46,3 +46,9 @@ test "a center that shares too few days is taken as it is" {
   )
   expect combine([]).is_empty()
 }
+
+test "a record comes out in order of day, however it came in" {
+  all = exact(30)
+  expect is_same(combine([from("a", all.reversed())]), all)
+  expect is_same(combine([from("a", all.reversed()), from("b", all)]), all)
+}

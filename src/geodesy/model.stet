@@ -52,27 +52,54 @@ pub type Model {
     }
   }
 
+  // Every event with used days on both sides has a step.
+  // allow(slow-guard): as above.
+  claim every mark in @marks {
+    if @first_day < mark.day <= @last_day {
+      any step in @steps { step.before < mark.day <= step.after }
+    }
+  }
+
 pub Model is store.Row
 
 pub fn Model.new(found: Analysis, marks: [Mark], noise: Noise) -> Model {
   require not found.segments.is_empty()
+  proved require series.are_in_order(found.segments)
+
+  // No level was fitted across an event, which would have put that event's step into the rate.
+  proved require every mark in marks { series.is_cut_at(found.segments, mark.day) }
+  proved require identical(found.fit, trajectory.fit(found.segments))
+
+  claim identical(result.curve, found.fit.curve)
+  claim if result.rate is some(rate) { identical(rate.value, found.fit.curve[0]) }
   claim result.marks == marks
 
   // It lists the days of the samples that were fitted, and no others.
   claim every day: Day { days.lists(result.used, day) == found.days().has(day) }
   claim found.days().has(result.first_day) and found.days().has(result.last_day)
+  claim every day in found.days() { result.first_day <= day <= result.last_day }
   claim days.day_count(result.used) == found.days().size
 
   // A rate is withheld only from a record that's too short, or tangled with the seasons.
   claim (result.rate is not none)
     == (days.counted_length(result.used) >= 913 and found.fit.rate_inflation() <= 2.0)
 
+  proof series.joined_in_order(found.segments)
   used = found.days()
   errors = Propagation(found.segments, found.fit, noise)
   curve_spreads = errors.curve_spreads()
   no_rate_reason = why_no_rate(used, found.fit.rate_inflation())
   rate = Rate { value: found.fit.curve[0], sigma: curve_spreads[0].variance.each(it => it.sqrt()) }
   all_steps = measure_steps(found, marks, errors)
+  prove every mark in marks {
+    if used[0] < mark.day <= used[used.size - 1] {
+      any step in all_steps { step.before < mark.day <= step.after }
+    }
+  } by {
+    k = series.segment_before(found.segments, mark.day)
+    prove all_steps[k].before < mark.day <= all_steps[k].after
+  }
+
   Model {
     first_day: used[0],
     last_day: used[used.size - 1],
@@ -96,6 +123,14 @@ fn why_no_rate(used: [Day], rate_inflation: F64) -> NoRate? {
 fn measure_steps(found: Analysis, marks: [Mark], errors: Propagation) -> List<Step> {
   claim every step in result {
     if steps.has_equipment_change(marks, step.before, step.after) { step.cause is not :earthquake }
+  }
+
+  // There's one from each segment to the next, whose size is the difference of their levels.
+  claim result.size == max(found.segments.size - 1, 0)
+  claim every k, step in result {
+    step.before == found.segments[k].last()?.day
+      and step.after == found.segments[k + 1].first()?.day
+      and identical(step.size, found.fit.levels[k + 1].minus(found.fit.levels[k]))
   }
 
   var measured = List<Step>()

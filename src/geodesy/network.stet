@@ -24,6 +24,12 @@ pub data Solved {
 
 // Returns one for each record.
 pub fn solve(records: [Record]) -> List<Solved> {
+  proved require every record in records { series.is_in_order(record.samples) }
+  claim result.size == records.size
+  claim every s, solved in result {
+    if solved.model is some(model) { model.marks == records[s].marks }
+  }
+
   usable = records.map(record => without_event_days(record))
   first = List.filled_by(records.size, s => analysis.analyze(usable[s], event_days_of(records[s])))
   filtered = wobble.remove(usable, first)
@@ -54,6 +60,9 @@ fn without_event_days(record: Record) -> List<Sample> {
 }
 
 fn solve_station(record: Record, unfiltered: Analysis, filtered: [Sample]) -> Solved {
+  proved require series.is_in_order(filtered)
+  claim if result.model is some(model) { model.marks == record.marks }
+
   found = analysis.analyze(filtered, event_days_of(record))
   raw = noise.measure(unfiltered.fit.flatten(unfiltered.segments))
   own = noise.measure(found.fit.flatten(found.segments))

@@ -34,6 +34,13 @@ test "an antenna step of any size, on any day, changes no station's rate" (
   for s, solved in solve(records) { expect is_near(rate_of(solved), rate_of(without[s]), 1e-4) }
 }
 
+test "a change gets a step if a used day is on each side, even one that moved nothing" {
+  record_with_gap = exact(1_000).filter(it => not (500 <= it.day - start < 600))
+  changes = [-5, 0, 2, 300, 301, 510, 590, 998, 1_000].map(at => antenna(at))
+  expect model_of(record_with_gap, changes).steps.map(it => (it.before - start, it.after - start))
+    == [(1, 3), (299, 302), (499, 600), (997, 999)]
+}
+
 test "a rate takes two and a half years of days that were used" {
   expect model_of(exact(913)).rate is not none and model_of(exact(913)).amplitudes() is not none
   expect model_of(exact(912)).rate is none and model_of(exact(912)).amplitudes() is none

@@ -1,7 +1,7 @@
 // Finds days whose position is far from those around it.
 import ./enu { Enu }
 import ./noise
-import ./series { Sample, Segment }
+import ./series { Day, Sample, Segment }
 
 // The median of seven days follows a step, and ignores up to three bad days in a row.
 const neighborhood = 7
@@ -10,12 +10,25 @@ const limit_in_sigmas = 5.0
 // Returns the segments without their outliers, and without any segment that had nothing else.
 // `flat` has the same days as `segments`, and its positions are the ones that are judged.
 pub fn remove(segments: [Segment], flat: [Segment]) -> List<Segment> {
+  claim if series.are_in_order(segments) { series.are_in_order(result) }
+  claim every cut: Day {
+    if series.is_cut_at(segments, cut) { series.is_cut_at(result, cut) }
+  }
+
   variance = noise.daily_variance(flat)
   var cleaned = List<Segment>()
   for k, segment in segments {
+    invariant if series.are_in_order(segments) { series.are_in_order(cleaned) }
+    invariant every part in cleaned {
+      any j in 0..k { is_part_of(part, segments[j]) }
+    }
+
     factors = noise.local_factors(flat[k], variance)
     var kept = List<Sample>()
     for i, sample in segment {
+      invariant is_part_of(kept, segment[..i])
+      invariant if series.is_in_order(segment) { series.is_in_order(kept) }
+
       limit =
         variance.pair(factors[i], (usual, factor) => limit_in_sigmas * (usual * factor).sqrt())
       if not is_outlier(flat[k], i, limit) { kept.push(sample) }
@@ -25,6 +38,12 @@ pub fn remove(segments: [Segment], flat: [Segment]) -> List<Segment> {
   }
 
   cleaned
+}
+
+spec fn is_part_of(part: [Sample], whole: [Sample]) -> Bool {
+  every sample in part {
+    any other in whole { other.day == sample.day }
+  }
 }
 
 fn is_outlier(segment: Segment, at: Int, limit: Enu) -> Bool {

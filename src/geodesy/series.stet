@@ -9,10 +9,87 @@ pub data Sample { day: Day, position: Enu }
 // A run of samples with no step inside it. It's never empty.
 pub type Segment = List<Sample>
 
+pub spec fn is_in_order(samples: [Sample]) -> Bool {
+  every j in 0..samples.size {
+    every i in 0..j { samples[i].day <= samples[j].day }
+  }
+}
+
+// None is empty, and the days are in order from the first segment to the last.
+pub spec fn are_in_order(segments: [Segment]) -> Bool {
+  every k, segment in segments {
+    segment.size > 0 and is_in_order(segment) and every j in 0..k {
+      every earlier in segments[j] {
+        every later in segment { earlier.day <= later.day }
+      }
+    }
+  }
+}
+
+// No segment has days on both sides of `cut`, so no level is fitted across it.
+pub spec fn is_cut_at(segments: [Segment], cut: Day) -> Bool {
+  every segment in segments {
+    (every sample in segment { sample.day < cut }) or every sample in segment { cut <= sample.day }
+  }
+}
+
+// The index of the first segment whose successor begins on or after `cut`, or else of the last one.
+pub spec fn segment_before(segments: [Segment], cut: Day) -> Int {
+  require segments.size > 0 and every segment in segments { segment.size > 0 }
+  claim 0 <= result < segments.size
+  claim result == 0 or segments[result][0].day < cut
+  claim result == segments.size - 1 or cut <= segments[result + 1][0].day
+
+  if segments.size == 1 or cut <= segments[1][0].day { return 0 }
+  1 + segment_before(segments[1..], cut)
+}
+
+pub proof fn joined_in_order(segments: [Segment]) {
+  require are_in_order(segments)
+  claim is_in_order(segments.flat_map(segment => segment))
+  claim if segments.last() is some(last) {
+    joined = segments.flat_map(segment => segment)
+    joined.first()?.day == segments[0].first()?.day and joined.last()?.day == last.last()?.day
+  }
+
+  if segments.size > 0 { joined_in_order(segments[..segments.size - 1]) }
+}
+
 // Starts a new segment at each cut. Cuts with no sample between them make a single step.
 pub fn split(samples: [Sample], cuts: [Day]) -> List<Segment> {
+  claim if is_in_order(samples) {
+    are_in_order(result) and every cut in cuts { is_cut_at(result, cut) }
+  }
+
+  rising = cuts.sorted()
   var segments = List<Segment>(), start = 0
-  for cut in cuts.sorted() {
+  for done, cut in rising {
+    invariant 0 <= start <= samples.size
+    invariant if is_in_order(samples) { are_in_order(segments) }
+    invariant if is_in_order(samples) {
+      every other in rising { is_cut_at(segments, other) }
+    }
+
+    invariant if is_in_order(samples) {
+      every other in rising[..done] {
+        every i in start..samples.size { other <= samples[i].day }
+      }
+    }
+
+    invariant if is_in_order(samples) {
+      every other in rising[done..] {
+        every i in 0..start { samples[i].day < other }
+      }
+    }
+
+    invariant if is_in_order(samples) {
+      every segment in segments {
+        every sample in segment {
+          every i in start..samples.size { sample.day <= samples[i].day }
+        }
+      }
+    }
+
     end = samples.partition_point(sample => sample.day < cut)
     if end > start { segments.push(copy samples[start..end]) }
     start = end

@@ -60,7 +60,7 @@ pub spec fn has_earthquake(marks: [Mark], before: Day, after: Day) -> Bool {
 
 // Describes the step between two days that were used, with every event that falls between them.
 pub fn between(marks: [Mark], before: Day, after: Day, size: Enu, sigma: Enu) -> Step {
-  claim result.before == before and result.after == after
+  claim result.before == before and result.after == after and identical(result.size, size)
   claim (result.cause is :earthquake)
     == (has_earthquake(marks, before, after) and not has_equipment_change(marks, before, after))
 

@@ -9,6 +9,11 @@ const min_other_stations = 3
 // Takes from each sample the median of the other stations' residuals on that day. Leaving out its
 // own keeps a station's noise from being hidden. `analyses` has one for each of `records`.
 pub fn remove(records: [List<Sample>], analyses: [Analysis]) -> List<List<Sample>> {
+  // It changes positions, and no days.
+  claim result.size == records.size and every s, record in records {
+    result[s].size == record.size and every i, sample in record { result[s][i].day == sample.day }
+  }
+
   residuals = List.filled_by(records.size, s => residuals_of(records[s], analyses[s]))
   var by_day = Map<Day, Ranks>()
   for s, record in records {
