@@ -103,20 +103,17 @@ fn solve(inputs: Inputs) -> Computed {
   Computed { events_version: inputs.events_version, results }
 }
 
-// It's false once the solution has been deleted, which staff may do at any time.
-fn is_computing(state: State, id: Str) -> Bool { state.solutions.get(id)?.status == :computing }
-
 fn clear(edit state: State, id: Str) {
-  if is_computing(state, id) { _ = state.results.remove_range(:under(id)) }
+  if state.is_computing(id) { _ = state.results.remove_range(:under(id)) }
 }
 
 fn save(edit state: State, id: Str, batch: [(Text, StationResult)]) {
-  if not is_computing(state, id) { return }
+  if not state.is_computing(id) { return }
   for (code, station) in batch { state.results.put((id, code), station) }
 }
 
 fn finish(edit state: State, edit _tx: Tx, id: Text, events_version: Int?) {
-  if not is_computing(state, id) { return }
+  if not state.is_computing(id) { return }
   _ = state.solutions.update(id, solution => {
     if events_version is some(version) {
       solution.status = :draft

@@ -52,6 +52,9 @@ pub const database = saved_state.Database<State>.new()
 
 fn State.is_published(self, id: Str) -> Bool { @solutions.get(id)?.status == :published }
 
+// It's false once the solution has been deleted, which staff may do at any time.
+pub fn State.is_computing(self, id: Str) -> Bool { @solutions.get(id)?.status == :computing }
+
 pub State is saved_state.Stored {
   keeps_jobs = true
 
@@ -63,7 +66,7 @@ pub State is saved_state.Stored {
 
   fn rules(before: State, after: State, edit tx: Tx) {
     // A new table won't compile until it's listed here.
-    State { stations, positions, events, solutions, results, events_version: _, current: _ } = after
+    State { stations, positions, events, solutions, results, events_version, current: _ } = after
 
     by_staff = stations.all_changes(before.stations, (_, _, _) => tx.role == access.staff_role)
     tx.guard_rule("only staff change stations", by_staff)
@@ -85,9 +88,30 @@ pub State is saved_state.Stored {
     kept_final = tx.keeps_rule("a published solution never changes", is_final)
     proved require kept_final
 
+    // The count never comes back to a stamp, so a draft whose stamp matches has missed nothing.
+    is_counted = events_version > before.events_version
+      or (events_version == before.events_version
+        and events.all_changes(before.events, (_, _, _) => false)
+        and stations.all_changes(before.stations, (_, was, new) => was is none or was == new))
+    kept_counted = tx.keeps_rule("every change to an event or a station is counted", is_counted)
+    proved require kept_counted
+
+    // Otherwise a stamp could be paired with results that it wasn't made for.
+    is_sealed = solutions.all_changes(before.solutions, (_, was, new) => {
+      was?.status != :draft
+        or new is none
+        or (new?.status is some(:draft | :published) and new?.events_version == was?.events_version)
+    })
+      and results.all_changes(before.results, ((id, _), _, row) => {
+        after.is_computing(id) or (row is none and not solutions.has(id))
+      })
+
+    kept_sealed = tx.keeps_rule("a draft keeps its stamp and its results", is_sealed)
+    proved require kept_sealed
+
     // A stale draft could count the step at a newly recorded antenna change as steady motion.
-    is_fresh = solutions.all_changes(before.solutions, (_, _, new) => {
-      new?.status != :published or new?.events_version == before.events_version
+    is_fresh = solutions.all_changes(before.solutions, (_, was, new) => {
+      new?.status != :published or (was?.status == :draft and new?.events_version == events_version)
     })
 
     kept_fresh = tx.keeps_rule("only a draft that has every event is published", is_fresh)
