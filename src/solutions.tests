@@ -1,3 +1,4 @@
+import sim
 import tasks
 import server/scenarios { Reply, anonymous, becomes_true }
 import ./geodesy/synthetic { exact, start }
@@ -82,6 +83,27 @@ test "when a draft is published and deleted at once, only one succeeds" {
     }))
 
     expect statuses == [200, 409] or statuses == [404, 204]
+  })
+}
+
+fn lists_a_step(id: Str) -> Bool {
+  staff().get("/solutions/{id}/stations/ZIMM").int_at("steps.size") == 1
+}
+
+test "a change that's recorded during a computation is in the draft, or else stops it" {
+  with_one_station(() => {
+    replies = simulate(only: [], () => tasks.map_index(2, i => {
+      if i == 0 {
+        return staff().post("/solutions", `{"title":"Test"}`).text_at("id")
+      }
+
+      scenarios.wait(Duration.from_ms(Sim.below(20)))
+      change_antenna("ZIMM", start + 10)
+    }))
+
+    id = replies[0]
+    expect becomes_true(1m, () => status_of(id) == "draft")
+    expect try_to_publish(id).status() == if lists_a_step(id) { 200 } else { 409 }
   })
 }
 

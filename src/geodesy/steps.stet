@@ -7,6 +7,27 @@ import ./series { Day }
 // A recorded event, as it bears on one station.
 pub data Mark { id: Text, day: Day, is_equipment: Bool }
 
+pub spec fn is_mark_of(mark: Mark, id: Str, recorded: Event) -> Bool {
+  mark.id == id
+    and mark.day == recorded.date.day_number()
+    and mark.is_equipment == (recorded.kind is :equipment_change(_))
+}
+
+// The marks have each of the station's equipment changes, and nothing that isn't in `events`.
+pub spec fn are_marks_of(marks: [Mark], events: [(Text, Event)], code: Str) -> Bool {
+  (every (id, recorded) in events {
+    if recorded.kind is :equipment_change(change) and change.station == code {
+      any mark in marks { is_mark_of(mark, id, recorded) }
+    }
+  })
+    and every mark in marks {
+      any (id, recorded) in events {
+        is_mark_of(mark, id, recorded)
+          and if recorded.kind is :equipment_change(change) { change.station == code }
+      }
+    }
+}
+
 pub fn marks_for(events: [(Text, Event)], code: Str, place: Place) -> List<Mark> {
   // None of the station's equipment changes is missed, or taken for an earthquake.
   claim every (_, recorded) in events {
@@ -14,6 +35,8 @@ pub fn marks_for(events: [(Text, Event)], code: Str, place: Place) -> List<Mark>
       any mark in result { mark.is_equipment and mark.day == recorded.date.day_number() }
     }
   }
+
+  claim are_marks_of(result, events, code)
 
   var marks = List<Mark>()
   for (id, recorded) in events {
