@@ -31,6 +31,8 @@ pub data StepReply is Json {
 
 pub fn step_reply(step: Step) -> StepReply {
   claim result.is_ground_movement == (step.cause is :earthquake)
+  claim result.last_day_before.day_number() == step.before
+  claim result.first_day_after.day_number() == step.after
 
   StepReply {
     date: date_of(step.day),

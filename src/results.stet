@@ -12,6 +12,7 @@ import ./geodesy/model { Model, NoRate }
 import ./replies { StepReply, Triple, date_of, meters, millimeters }
 import ./solutions
 import ./state { State, StationResult, database }
+import ./geodesy/steps
 
 pub fn add_routes(edit router: http.Router<Text>) {
   router.read("GET /solutions/:id/rates", list_rates)
@@ -19,8 +20,16 @@ pub fn add_routes(edit router: http.Router<Text>) {
   router.read("GET /solutions/:id/stations/:code/position", show_position)
 }
 
-fn find_result(state: State, reader: Reader, id: Str, code: Str) -> (Text, StationResult) {
-  real_id = solutions.find_computed(state, reader.caller?.role, id)
+fn find_result(state: State, role: Int?, id: Str, code: Str) -> (Text, StationResult) {
+  // Anyone who names a published solution gets its stored result, whatever else the State holds.
+  claim if id != "current" and state.is_published(id) {
+    match state.results.row((id, code)) {
+      some(stored) => succeeds and result.0 == id and identical(result.1, stored)
+      none => fails
+    }
+  }
+
+  real_id = solutions.find_computed(state, role, id)
   station = error.found(state.results.get((real_id, code)))
   (real_id, station)
 }
@@ -63,7 +72,15 @@ fn list_rates(reader: Reader, request: Request, id: Str) -> RatesReply {
 
 data Period is Json { from: Date, through: Date }
 
+spec fn are_dates_of(listed: [Period], runs: [Run]) -> Bool {
+  listed.size == runs.size and every i, run in runs {
+    listed[i].from.day_number() == run.from and listed[i].through.day_number() == run.through
+  }
+}
+
 fn periods(runs: [Run]) -> List<Period> {
+  claim are_dates_of(result, runs)
+
   runs.map(run => Period { from: date_of(run.from), through: date_of(run.through) })
 }
 
@@ -93,32 +110,63 @@ StationReply is Json { writes_null = true }
 
 fn show_station(reader: Reader, request: Request, id: Str, code: Str) -> StationReply {
   database.read(request, state => {
-    (solution, StationResult { centers, solved }) = find_result(state, reader, id, code)
-    used = solved.model?.used else []
-    StationReply {
-      solution,
-      station: code,
-      centers,
-      rate: rate_reply(solved.model),
-      no_rate_reason: if solved.model is some(model) {
-        model.no_rate_reason
-      } else {
-        :record_too_short
-      },
-      seasons: solved.model?.amplitudes().map(((yearly, half_yearly)) => {
-        SeasonsReply { yearly_mm: millimeters(yearly), half_yearly_mm: millimeters(half_yearly) }
-      }),
-      steps: (solved.model?.steps else []).map(step => replies.step_reply(step)),
-      raw_scatter_mm: millimeters(solved.raw_scatter),
-      scatter_mm: millimeters(solved.scatter),
-      days: DaysReply {
-        used_count: used.sum(run => run.through - run.from + 1),
-        used: periods(used),
-        event_days: periods(solved.event_days),
-        outliers: periods(solved.outliers),
-      },
-    }
+    (solution, station) = find_result(state, reader.caller?.role, id, code)
+    station_reply(solution, code, station)
   })
+}
+
+fn station_reply(solution: Str, code: Str, station: StationResult) -> StationReply {
+  claim if station.solved.model is some(model) {
+    are_dates_of(result.days.used, model.used)
+      and result.days.used_count == days.day_count(model.used)
+  } else {
+    result.days.used.is_empty() and result.days.used_count == 0
+  }
+
+  claim are_dates_of(result.days.event_days, station.solved.event_days)
+  claim are_dates_of(result.days.outliers, station.solved.outliers)
+
+  // The days that the reply lists are enough for the rate that it gives.
+  claim if result.rate is not none {
+    result.days.used_count + 29 * (result.days.used.size - 1) >= 913
+  }
+
+  // No step that it calls ground movement spans an equipment change.
+  claim every step in result.steps {
+    if step.is_ground_movement and station.solved.model is some(model) {
+      not steps.has_equipment_change(
+        model.marks,
+        step.last_day_before.day_number(),
+        step.first_day_after.day_number(),
+      )
+    }
+  }
+
+  StationResult { centers, solved } = station
+  used = solved.model?.used else []
+  StationReply {
+    solution,
+    station: code,
+    centers,
+    rate: rate_reply(solved.model),
+    no_rate_reason: if solved.model is some(model) {
+      model.no_rate_reason
+    } else {
+      :record_too_short
+    },
+    seasons: solved.model?.amplitudes().map(((yearly, half_yearly)) => {
+      SeasonsReply { yearly_mm: millimeters(yearly), half_yearly_mm: millimeters(half_yearly) }
+    }),
+    steps: (solved.model?.steps else []).map(step => replies.step_reply(step)),
+    raw_scatter_mm: millimeters(solved.raw_scatter),
+    scatter_mm: millimeters(solved.scatter),
+    days: DaysReply {
+      used_count: used.sum(run => run.through - run.from + 1),
+      used: periods(used),
+      event_days: periods(solved.event_days),
+      outliers: periods(solved.outliers),
+    },
+  }
 }
 
 data Wanted is http.Query { date: Date }
@@ -140,21 +188,34 @@ fn show_position(
   code: Str,
   wanted: Wanted,
 ) -> PositionReply {
-  database.read(request, state => {
-    (solution, station) = find_result(state, reader, id, code)
-    model = station.solved.model
-      else fail error.conflict("none of this station's days could be used", code: "no_usable_days")
-    at = locate.locate(model, wanted.date.day_number())
-    PositionReply {
-      solution,
-      station: code,
-      date: wanted.date,
-      ground: Estimate { position_m: meters(at.ground), sigma_mm: millimeters(at.ground_sigma) },
-      measured: Estimate {
-        position_m: meters(at.measured),
-        sigma_mm: millimeters(at.measured_sigma),
-      },
-      warnings: at.warnings,
-    }
-  })
+  database.read(request, state => position_in(state, reader.caller?.role, id, code, wanted.date))
+}
+
+fn position_in(state: State, role: Int?, id: Str, code: Str, date: Date) -> PositionReply {
+  // A published position is never refused, and depends only on the stored model and the date.
+  claim if id != "current"
+      and state.is_published(id)
+      and state.results.row((id, code))?.solved.model is some(model) {
+    succeeds and identical(result, position_reply(id, code, model, date))
+  }
+
+  (solution, station) = find_result(state, role, id, code)
+  model = station.solved.model
+    else fail error.conflict("none of this station's days could be used", code: "no_usable_days")
+  position_reply(solution, code, model, date)
+}
+
+fn position_reply(solution: Str, code: Str, model: Model, date: Date) -> PositionReply {
+  at = locate.locate(model, date.day_number())
+  PositionReply {
+    solution,
+    station: code,
+    date,
+    ground: Estimate { position_m: meters(at.ground), sigma_mm: millimeters(at.ground_sigma) },
+    measured: Estimate {
+      position_m: meters(at.measured),
+      sigma_mm: millimeters(at.measured_sigma),
+    },
+    warnings: at.warnings,
+  }
 }

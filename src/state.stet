@@ -50,7 +50,7 @@ pub State is store.Tables
 
 pub const database = saved_state.Database<State>.new()
 
-fn State.is_published(self, id: Str) -> Bool { @solutions.get(id)?.status == :published }
+pub fn State.is_published(self, id: Str) -> Bool { @solutions.get(id)?.status == :published }
 
 // It's false once the solution has been deleted, which staff may do at any time.
 pub fn State.is_computing(self, id: Str) -> Bool { @solutions.get(id)?.status == :computing }
