@@ -13,6 +13,7 @@ pub data Analysis {
 // Every event gets a step, whether or not one shows.
 pub fn analyze(samples: [Sample], event_days: [Day]) -> Analysis {
   claim identical(result.fit, trajectory.fit(result.segments))
+  claim every day in result.days() { series.has_day(samples, day) }
   claim if series.is_in_order(samples) {
     series.are_in_order(result.segments)
       and every day in event_days { series.is_cut_at(result.segments, day) }

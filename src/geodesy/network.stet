@@ -22,10 +22,31 @@ pub data Solved {
   comparison: Comparison? = none,  // None if it has no rate, or too few neighbors with one.
 }
 
+spec fn is_event_day(record: Record, day: Day) -> Bool {
+  any mark in record.marks { mark.day == day }
+}
+
+spec fn Solved.uses(self, day: Day) -> Bool {
+  @model is some(model) and days.lists(model.used, day)
+}
+
+// Each of the record's days is used or left out for one reason, and no other day is listed.
+spec fn Solved.accounts_for(self, record: Record) -> Bool {
+  opaque
+
+  every day: Day {
+    (is_posted, has_event) = (series.has_day(record.samples, day), is_event_day(record, day))
+    days.lists(@event_days, day) == (is_posted and has_event)
+      and (@uses(day) or days.lists(@outliers, day)) == (is_posted and not has_event)
+      and not (@uses(day) and days.lists(@outliers, day))
+  }
+}
+
 // Returns one for each record.
 pub fn solve(records: [Record]) -> List<Solved> {
   proved require every record in records { series.is_in_order(record.samples) }
   claim result.size == records.size
+  claim every s, solved in result { solved.accounts_for(records[s]) }
   claim every s, solved in result {
     if solved.model is some(model) { model.marks == records[s].marks }
   }
@@ -55,12 +76,22 @@ fn event_days_of(record: Record) -> List<Day> { record.marks.map(mark => mark.da
 
 // The position on an event's own day is a blend of those before and after.
 fn without_event_days(record: Record) -> List<Sample> {
+  claim if series.is_in_order(record.samples) { series.is_in_order(result) }
+  claim every sample in result {
+    series.has_day(record.samples, sample.day) and not is_event_day(record, sample.day)
+  }
+
   event_days = Set.of(event_days_of(record))
   record.samples.filter(sample => not event_days.has(sample.day))
 }
 
 fn solve_station(record: Record, unfiltered: Analysis, filtered: [Sample]) -> Solved {
   proved require series.is_in_order(filtered)
+  proved require every sample in filtered {
+    series.has_day(record.samples, sample.day) and not is_event_day(record, sample.day)
+  }
+
+  claim result.accounts_for(record)
   claim if result.model is some(model) { model.marks == record.marks }
 
   found = analysis.analyze(filtered, event_days_of(record))
@@ -74,15 +105,40 @@ fn solve_station(record: Record, unfiltered: Analysis, filtered: [Sample]) -> So
     flicker: raw.flicker.pair(own.flicker, (a, b) => max(a, b)),
   }
 
-  (used, event_days) = (Set.of(found.days()), Set.of(event_days_of(record)))
-  unused = record.samples.map(sample => sample.day).filter(day => not used.has(day))
+  used = found.days()
+  prove every day in used {
+    series.has_day(record.samples, day) and not is_event_day(record, day)
+  }
+
+  (event_days, outliers) = left_out(record, used)
   Solved {
     model: if found.segments.is_empty() { none } else { Model(found, record.marks, worst) },
-    event_days: days.to_runs(unused.filter(day => event_days.has(day))),
-    outliers: days.to_runs(unused.filter(day => not event_days.has(day))),
+    event_days,
+    outliers,
     raw_scatter: scatter_of(raw),
     scatter: scatter_of(own),
   }
+}
+
+// Returns the record's days that weren't used: those of events, and then the rest.
+fn left_out(record: Record, used: [Day]) -> (List<Run>, List<Run>) {
+  claim every day: Day {
+    is_unused = series.has_day(record.samples, day) and not used.has(day)
+    days.lists(result.0, day) == (is_unused and is_event_day(record, day))
+      and days.lists(result.1, day) == (is_unused and not is_event_day(record, day))
+  }
+
+  (used_days, event_days) = (Set.of(used), Set.of(event_days_of(record)))
+  unused = record.samples.map(sample => sample.day).filter(day => not used_days.has(day))
+  prove every day: Day { event_days.has(day) == is_event_day(record, day) }
+  prove every day: Day {
+    unused.has(day) == (series.has_day(record.samples, day) and not used.has(day))
+  }
+
+  (
+    days.to_runs(unused.filter(day => event_days.has(day))),
+    days.to_runs(unused.filter(day => not event_days.has(day))),
+  )
 }
 
 fn scatter_of(measured: Noise) -> Enu {

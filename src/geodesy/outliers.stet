@@ -10,6 +10,10 @@ const limit_in_sigmas = 5.0
 // Returns the segments without their outliers, and without any segment that had nothing else.
 // `flat` has the same days as `segments`, and its positions are the ones that are judged.
 pub fn remove(segments: [Segment], flat: [Segment]) -> List<Segment> {
+  claim every part in result {
+    any segment in segments { series.is_part_of(part, segment) }
+  }
+
   claim if series.are_in_order(segments) { series.are_in_order(result) }
   claim every cut: Day {
     if series.is_cut_at(segments, cut) { series.is_cut_at(result, cut) }
@@ -20,13 +24,13 @@ pub fn remove(segments: [Segment], flat: [Segment]) -> List<Segment> {
   for k, segment in segments {
     invariant if series.are_in_order(segments) { series.are_in_order(cleaned) }
     invariant every part in cleaned {
-      any j in 0..k { is_part_of(part, segments[j]) }
+      any j in 0..k { series.is_part_of(part, segments[j]) }
     }
 
     factors = noise.local_factors(flat[k], variance)
     var kept = List<Sample>()
     for i, sample in segment {
-      invariant is_part_of(kept, segment[..i])
+      invariant series.is_part_of(kept, segment[..i])
       invariant if series.is_in_order(segment) { series.is_in_order(kept) }
 
       limit =
@@ -38,12 +42,6 @@ pub fn remove(segments: [Segment], flat: [Segment]) -> List<Segment> {
   }
 
   cleaned
-}
-
-spec fn is_part_of(part: [Sample], whole: [Sample]) -> Bool {
-  every sample in part {
-    any other in whole { other.day == sample.day }
-  }
 }
 
 fn is_outlier(segment: Segment, at: Int, limit: Enu) -> Bool {

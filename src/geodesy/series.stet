@@ -26,6 +26,14 @@ pub spec fn are_in_order(segments: [Segment]) -> Bool {
   }
 }
 
+pub spec fn has_day(samples: [Sample], day: Day) -> Bool {
+  any sample in samples { sample.day == day }
+}
+
+pub spec fn is_part_of(part: [Sample], whole: [Sample]) -> Bool {
+  every sample in part { has_day(whole, sample.day) }
+}
+
 // No segment has days on both sides of `cut`, so no level is fitted across it.
 pub spec fn is_cut_at(segments: [Segment], cut: Day) -> Bool {
   every segment in segments {
@@ -57,6 +65,7 @@ pub proof fn joined_in_order(segments: [Segment]) {
 
 // Starts a new segment at each cut. Cuts with no sample between them make a single step.
 pub fn split(samples: [Sample], cuts: [Day]) -> List<Segment> {
+  claim every segment in result { is_part_of(segment, samples) }
   claim if is_in_order(samples) {
     are_in_order(result) and every cut in cuts { is_cut_at(result, cut) }
   }
