@@ -71,6 +71,24 @@ pub fn locate(model: Model, day: Day) -> Location {
     smooth_position(model, day).plus(steps.total(ground_steps(model, day))),
   )
 
+  // Nothing that the position leaves out goes without a warning.
+  claim result.warnings.has(:no_rate) == (model.rate is none)
+  claim result.warnings.has(:outside_record) == not (model.first_day <= day <= model.last_day)
+  claim every step in model.steps {
+    (if step.unsure_from <= day <= step.unsure_through { result.warnings.has(:during_step) })
+      and if step.day <= day and step.cause is not :earthquake | :equipment {
+        result.warnings.has(:after_doubtful_step)
+      }
+  }
+
+  claim every mark in model.marks {
+    if model.last_day < mark.day <= day or day <= mark.day < model.first_day {
+      result.warnings.has(
+        if mark.is_equipment { :unmeasured_equipment_change } else { :unmeasured_earthquake }
+      )
+    }
+  }
+
   passed = model.steps.filter(step => step.day <= day)
   smooth = smooth_position(model, day)
   (ground_variance, measured_variance) = variances(model, day, passed.size)

@@ -84,6 +84,41 @@ test "records of any length give the ground within two sigmas about 19 times in 
   }
 }
 
+fn is_covered(estimate: Enu, sigma: Enu, real: Enu) -> [Bool; 3] {
+  [
+    (estimate.east - real.east).abs() <= 2.0 * sigma.east,
+    (estimate.north - real.north).abs() <= 2.0 * sigma.north,
+    (estimate.height - real.height).abs() <= 2.0 * sigma.height,
+  ]
+}
+
+// Each record has a new antenna in the middle of its outage.
+test "both positions are as well covered on every axis, in an outage and far outside the record" {
+  lift = mm(9.0, -6.0, 40.0)
+  (outage_from, outage_until) = each((3, 1_097), (60, 1_000), (480, 620))
+  var covered = List.filled(5, [0; 6])
+  for seed in 0..100 {
+    samples = shifted(noisy(exact(1_100), seed), lift, 550)
+      .filter(it => not (outage_from <= it.day - start < outage_until))
+    found = model_of(samples, [antenna(550)])
+    for d, offset in [-2_000, 500, 600, 1_099, 4_000] {
+      (at, real) = (locate(found, start + offset), truth(start + offset))
+      ground = is_covered(at.ground, at.ground_sigma, real)
+      measured = is_covered(
+        at.measured,
+        at.measured_sigma,
+        if offset > 550 { real.plus(lift) } else { real },
+      )
+      for i, is_inside in ground[..] + measured[..] {
+        if is_inside { covered[d][i] += 1 }
+      }
+    }
+  }
+
+  // 85 is nearly five standard deviations under 95.
+  for counts in covered { expect counts.all(count => count >= 85) }
+}
+
 type AnyDay = Int where -719_528 <= it <= 2_932_896
 
 test "every date has a finite position and uncertainty" (day: AnyDay) {

@@ -87,6 +87,15 @@ pub fn between(marks: [Mark], before: Day, after: Day, size: Enu, sigma: Enu) ->
   claim (result.cause is :earthquake)
     == (has_earthquake(marks, before, after) and not has_equipment_change(marks, before, after))
 
+  // An earthquake's step is counted or doubted, never dropped, from the earthquake's day at latest.
+  claim every mark in marks {
+    if not mark.is_equipment and before < mark.day <= after {
+      result.day <= mark.day and result.cause is :earthquake | :equipment_and_earthquake
+    }
+  }
+
+  claim (result.cause is :unexplained) == not any mark in marks { before < mark.day <= after }
+
   inside = marks.filter(mark => before < mark.day <= after)
   days = inside.map(mark => mark.day)
   Step {
