@@ -26,3 +26,29 @@ fn set_up(name: Str) -> Customer {
 test "no sequence of requests breaks a rule" (seed: request_search.Seed) {
   request_search.run(with_server, seed, set_up)
 }
+
+test "each route refuses the roles that it isn't for" {
+  set_time_limit(5m)
+  access_test.run(
+    with_server,
+    name => Customer {
+      ..set_up(name),
+      refused: [
+        (technician(), "POST PUT DELETE /* except /equipment-changes /earthquakes /events/*"),
+        (center(), "POST PUT DELETE /* except /positions /stations/:code/positions"),
+        (staff(), "POST DELETE /positions /stations/:code/positions"),
+        (technician(), "GET /solutions/:id/review"),
+        (center(), "GET /solutions/:id/review"),
+      ],
+    },
+    // The agency's people share everything, and these replies are open to anyone.
+    [
+      :shared("/*"),
+      :shared_reply("GET /stations"),
+      :shared_reply("GET /events"),
+      :shared_reply("GET /solutions/:id/rates"),
+      :shared_reply("GET /solutions/:id/stations/:code"),
+      :shared_reply("GET /solutions/:id/stations/:code/position"),
+    ],
+  )
+}
