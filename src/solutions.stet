@@ -21,14 +21,38 @@ pub fn add_routes(edit router: http.Router<Text>) {
 // Returns a solution and its real id, since "current" stands for the one that was published last.
 // One that this role may not see gets 404, as if it didn't exist.
 fn find(state: State, role: Int?, id: Str) -> (Text, Solution) {
+  claim if succeeds and role != access.staff_role { state.is_published(result.0) }
+
   real_id: Text = if id == "current" { error.found(state.current) } else { id }
   solution = error.found(state.solutions.get(real_id))
   if not access.may_see(role, solution) { fail error.not_found() }
   (real_id, solution)
 }
 
+type Outcome = found(Text, Solution) | refused(error.Error)
+
+fn outcome_of_find(state: State, role: Int?, id: Str) -> Outcome {
+  (real_id, solution) = find(state, role, id) catch failure { return :refused(failure) }
+  :found(real_id, solution)
+}
+
+// Only staff can tell a solution that isn't published from one that doesn't exist, whichever id
+// they ask for. Nothing calls this, which is here to be proved.
+pub fn hides_drafts(edit state: State, role: Int?, asked_id: Str, id: Str) -> ProofOnly<Bool>
+    fails nothing {
+  claim result
+
+  if role == access.staff_role or state.is_published(id) { return proof_only(true) }
+  before = outcome_of_find(state, role, asked_id)
+  state.solutions.remove(id)
+  after = outcome_of_find(state, role, asked_id)
+  proof_only(identical(before, after))
+}
+
 // Returns the real id of a solution whose results this role may have.
 pub fn find_computed(state: State, role: Int?, id: Str) -> Text {
+  claim if succeeds and role != access.staff_role { state.is_published(result) }
+
   (real_id, solution) = find(state, role, id)
   if solution.status is :computing | :failed {
     fail error.conflict("this solution has no results", code: "not_computed")
@@ -53,13 +77,21 @@ fn solution_reply(id: Str, solution: Solution) -> SolutionReply {
 data SolutionsReply is Json { solutions: List<SolutionReply> }
 
 fn list(reader: Reader, request: Request) -> SolutionsReply {
-  database.read(request, state => {
-    visible = state.solutions.all()
-      .reversed()
-      .to_list()
-      .filter(((_, it)) => access.may_see(reader.caller?.role, it))
-    SolutionsReply { solutions: visible.map(((id, solution)) => solution_reply(id, solution)) }
+  database.read(request, state => SolutionsReply {
+    solutions: visible_to(state, reader.caller?.role),
   })
+}
+
+fn visible_to(state: State, role: Int?) -> List<SolutionReply> {
+  claim if role != access.staff_role {
+    every listed in result { listed.status is :published }
+  }
+
+  state.solutions.all()
+    .reversed()
+    .to_list()
+    .filter(((_, it)) => access.may_see(role, it))
+    .map(((id, solution)) => solution_reply(id, solution))
 }
 
 fn show(reader: Reader, request: Request, id: Str) -> SolutionReply {

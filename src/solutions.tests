@@ -39,6 +39,38 @@ test "a draft is for staff alone, until it's published and becomes the current s
   })
 }
 
+// Every reply that someone who isn't staff can get about the solution `id`, or the current one.
+fn outsiders_replies(id: Str) -> List<Text> {
+  var replies = List<Reply>()
+  for outsider in [anonymous(), center(), technician()] {
+    replies.push(outsider.get("/solutions"))
+    for path in ["/solutions/{id}", "/solutions/current"] {
+      for rest in [
+        "", "/rates", "/review", "/stations/ZIMM", "/stations/ZIMM/position?date=2020-01-05",
+      ] {
+        replies.push(outsider.get("{path}{rest}"))
+      }
+
+      replies.push(outsider.post("{path}/publish", ""))
+      replies.push(outsider.delete(path))
+    }
+  }
+
+  replies.map(reply => "{reply.status()} {reply.body}")
+}
+
+test "only staff can tell a draft from a solution that doesn't exist" {
+  with_one_station(() => {
+    if each(false, true) { _ = published() }
+    without = outsiders_replies("0123456789abcdef0123456789abcdef")
+    post_record("ZIMM", exact(40))
+    id = draft()
+    expect outsiders_replies(id) == without
+    expect try_to_publish(id).status() == 200
+    expect outsiders_replies(id) != without
+  })
+}
+
 test "a draft can be deleted, and a published solution can't" {
   with_one_station(() => {
     (kept, dropped) = (published(), draft())
