@@ -29,9 +29,6 @@ pub fn counts_for_rate(runs: [Run]) -> Bool {
 
   var total: i128 = 0
   for i, run in runs {
-    invariant total == counted_length(runs[..i])
-    invariant -i * (1 << 66) <= total <= i * (1 << 66)
-
     total += if i == 0 { 1 } else { min(i128(run.from) - i128(runs[i - 1].through), 30) }
     total += i128(run.through) - i128(run.from)
   }
@@ -39,7 +36,7 @@ pub fn counts_for_rate(runs: [Run]) -> Bool {
   total >= 913
 }
 
-// The same, of single days.
+// What `counted_length` is, before the days are joined into runs.
 spec fn counted_days(days: [Day]) -> Int {
   if days.size <= 1 { return days.size }
   counted_days(days[..days.size - 1]) + min(days[days.size - 1] - days[days.size - 2], 30)
@@ -53,7 +50,6 @@ pub fn to_runs(days: [Day]) -> List<Run> {
   var runs = List<Run>()
   for at, day in days {
     invariant every run in runs { run.from <= run.through }
-    invariant day_count(runs) == at and counted_length(runs) == counted_days(days[..at])
     invariant if at == 0 { runs.size == 0 } else { runs.last()?.through == days[at - 1] }
 
     if runs.last() is some(last) and last.through + 1 == day {

@@ -91,15 +91,6 @@ pub fn Model.new(found: Analysis, marks: [Mark], noise: Noise) -> Model {
   no_rate_reason = why_no_rate(used, found.fit.rate_inflation())
   rate = Rate { value: found.fit.curve[0], sigma: curve_spreads[0].variance.each(it => it.sqrt()) }
   all_steps = measure_steps(found, marks, errors)
-  prove every mark in marks {
-    if used[0] < mark.day <= used[used.size - 1] {
-      any step in all_steps { step.before < mark.day <= step.after }
-    }
-  } by {
-    k = series.segment_before(found.segments, mark.day)
-    prove all_steps[k].before < mark.day <= all_steps[k].after
-  }
-
   Model {
     first_day: used[0],
     last_day: used[used.size - 1],

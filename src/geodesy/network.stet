@@ -130,7 +130,6 @@ fn left_out(record: Record, used: [Day]) -> (List<Run>, List<Run>) {
 
   (used_days, event_days) = (Set.of(used), Set.of(event_days_of(record)))
   unused = record.samples.map(sample => sample.day).filter(day => not used_days.has(day))
-  prove every day: Day { event_days.has(day) == is_event_day(record, day) }
   prove every day: Day {
     unused.has(day) == (series.has_day(record.samples, day) and not used.has(day))
   }

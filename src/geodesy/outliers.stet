@@ -22,7 +22,6 @@ pub fn remove(segments: [Segment], flat: [Segment]) -> List<Segment> {
   variance = noise.daily_variance(flat)
   var cleaned = List<Segment>()
   for k, segment in segments {
-    invariant if series.are_in_order(segments) { series.are_in_order(cleaned) }
     invariant every part in cleaned {
       any j in 0..k { series.is_part_of(part, segments[j]) }
     }

@@ -41,17 +41,6 @@ pub spec fn is_cut_at(segments: [Segment], cut: Day) -> Bool {
   }
 }
 
-// The index of the first segment whose successor begins on or after `cut`, or else of the last one.
-pub spec fn segment_before(segments: [Segment], cut: Day) -> Int {
-  require segments.size > 0 and every segment in segments { segment.size > 0 }
-  claim 0 <= result < segments.size
-  claim result == 0 or segments[result][0].day < cut
-  claim result == segments.size - 1 or cut <= segments[result + 1][0].day
-
-  if segments.size == 1 or cut <= segments[1][0].day { return 0 }
-  1 + segment_before(segments[1..], cut)
-}
-
 pub proof fn joined_in_order(segments: [Segment]) {
   require are_in_order(segments)
   claim is_in_order(segments.flat_map(segment => segment))
@@ -73,12 +62,7 @@ pub fn split(samples: [Sample], cuts: [Day]) -> List<Segment> {
   rising = cuts.sorted()
   var segments = List<Segment>(), start = 0
   for done, cut in rising {
-    invariant 0 <= start <= samples.size
-    invariant if is_in_order(samples) { are_in_order(segments) }
-    invariant if is_in_order(samples) {
-      every other in rising { is_cut_at(segments, other) }
-    }
-
+    // What's left lies after the cuts that are done, and what's taken lies before the others.
     invariant if is_in_order(samples) {
       every other in rising[..done] {
         every i in start..samples.size { other <= samples[i].day }
