@@ -111,7 +111,10 @@ pub State is saved_state.Stored {
 
     // A stale draft could count the step at a newly recorded antenna change as steady motion.
     is_fresh = solutions.all_changes(before.solutions, (_, was, new) => {
-      new?.status != :published or (was?.status == :draft and new?.events_version == events_version)
+      new?.status != :published
+        or (was?.status == :draft
+          and new?.events_version == events_version
+          and events_version == before.events_version)
     })
 
     kept_fresh = tx.keeps_rule("only a draft that has every event is published", is_fresh)

@@ -21,7 +21,7 @@ fn change_at(code: Str) -> Event {
 }
 
 // Whether "ann" may make this edit with this role, in a State that has one published solution, one
-// fresh draft, one stale one and one that's being computed.
+// fresh draft, one stale one, one that's stamped ahead and one that's being computed.
 fn is_allowed(role: Int, make_edit: fn(edit State)) -> Bool {
   var before = State { events_version: 1 }
   draft = Solution {
@@ -34,6 +34,7 @@ fn is_allowed(role: Int, make_edit: fn(edit State)) -> Bool {
   before.solutions.put("final", Solution { ..draft, status: :published })
   before.solutions.put("fresh", draft)
   before.solutions.put("stale", Solution { ..draft, events_version: 0 })
+  before.solutions.put("ahead", Solution { ..draft, events_version: 2 })
   before.solutions.put("busy", Solution { ..draft, status: :computing })
   for id in ["final", "fresh"] { before.results.put((id, "ZIMM"), result_of(5)) }
   before.stations.put("OLD", station("Old"))
@@ -68,6 +69,13 @@ test "a draft isn't published along with a new event, or before it's computed" {
   expect not is_allowed(staff_role, state => set_status(edit state, "busy", :published))
   expect not is_allowed(staff_role, state => {
     set_status(edit state, "fresh", :published)
+    state.events.put("new", change_at("ZIMM"))
+  })
+}
+
+test "a stamp that's ahead of the count isn't made good by an event in the same change" {
+  expect not is_allowed(staff_role, state => {
+    set_status(edit state, "ahead", :published)
     state.events.put("new", change_at("ZIMM"))
   })
 }
