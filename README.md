@@ -76,25 +76,63 @@ of them took 11 seconds and 2.7 GB of memory at its peak. `slow/national.sh` rep
 solution that's kept adds some kilobytes for each station.
 
 ## What's proved
-- A step with a recorded equipment change in it is never added to the ground's position, or labeled
-  as ground movement. That the step's size doesn't reach the rate or the rest of the fit is only
+**Antenna changes**
+- No level is fitted across a recorded equipment change, and each change with used days on both
+  sides has a step. That the fit's arithmetic then keeps the step's size out of the rate is only
   tested.
-- No rate is given unless the first and last days used span 913 days. Withholding one that's tangled
-  with the seasons is only tested.
-- No request or job changes, adds to or removes a published solution's stored results. That the
-  replies are the same, even after a power failure, is only tested.
-- A solution's stored list of used days is exactly the days of the station's final fit. Writing them
-  as dates, and the lists of days left out, are only tested.
-- A draft is published only at the count of event changes that it's stamped with. That each change
-  is counted, and that the stamp is right, are only tested.
+- A step with a recorded equipment change in it is never added to the ground's position, or labeled
+  as ground movement.
+- Every change to an event, and every correction of a station, raises a count that never falls. A
+  draft is published only at the count that it's stamped with, and its stamp and results can't be
+  changed.
+- A computation's stamp and its events come from the same saved state. Each station's model has all
+  of that station's equipment changes, and no event that the state lacks. Which stations an
+  earthquake reaches is only tested. So is the hand-over from the computation to the change that
+  stamps the draft, which goes through the task and job libraries.
 
-The proofs about stored data assume that the store's library works as it says.
+**Rates**
+- No rate is given unless the days used count for 913, where the time from one used day to the next
+  counts for at most 30. So two short visits get none, however far apart they are.
+- A record that's long enough gets a rate unless fitting the seasons more than doubles its variance.
+  Working out that variance is only tested.
+
+**Published solutions**
+- No request or job changes, adds to or removes a published solution's stored results.
+- A position that's asked for by a published solution's id depends only on the station's stored
+  model and the date, and isn't refused if the station has a model. That a later build, or a
+  restart, gives the same numbers is only tested.
+
+**Days**
+- A solution's list of used days is exactly the days of the station's final fit, and the reply has
+  those dates.
+- Each day of a station's record is listed as just one of used, an event's day or an outlier, and no
+  other day is listed. Making that record from what the centers posted is only tested.
+
+**Warnings**
+- A position has each warning in the table above whenever the station's model calls for it. The size
+  of its uncertainty is only tested.
+
+**Drafts**
+- Looking up a solution that isn't published gives anyone but staff the same refusal as if it didn't
+  exist, and their list has only published ones. That each route passes its caller's real role, and
+  that no other reply gives a draft away, are only tested.
+
+A proof about a reply stops at the function that builds it, and says nothing of a call that panics.
+The proofs assume that the store's library works as it says.
 
 ## What's checked at run time
-Each change is refused unless its caller may make it: a center its own positions, technicians and
-staff events, and staff stations and publishing.
+- Each change is refused unless its caller may make it: a center its own positions, technicians and
+  staff events, and staff stations and publishing.
+- Each model that the store reads is checked again for a rate from too few days, an event with no
+  step, and an equipment change that's put down to an earthquake.
 
 ## What's only tested
 All of the numerical work: the fit, the wobble, outliers, jumps, neighbors and uncertainties. It's
 tested on made-up records whose true motion is known, and hasn't been tried on real ones. Over
 hundreds of noisy records, the typical error is 0.75 to 1.25 times the stated uncertainty.
+
+A published position is worked out afresh on each request, so two sets of tests pin it:
+- src/geodesy/model.tests has models with and without a rate, with a step of each cause, and numbers
+  for all three axes that were worked out apart from this program.
+- src/golden.tests starts the server on a data folder that an earlier build saved, and compares its
+  replies with that build's, to the byte. Never record those files again to make it pass.
