@@ -49,6 +49,20 @@ test "a surveyor gets a station's rate, seasons, steps and position" {
   })
 }
 
+test "an antenna change that two centers see differently doesn't move the ground" {
+  with_server(() => {
+    add_station("ZIMM")
+    post_record("ZIMM", shifted(exact(1_400), mm(0.0, 0.0, 40.0), 700))
+    post_record("ZIMM", shifted(exact(1_400), mm(0.0, 0.0, 44.0), 700)[350..1_050], from: "graz")
+    _ = change_antenna("ZIMM", start + 700)
+    _ = published()
+    station = anonymous().get("/solutions/current/stations/ZIMM")
+    expect is_about(station, "rate.mm_per_year.height", -2.0, 0.01)
+    height = truth(start + 1_461).height * 0.001
+    expect is_about(position_on("2024-01-01"), "ground.position_m.height", height, 2e-5)
+  })
+}
+
 test "a short record has a position, and no rate" {
   with_server(() => {
     for (code, length) in [("LONG", 913), ("NEW", 912), ("ONE", 1)] {
