@@ -1,6 +1,11 @@
+import ./geodesy/event { EquipmentChange, Event }
+import ./geodesy/locate { locate }
+import ./geodesy/model { Model }
+import ./geodesy/place { Place }
 import ./geodesy/solving { record }
-import ./geodesy/synthetic { exact }
-import ./state { Solution }
+import ./geodesy/synthetic { exact, is_near, mm, noisy, shifted, start }
+import ./replies { date_of }
+import ./state { Solution, Station }
 
 // Saves a result for the solution `id` and finishes it, in a State whose only solution is "asked".
 fn after_saving(id: Str, events_version: Int?) -> State {
@@ -27,4 +32,65 @@ test "a draft has only its last try's results, and the events' version from that
 test "nothing is saved for a solution that was deleted" {
   state = after_saving("deleted", 7)
   expect not state.solutions.has("deleted") and state.results.size() == 0
+}
+
+// Solves one station from what its centers posted, with a new antenna on each of `changes`.
+fn model_from(posted: [List<Sample>], changes: [Int]) -> Model {
+  var state = State {}
+  state.stations.put("ZIMM", Station { name: "Z", place: Place { latitude: 46.0, longitude: 8.0 } })
+  for center, samples in posted {
+    for month in samples.chunks_by(it => date_of(it.day).with_day(1)) {
+      state.positions.put(("ZIMM", "{center}", date_of(month[0].day).with_day(1)), month.map(it => {
+        Enu { east, north, height } = it.position.times(0.001)
+        Position { date: date_of(it.day), east, north, height }
+      }))
+    }
+  }
+
+  change = EquipmentChange { station: "ZIMM", equipment: :antenna }
+  for id, offset in changes {
+    state.events.put("{id}", Event {
+      date: date_of(start + offset),
+      kind: :equipment_change(change),
+      note: "",
+    })
+  }
+
+  solve(gather(state)).results[0].1.solved.model else panic("the record has a usable day")
+}
+
+// Counts in twenties of days, so that centers which meet share enough days to be compared.
+type Score = Int where 0 <= it < 60
+
+test "whatever each center makes of an antenna change, the ground moves the same" (
+  handover: (Score, Score),
+  third: (Score, Score),
+  changes: [(Score, [i8; 3]); 2],
+) {
+  // One center hands over to another, with an overlap, and a third comes and goes.
+  periods = [
+    (0, max(handover.0, handover.1)),
+    (min(handover.0, handover.1), 59),
+    (min(third.0, third.1), max(third.0, third.1)),
+  ]
+
+  real = noisy(exact(1_200), 9)
+  plain = List.filled_by(3, c => {
+    own = shifted(noisy(real, c, white: 0.5, flicker: 0.0), mm(4.0 * F64(c), 0.0, -7.0 * F64(c)), 0)
+    copy own[20 * periods[c].0..20 * (periods[c].1 + 1)]
+  })
+
+  var stepped = copy plain
+  for (at, sizes) in changes {
+    for c, size in sizes {
+      stepped[c] = shifted(stepped[c], mm(F64(size), 0.0, F64(size)), 20 * at)
+    }
+  }
+
+  days = changes.map(((at, _)) => 20 * at)
+  expect is_near(movement(model_from(stepped, days)), movement(model_from(plain, days)), 1e-3)
+}
+
+fn movement(found: Model) -> Enu {
+  locate(found, start + 1_199).ground.minus(locate(found, start).ground)
 }
