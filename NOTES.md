@@ -30,7 +30,8 @@
   radius of its own. Slow creep after an earthquake isn't modeled, and may show as jumps.
 - The position on an event's own day isn't used.
 - A station's centers are shifted to agree with the one that has the most days, and a day's position
-  is their median. A center that shares under 10 days with the others isn't shifted.
+  is their median. A center that shares under 10 days with the others isn't shifted. The shifts are
+  measured afresh between equipment changes, wherever 10 days are shared.
 - A station's wobble is the median of the other stations' residuals that day, across the whole
   network. It takes three others, and days that end up as outliers count toward it.
 - A day is an outlier if it's five standard deviations from the median of the seven around it.

@@ -126,16 +126,14 @@ fn gather(state: State) -> Inputs {
     }
 
     if by_center.is_empty() { continue }
+    marks = steps.marks_for(events, code, station.place)
+    samples = centers.combine(
+      by_center.map((center, posted) => CenterRecord { center, samples: posted }),
+      marks.filter(mark => mark.is_equipment).map(mark => mark.day),
+    )
+
     inputs.centers.push(by_center.keys())
-    inputs.records.push(Record {
-      code,
-      place: station.place,
-      samples: centers.combine(by_center.map((center, samples) => CenterRecord {
-        center,
-        samples,
-      })),
-      marks: steps.marks_for(events, code, station.place),
-    })
+    inputs.records.push(Record { code, place: station.place, samples, marks })
   }
 
   inputs

@@ -1,4 +1,4 @@
-import ./synthetic { exact, is_near, mm, shifted }
+import ./synthetic { exact, is_near, mm, shifted, start }
 
 fn from(center: Str, samples: [Sample], bias: Enu = enu.zero) -> CenterRecord {
   CenterRecord { center, samples: shifted(samples, bias, 0) }
@@ -17,7 +17,7 @@ test "a handover between biased centers makes no step" {
     from("b", all[130..260], mm(4.0, 1.0, 7.0)),
     from("a", all[..150]),
   ]
-  expect is_same(combine(records), all)
+  expect is_same(combine(records, []), all)
 }
 
 test "a short record links two longer ones that don't meet" {
@@ -27,13 +27,13 @@ test "a short record links two longer ones that don't meet" {
     from("b", all[160..], mm(6.0)),
     from("c", all[140..180], mm(-3.0)),
   ]
-  expect is_same(combine(records), all)
+  expect is_same(combine(records, []), all)
 }
 
 test "two centers outvote a third's blunder" {
   all = exact(50)
   expect is_same(
-    combine([from("a", shifted(all, mm(1e4), 7, 8)), from("b", all), from("c", all)]),
+    combine([from("a", shifted(all, mm(1e4), 7, 8)), from("b", all), from("c", all)], []),
     all,
   )
 }
@@ -41,14 +41,20 @@ test "two centers outvote a third's blunder" {
 test "a center that shares too few days is taken as it is" {
   all = exact(100)
   expect is_same(
-    combine([from("a", all[..60]), from("b", all[60..], mm(5.0))]),
+    combine([from("a", all[..60]), from("b", all[60..], mm(5.0))], []),
     shifted(all, mm(5.0), 60),
   )
-  expect combine([]).is_empty()
+  expect combine([], []).is_empty()
+}
+
+test "a center keeps its usual shift where it has too few days to compare, or is alone" {
+  all = exact(300)
+  records = [from("a", all[..205]), from("b", all[150..], mm(6.0))]
+  expect is_same(combine(records, [start + 250, start + 200]), all)
 }
 
 test "a record comes out in order of day, however it came in" {
   all = exact(30)
-  expect is_same(combine([from("a", all.reversed())]), all)
-  expect is_same(combine([from("a", all.reversed()), from("b", all)]), all)
+  expect is_same(combine([from("a", all.reversed())], []), all)
+  expect is_same(combine([from("a", all.reversed()), from("b", all)], []), all)
 }
