@@ -1,5 +1,6 @@
+import ./locate { locate }
 import ./solving { antenna, model_of, quake, record }
-import ./synthetic { exact, is_near, mm, noisy, shifted, start, true_rate }
+import ./synthetic { exact, is_near, mm, noisy, shifted, start, true_rate, truth }
 
 fn rate_of(solved: Solved) -> Enu { solved.model?.rate?.value else panic("it has a rate") }
 
@@ -65,6 +66,17 @@ test "days that aren't listed as used don't bear on a station's answer" {
   used = listed(solved.model?.used else [])
   again = model_of(samples.filter(it => used.has(it.day - start)), [antenna(300)])
   expect again.curve == solved.model?.curve and again.first_level == solved.model?.first_level
+}
+
+test "a bad day that has just one other between two events doesn't move the ground" {
+  found = model_of(shifted(exact(1_826), mm(200.0), 902, 903), [quake(900), antenna(903)])
+  expect is_near(locate(found, start + 1_800).ground, truth(start + 1_800), 0.1)
+}
+
+test "zeros that are posted two days after an antenna change don't reach the rate" {
+  var samples = exact(1_826)
+  samples[1_825].position = enu.zero
+  expect is_near(rate_of(solve([record(samples, [antenna(1_823)])])[0]), true_rate, 0.01)
 }
 
 type Near = Int where 0 <= it < 40
