@@ -34,7 +34,8 @@
   measured afresh between equipment changes, wherever 10 days are shared.
 - A station's wobble is the median of the other stations' residuals that day, across the whole
   network. It takes three others, and days that end up as outliers count toward it.
-- A day is an outlier if it's five standard deviations from the median of the seven around it.
+- A day is an outlier if it's five standard deviations from the median of the seven around it, or from
+  every one of the others. So two days that disagree, alone between events, are both left out.
 - A jump takes five standard deviations and four days on each side, so a new one shows as outliers
   for its first three days. It's fitted as a step. A smaller one is missed, and biases the rate.
 - Toward the 913 days that a rate takes, an outage counts for at most 30.

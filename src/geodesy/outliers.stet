@@ -2,10 +2,14 @@
 import ./enu { Enu }
 import ./noise
 import ./series { Day, Sample, Segment }
+import ./trajectory
 
 // The median of seven days follows a step, and ignores up to three bad days in a row.
 const neighborhood = 7
 const limit_in_sigmas = 5.0
+
+// That of the fastest plates, in millimeters a day.
+const fastest_speed = 100.0 / trajectory.days_per_year
 
 // Returns the segments without their outliers, and without any segment that had nothing else.
 // `flat` has the same days as `segments`, and its positions are the ones that are judged.
@@ -44,7 +48,7 @@ pub fn remove(segments: [Segment], flat: [Segment]) -> List<Segment> {
 }
 
 fn is_outlier(segment: Segment, at: Int, limit: Enu) -> Bool {
-  if segment.size < 3 { return false }  // Of two days that disagree, either may be the wrong one.
+  if segment.size == 1 { return false }  // There's nothing to check it against.
   start = max(min(at - neighborhood / 2, segment.size - neighborhood), 0)
   around = segment[start..min(start + neighborhood, segment.size)]
   position = segment[at].position
@@ -52,5 +56,15 @@ fn is_outlier(segment: Segment, at: Int, limit: Enu) -> Bool {
   // A day that's close to most of the others is close to their median, which is slower to find.
   close = around.count(other => position.minus(other.position).is_within(limit))
   if 2 * close > around.size { return false }
-  not position.minus(enu.median(around.map(it => it.position))).is_within(limit)
+
+  // The median may be this day itself. And of two days that disagree, either may be the wrong one.
+  is_confirmed = around.any(other => confirms(other, segment[at], limit))
+  not (is_confirmed and position.minus(enu.median(around.map(it => it.position))).is_within(limit))
+}
+
+// Days may be years apart, and are first judged before their motion is known.
+fn confirms(other: Sample, sample: Sample, limit: Enu) -> Bool {
+  motion = fastest_speed * F64((other.day - sample.day).abs())
+  other.day != sample.day
+    and other.position.minus(sample.position).is_within(limit.each(it => it + motion))
 }

@@ -1,4 +1,4 @@
-import ./synthetic { mm, noisy, shifted, start, still }
+import ./synthetic { exact, mm, noisy, shifted, start, still }
 
 fn rejected(samples: List<Sample>) -> List<Int> {
   kept = Set.of(remove([samples], [samples]).flat_map(it => it).map(it => it.day))
@@ -23,10 +23,15 @@ test "a noisy first year is judged by its own noise" {
   expect rejected(early + record[365..]).is_empty()
 }
 
-test "a segment of three days can be judged, and one of two can't" {
+test "two days outvote a third, and two that disagree are both removed" {
   record = shifted(noisy(still(103), 5), mm(1e3), 102)
   of_three: List<Segment> = [record[..100], record[100..]]
   of_two: List<Segment> = [record[..101], record[101..]]
   expect remove(of_three, of_three).map(it => it.size) == [100, 2]
-  expect remove(of_two, of_two).map(it => it.size) == [101, 2]
+  expect remove(of_two, of_two).map(it => it.size) == [101]
+}
+
+test "single visits a year apart aren't taken for blunders, though the station has moved" {
+  visits = exact(2_000).filter(it => (it.day - start) % 365 == 0 or it.day - start > 1_900)
+  expect not rejected(visits).any(day => 3 * 365 <= day <= 4 * 365)
 }
