@@ -119,6 +119,14 @@ test "both positions are as well covered on every axis, in an outage and far out
   for counts in covered { expect counts.all(count => count >= 85) }
 }
 
+test "an antenna that failed for months before it was changed widens the uncertainty" {
+  samples = noisy(exact(1_826), 1)
+  failing = noisy(samples[750..900], 2, white: 30.0, flicker: 24.0)
+  found = model_of(samples[..750] + failing + samples[900..], [antenna(900)])
+  at = locate(found, start + 1_800)
+  expect at.ground.minus(truth(start + 1_800)).is_within(at.ground_sigma.times(3.0))
+}
+
 type AnyDay = Int where -719_528 <= it <= 2_932_896
 
 test "every date has a finite position and uncertainty" (day: AnyDay) {
