@@ -1,5 +1,5 @@
 import ./solving { antenna, model_of, quake }
-import ./synthetic { exact, is_near, mm, noisy, shifted, start, truth }
+import ./synthetic { exact, is_near, mm, noisy, shifted, start, true_rate, truth }
 
 test "an earthquake moves the ground, and a new antenna only what's measured" {
   (lift, slip) = (mm(0.0, 0.0, 40.0), mm(-90.0, 30.0))
@@ -125,6 +125,28 @@ test "an antenna that failed for months before it was changed widens the uncerta
   found = model_of(samples[..750] + failing + samples[900..], [antenna(900)])
   at = locate(found, start + 1_800)
   expect at.ground.minus(truth(start + 1_800)).is_within(at.ground_sigma.times(3.0))
+}
+
+test "wherever a record is noisier, and by however much, its position and rate are as well covered" {
+  (from, until) = each((0, 365), (200, 260), (450, 600), (1_080, 1_200))
+  times = each(4.0, 40.0)
+  var covered = [0; 9]
+  for seed in 0..60 {
+    samples = noisy(exact(1_200), seed)
+    spell = noisy(samples[from..until], seed + 100, white: times, flicker: 0.8 * times)
+    found = model_of(samples[..from] + spell + samples[until..], [antenna(600)])
+    (early, late) = (locate(found, start + 100), locate(found, start + 1_199))
+    rate = found.rate else panic("the record is long enough")
+    checks = is_covered(early.ground, early.ground_sigma, truth(start + 100))[..]
+      + is_covered(late.measured, late.measured_sigma, truth(start + 1_199))[..]
+      + is_covered(rate.value, rate.sigma, true_rate)[..]
+    for i, is_inside in checks {
+      if is_inside { covered[i] += 1 }
+    }
+  }
+
+  // 50 is four standard deviations under 57.
+  expect covered.all(count => count >= 50)
 }
 
 type AnyDay = Int where -719_528 <= it <= 2_932_896
