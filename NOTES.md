@@ -45,6 +45,8 @@
 - `ground` is tied to the equipment on the record's first day that was used.
 - Uncertainties allow for white and flicker noise, with the wobble left in, since its slow part
   can't be told from motion. No day's position is trusted to better than 0.5 mm.
+- Months that are over twice as noisy as the rest of a record are fitted like any others, and widen
+  its uncertainties on all three axes.
 - A station is compared with its nearest three to eight within 300 km that have a rate. It's unlike
   them if it differs from their median by three standard deviations, and by over 1 mm a year.
 - A draft can't be published if it has no stations, or if an event was added or withdrawn or a

@@ -25,6 +25,9 @@ const min_daily_differences = 20
 const min_window_differences = 120
 const block_size = 120
 
+// A few months' variance can seem this many times the record's by chance.
+const chance_factor = 4.0
+
 pub fn measure(segments: [Segment]) -> Noise {
   daily = daily_variance(segments)
   differences = segments.flat_map(segment => window_differences(segment))
@@ -74,6 +77,14 @@ pub fn local_factors(segment: Segment, overall: Enu) -> List<Enu> {
   })
 
   List.filled_by(segment.size, i => factors[i * block_count / segment.size])
+}
+
+// For each sample, how many times as large as `usual` its errors are, on the worst axis. It's 1
+// outside a noisy spell.
+pub fn error_scales(flat: [Segment], usual: Noise) -> List<F64> {
+  flat
+    .flat_map(segment => local_factors(segment, usual.white.plus(usual.flicker)))
+    .map(factor => if factor.largest() > chance_factor { factor.largest().sqrt() } else { 1.0 })
 }
 
 // The variance of values whose differences these are.

@@ -29,3 +29,14 @@ test "a record that's tiny or perfectly smooth isn't taken to be exact" {
   expect daily_variance([still(500)]) == mm(0.25, 0.25, 0.25)
   expect measure([still(500)]).flicker.east > 0.0
 }
+
+test "only a noisy spell's errors are scaled, and those of the months beside it" {
+  record = noisy(still(2_400), 4)
+  usual = measure([record])
+  expect error_scales([record], usual).all(scale => scale == 1.0)
+
+  spell = noisy(still(2_400), 5, white: 10.0, flicker: 8.0)[600..840]
+  scales = error_scales([record[..600] + spell + record[840..]], usual)
+  expect scales[600..840].all(scale => 8.0 < scale < 14.0)
+  expect (scales[..480] + scales[960..]).all(scale => scale == 1.0)
+}

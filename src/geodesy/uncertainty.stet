@@ -30,13 +30,14 @@ pub fn variance_at(level: Spread, curve: [Spread], terms: Terms) -> Enu {
 
 pub type Propagation {
   noise: Noise,
+  scales: List<F64>,  // For each sample, how many times as large as `noise` its errors are.
   starts: List<Int>,  // Where each segment's samples begin, and then where the last ends.
   mean_terms: List<Terms>,
   curve: List<Weights>,     // For each term.
   decays: List<List<F64>>,  // For each memory, how much is left at each sample of the one before.
 }
 
-pub fn Propagation.new(segments: [Segment], fit: Fit, noise: Noise) -> Propagation {
+pub fn Propagation.new(segments: [Segment], fit: Fit, usual: Noise) -> Propagation {
   var curve = List.filled(term_count, List<F64>()), starts: List<Int> = [0], gaps = List<Int>()
   var previous = segments[0][0].day
   for k, segment in segments {
@@ -58,7 +59,8 @@ pub fn Propagation.new(segments: [Segment], fit: Fit, noise: Noise) -> Propagati
     gaps.map(gap => daily.powi(gap))
   })
 
-  Propagation { noise, starts, mean_terms: fit.mean_terms, curve, decays }
+  scales = noise.error_scales(fit.flatten(segments), usual)
+  Propagation { noise: usual, scales, starts, mean_terms: fit.mean_terms, curve, decays }
 }
 
 pub fn Propagation.curve_spreads(self) -> List<Spread> { @curve.map(weights => @spread(weights)) }
@@ -78,15 +80,21 @@ pub fn add(take to: Weights, other: Weights, factor: F64) -> Weights {
 }
 
 pub fn Propagation.spread(self, weights: Weights) -> Spread {
-  correlated = @correlate(weights)
+  scaled = @scale(weights)
+  (white, flicker) = (@scale(scaled), @scale(@correlate(scaled)))
   var with_curve: Curve = [enu.zero; term_count]
-  for i, term in @curve { with_curve[i] = @covariance(weights, correlated, term) }
-  Spread { variance: @covariance(weights, correlated, weights), with_curve }
+  for i, term in @curve { with_curve[i] = @covariance(white, flicker, term) }
+  Spread { variance: @covariance(white, flicker, weights), with_curve }
 }
 
-fn Propagation.covariance(self, weights: Weights, correlated: Weights, other: Weights) -> Enu {
-  @noise.white.times(math.dot(weights, other))
-    .plus(@noise.flicker.times(math.dot(correlated, other)))
+// `white` and `flicker` are one value's weights, times the covariance matrix of that kind of noise.
+fn Propagation.covariance(self, white: Weights, flicker: Weights, other: Weights) -> Enu {
+  @noise.white.times(math.dot(white, other)).plus(@noise.flicker.times(math.dot(flicker, other)))
+}
+
+fn Propagation.scale(self, take weights: Weights) -> Weights {
+  for i, scale in @scales { weights[i] *= scale }
+  weights
 }
 
 // Multiplies by the flicker's covariance matrix, with a pass each way in place of the matrix.

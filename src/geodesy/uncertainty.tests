@@ -23,17 +23,19 @@ test "the weights give the fitted values" {
 }
 
 test "the two passes give what the whole covariance matrix would" {
-  segments = patchy()
+  var segments = patchy()
+  segments[0] = noisy(segments[0], 1, white: each(0.0, 20.0), flicker: 0.0)
   days = segments.flat_map(it => it).map(it => it.day)
-  errors =
-    Propagation(segments, trajectory.fit(segments), Noise { white: mm(2.0), flicker: mm(3.0) })
+  usual = Noise { white: mm(2.0, 2.0, 18.0), flicker: mm(3.0, 3.0, 27.0) }
+  errors = Propagation(segments, trajectory.fit(segments), usual)
   weights = errors.level_weights(1)
+  scaled = List.filled_by(days.size, i => weights[i] * errors.scales[i])
   var expected = 0.0
   for i, a in days {
-    expected += 2.0 * weights[i] * weights[i]
+    expected += 2.0 * scaled[i] * scaled[i]
     for j, b in days {
       for memory in memories {
-        expected += 3.0 * weights[i] * weights[j] * (-F64((a - b).abs()) / memory).exp()
+        expected += 3.0 * scaled[i] * scaled[j] * (-F64((a - b).abs()) / memory).exp()
       }
     }
   }
