@@ -20,6 +20,16 @@ test "each kind of step is measured and named, and none reaches the rate" {
   expect found.rate is some(rate) and is_near(rate.value, true_rate, 3.0 * rate.sigma.height)
 }
 
+test "a week's error that the whole network shares is removed, and isn't a jump at each station" {
+  records =
+    List.filled_by(6, seed => record(shifted(noisy(exact(1_200), seed), mm(15.0), 600, 607)))
+  for solved in solve(records) {
+    expect solved.model is some(found)
+      and found.steps.is_empty()
+      and locate(found, start + 1_100).warnings.is_empty()
+  }
+}
+
 type Offset = Int where 0 <= it < 1_200
 
 test "an antenna step of any size, on any day, changes no station's rate" (
