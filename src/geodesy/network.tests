@@ -30,6 +30,46 @@ test "a week's error that the whole network shares is removed, and isn't a jump 
   }
 }
 
+type Inside = Int where 100 <= it < 500
+type Brief = Int where 1 <= it <= 30
+
+fn step_days(records: [List<Sample>]) -> List<List<Int>> {
+  solve(records.map(it => record(it)))
+    .map(solved => (solved.model?.steps else []).map(step => step.day - start))
+}
+
+fn six_stations() -> List<List<Sample>> { List.filled_by(6, seed => noisy(exact(600), seed)) }
+
+test "a shared error of any size, for up to a month, makes no step and hides no station's own" (
+  at: Inside,
+  length: Brief,
+  size: (i8, i8, i16),
+) {
+  shared_error = mm(F64(size.0), F64(size.1), F64(size.2))
+  var records = six_stations().map(it => shifted(it, shared_error, at, at + length))
+  records[0] = shifted(records[0], mm(0.0, 60.0), at + length / 2)
+  found = step_days(records)
+  expect found[0] == [at + length / 2] and found[1..].all(it => it.is_empty())
+}
+
+test "a brief shift at up to half of the stations is theirs alone" (at: Inside) {
+  (count, length) = (each(1, 3), each(4, 30))
+  var records = six_stations()
+  for s in 0..count {
+    records[s] = shifted(records[s], mm(0.0, 0.0, 90.0), at, at + length)
+  }
+
+  found = step_days(records)
+  expect found[..count].all(it => it == [at, at + length])
+    and found[count..].all(it => it.is_empty())
+}
+
+// It may be an earthquake that nobody recorded, and its aftershock.
+test "a shared shift that doesn't come back is a jump at every station" (at: Inside) {
+  found = step_days(six_stations().map(it => shifted(shifted(it, mm(40.0), at), mm(30.0), at + 10)))
+  expect found.all(it => it == [at, at + 10])
+}
+
 type Offset = Int where 0 <= it < 1_200
 
 test "an antenna step of any size, on any day, changes no station's rate" (
