@@ -34,6 +34,9 @@
   measured afresh between equipment changes, wherever 10 days are shared.
 - A station's wobble is the median of the other stations' residuals that day, across the whole
   network. It takes three others, and days that end up as outliers count toward it.
+- A shift that most stations share, and that comes back within 30 days, is wobble too. If it lasts
+  longer, or hasn't come back yet, it's a jump at each of them. One that's barely large enough to be
+  a jump may still leave some, mostly in records of under two years.
 - A day is an outlier if it's five standard deviations from the median of the seven around it, or from
   every one of the others. So two days that disagree, alone between events, are both left out.
 - A jump takes five standard deviations and four days on each side, so a new one shows as outliers

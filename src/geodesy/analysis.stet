@@ -5,7 +5,8 @@ import ./series { Day, Sample, Segment }
 import ./trajectory { Fit }
 
 pub data Analysis {
-  cuts: List<Day>,          // The days of the events, and of the jumps that were found.
+  cuts: List<Day>,  // The days of the events, and of the jumps that were found.
+  jump_days: List<Day>,
   segments: List<Segment>,  // Exactly the samples that were fitted.
   fit: Fit,
 }
@@ -36,7 +37,12 @@ pub fn analyze(samples: [Sample], event_days: [Day]) -> Analysis {
   // Now that motion can't be mistaken for noise, every day is judged afresh.
   all = series.split(samples, cuts)
   kept = outliers.remove(all, rough.flatten(all))
-  Analysis { cuts, fit: trajectory.fit(kept), segments: kept }
+  Analysis {
+    cuts,
+    jump_days: copy cuts[event_days.size..],
+    fit: trajectory.fit(kept),
+    segments: kept,
+  }
 }
 
 pub fn Analysis.days(self) -> List<Day> { @segments.flat_map(segment => segment).map(it => it.day) }

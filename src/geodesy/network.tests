@@ -33,23 +33,52 @@ test "a week's error that the whole network shares is removed, and isn't a jump 
 type Inside = Int where 100 <= it < 500
 type Brief = Int where 1 <= it <= 30
 
-fn step_days(records: [List<Sample>]) -> List<List<Int>> {
-  solve(records.map(it => record(it)))
-    .map(solved => (solved.model?.steps else []).map(step => step.day - start))
+// Whether each station has a step across each of its `offsets`, and no other.
+fn has_steps(records: [List<Sample>], offsets: fn(Int) -> List<Int>) -> Bool {
+  for s, solved in solve(records.map(it => record(it))) {
+    (found, expected) = (solved.model?.steps else [], offsets(s))
+    if found.size != expected.size { return false }
+    for k, step in found {
+      if not (step.before < start + expected[k] <= step.after) { return false }
+    }
+  }
+
+  true
 }
 
 fn six_stations() -> List<List<Sample>> { List.filled_by(6, seed => noisy(exact(600), seed)) }
 
-test "a shared error of any size, for up to a month, makes no step and hides no station's own" (
+// The first station also has a jump of its own, in the middle of the shared error.
+fn has_only_own_jump(stations: [List<Sample>], shared_error: Enu, at: Int, length: Int) -> Bool {
+  var records = stations.map(it => shifted(it, shared_error, at, at + length))
+  records[0] = shifted(records[0], mm(0.0, 60.0), at + length / 2)
+  has_steps(records, s => if s == 0 { [at + length / 2] } else { [] })
+}
+
+test "a shared error of up to a month makes no step and hides no station's own" (
   at: Inside,
   length: Brief,
   size: (i8, i8, i16),
 ) {
   shared_error = mm(F64(size.0), F64(size.1), F64(size.2))
-  var records = six_stations().map(it => shifted(it, shared_error, at, at + length))
-  records[0] = shifted(records[0], mm(0.0, 60.0), at + length / 2)
-  found = step_days(records)
-  expect found[0] == [at + length / 2] and found[1..].all(it => it.is_empty())
+
+  // Noise decides whether these look like jumps, so the next test counts them.
+  if 2.0 < Enu { ..shared_error, height: shared_error.height / 3.0 }.largest() < 12.0 { return }
+  expect has_only_own_jump(six_stations(), shared_error, at, length)
+}
+
+test "a shared error that's barely a jump seldom makes one" {
+  stations = six_stations()
+  var misses = 0
+  for size in 3..12 {
+    for length in [4, 7, 14, 30] {
+      for at in 100..500 by 100 {
+        if not has_only_own_jump(stations, mm(F64(size)), at, length) { misses += 1 }
+      }
+    }
+  }
+
+  expect misses <= 14  // That's a tenth of them.
 }
 
 test "a brief shift at up to half of the stations is theirs alone" (at: Inside) {
@@ -59,15 +88,13 @@ test "a brief shift at up to half of the stations is theirs alone" (at: Inside) 
     records[s] = shifted(records[s], mm(0.0, 0.0, 90.0), at, at + length)
   }
 
-  found = step_days(records)
-  expect found[..count].all(it => it == [at, at + length])
-    and found[count..].all(it => it.is_empty())
+  expect has_steps(records, s => if s < count { [at, at + length] } else { [] })
 }
 
 // It may be an earthquake that nobody recorded, and its aftershock.
 test "a shared shift that doesn't come back is a jump at every station" (at: Inside) {
-  found = step_days(six_stations().map(it => shifted(shifted(it, mm(40.0), at), mm(30.0), at + 10)))
-  expect found.all(it => it == [at, at + 10])
+  records = six_stations().map(it => shifted(shifted(it, mm(40.0), at), mm(30.0), at + 10))
+  expect has_steps(records, _ => [at, at + 10])
 }
 
 type Offset = Int where 0 <= it < 1_200

@@ -1,6 +1,7 @@
 // Removes the daily wobble that the network's stations share, such as errors in satellite orbits.
 import ./analysis { Analysis }
 import ./enu { Enu }
+import ./excursions { DayAway }
 import ./series { Day, Sample }
 
 // The median of three ignores one station that's wrong.
@@ -14,10 +15,66 @@ pub fn remove(records: [List<Sample>], analyses: [Analysis]) -> List<List<Sample
     result[s].size == record.size and every i, sample in record { result[s][i].day == sample.day }
   }
 
-  residuals = List.filled_by(records.size, s => residuals_of(records[s], analyses[s]))
+  residuals = network_residuals(records, analyses)
+  by_day = rank(records, residuals, _ => true)
+  List.filled_by(records.size, s => List.filled_by(records[s].size, i => {
+    Sample { day, position } = records[s][i]
+    ranks = by_day.get(day) else panic("every sample's day was ranked")
+    Sample { day, position: position.minus(ranks.wobble_without(residuals[s][i])) }
+  }))
+}
+
+// An error that lasts a few days is fitted as jumps, even if the whole network has it. So a
+// station's excursion stays in its residuals wherever most stations share it.
+fn network_residuals(records: [List<Sample>], analyses: [Analysis]) -> List<List<Enu>> {
+  var residuals = List<List<Enu>>(), days_away = List<List<DayAway>>()
+  for s, record in records {
+    (values, away) = residuals_of(record, analyses[s])
+    residuals.push(values)
+    days_away.push(away)
+  }
+
+  days = Set.of(days_away.flat_map(away => away.map(it => it.day)))
+  by_day = rank(records, residuals, day => days.has(day))
+  for s, away in days_away {
+    for it in away {
+      ranks = by_day.get(it.day) else panic("every excursion's days were ranked")
+      if not ranks.shares(it) {
+        residuals[s][it.index] = residuals[s][it.index].minus(it.offset)
+      }
+    }
+  }
+
+  residuals
+}
+
+// Outliers have residuals too, so that a day on which the whole network is far off can be mended.
+// An excursion's are measured from the levels around it.
+fn residuals_of(samples: [Sample], found: Analysis) -> (List<Enu>, List<DayAway>) {
+  flat = found.fit.flatten(series.split(samples, found.cuts))
+  levels = flat.map(segment => enu.median(segment.map(it => it.position)))
+  var values = List<Enu>()
+  for k, segment in flat {
+    for sample in segment { values.push(sample.position.minus(levels[k])) }
+  }
+
+  away = excursions.find(flat, levels, found.jump_days)
+  for it in away { values[it.index] = values[it.index].plus(it.offset) }
+  (values, away)
+}
+
+// Every station's residuals on one day, each list in rising order.
+data Ranks { east: List<F64> = [], north: List<F64> = [], height: List<F64> = [] }
+
+fn rank(
+  records: [List<Sample>],
+  residuals: [List<Enu>],
+  is_wanted: fn(Day) -> Bool,
+) -> Map<Day, Ranks> {
   var by_day = Map<Day, Ranks>()
   for s, record in records {
     for i, sample in record {
+      if not is_wanted(sample.day) { continue }
       edit ranks = by_day.get_or_insert(sample.day, Ranks {})
       ranks.east.push(residuals[s][i].east)
       ranks.north.push(residuals[s][i].north)
@@ -31,24 +88,24 @@ pub fn remove(records: [List<Sample>], analyses: [Analysis]) -> List<List<Sample
     ranks.height.sort_by(it => it)
   }
 
-  List.filled_by(records.size, s => List.filled_by(records[s].size, i => {
-    Sample { day, position } = records[s][i]
-    ranks = by_day.get(day) else panic("every sample's day was ranked")
-    Sample { day, position: position.minus(ranks.wobble_without(residuals[s][i])) }
-  }))
+  by_day
 }
 
-// Outliers have residuals too, so that a day on which the whole network is far off can be mended.
-fn residuals_of(samples: [Sample], found: Analysis) -> List<Enu> {
-  found.fit.flatten(series.split(samples, found.cuts)).flat_map(segment => {
-    positions = segment.map(it => it.position)
-    level = enu.median(positions)
-    positions.map(it => it.minus(level))
-  })
+// Only the clearest axis is asked, since noise would decide the others.
+fn Ranks.shares(self, away: DayAway) -> Bool {
+  Enu { east, north, height } = away.offset.pair(away.sigma, (mm, unit) => mm.abs() / unit)
+  if east >= max(north, height) { return most_are_halfway(@east, away.offset.east) }
+  if north >= height { return most_are_halfway(@north, away.offset.north) }
+  most_are_halfway(@height, away.offset.height)
 }
 
-// Every station's residuals on one day, each list in rising order.
-data Ranks { east: List<F64> = [], north: List<F64> = [], height: List<F64> = [] }
+fn most_are_halfway(rising: [F64], offset: F64) -> Bool {
+  if offset > 0.0 {
+    rising[(rising.size - 1) / 2] > offset / 2.0
+  } else {
+    rising[rising.size / 2] < offset / 2.0
+  }
+}
 
 fn Ranks.wobble_without(self, own: Enu) -> Enu {
   if @east.size - 1 < min_other_stations { return enu.zero }
