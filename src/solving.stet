@@ -172,6 +172,11 @@ fn save(edit state: State, id: Str, batch: [(Text, StationResult)]) {
       })
   }
 
+  // None of the batch's stations is left out.
+  claim if (old state).is_computing(id) {
+    every (code, _) in batch { state.results.row((id, code)) is not none }
+  }
+
   if not state.is_computing(id) { return }
   for (code, station) in batch { state.results.put((id, code), station) }
 }

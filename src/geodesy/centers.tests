@@ -58,3 +58,15 @@ test "a record comes out in order of day, however it came in" {
   expect is_same(combine([from("a", all.reversed())], []), all)
   expect is_same(combine([from("a", all.reversed()), from("b", all)], []), all)
 }
+
+type Offset = Int where 0 <= it <= 60
+
+test "a record has each day that any center posted, once" (
+  periods: List<(Offset, Offset)>,
+  changes: List<Offset>,
+) {
+  all = exact(60)
+  records = periods.map(((a, b)) => from("{a}", all[min(a, b)..max(a, b)], mm(F64(b))))
+  posted = Set.of(records.flat_map(it => it.samples.map(sample => sample.day)))
+  expect combine(records, changes.map(at => start + at)).map(it => it.day) == posted.keys().sorted()
+}

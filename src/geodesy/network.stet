@@ -81,6 +81,10 @@ fn without_event_days(record: Record) -> List<Sample> {
     series.has_day(record.samples, sample.day) and not is_event_day(record, sample.day)
   }
 
+  claim every sample in record.samples {
+    is_event_day(record, sample.day) or series.has_day(result, sample.day)
+  }
+
   event_days = Set.of(event_days_of(record))
   record.samples.filter(sample => not event_days.has(sample.day))
 }

@@ -59,6 +59,9 @@ pub fn split(samples: [Sample], cuts: [Day]) -> List<Segment> {
     are_in_order(result) and every cut in cuts { is_cut_at(result, cut) }
   }
 
+  // No sample is lost or repeated.
+  claim if is_in_order(samples) { result.sum(segment => segment.size) == samples.size }
+
   rising = cuts.sorted()
   var segments = List<Segment>(), start = 0
   for done, cut in rising {
