@@ -1,6 +1,27 @@
 # Notes
 
 ## Open questions about the spec
+The first five can break rule 5 below, by giving too small an uncertainty. The figures are from
+made-up records of five years.
+- **Should a handover between centers get a step?** With under 10 shared days, the new center's bias
+  stays in. 3 mm puts a rate off by 0.9 mm a year, or four sigmas, with no warning, as does any jump
+  that's too small to find. Recording an `other` equipment change on that day cures it. An automatic
+  step would cost precision wherever one center only fills another's gaps.
+- **Should a day that's alone between two events be used?** Nothing can check it. If it's the first
+  day, or follows an earthquake and precedes an antenna change, its error stays in `ground` with no
+  warning. Leaving it out would make that earthquake's step doubtful.
+- **Should one center be the reference?** The one with the most days is. If two are 30 mm apart,
+  coordinates move by 30 mm in the next solution when the other overtakes it. No uncertainty or
+  review shows that they disagree.
+- **Should creep after an earthquake be modeled?** It isn't. 100 mm of it made a rate of 20 mm a
+  year 31 ± 0.6, though staff got jumps and positions a warning. If most stations creep, some of it
+  is taken for wobble, and reaches the others.
+- **Should coarse positions be refused?** Millimeters are enough. Rounded to centimeters, steady
+  motion looks like a row of jumps, and a rate of 15 mm a year came out as 0.2 ± 0.1.
+- **Should a published solution warn of events that were recorded later?** It doesn't, so that its
+  replies never change. A date after a new earthquake has only `outside_record`.
+- **Is an outlier "used" if it counts toward other stations' wobble?** It's listed as left out,
+  since it isn't in its own station's fit.
 - **An antenna change that's recorded after a solution was published.** Two rules pull apart here.
   The published solution stays as it is, so it shows that step as an unexplained jump (which isn't
   ground movement either), or misses it if it's small. The next solution takes it in.
@@ -27,7 +48,7 @@
 - There may be 5,000 stations, 100,000 events and 10,000 solutions.
 - Every kind of equipment change is treated as an antenna change is.
 - An earthquake gives a step to each station within 10^(magnitude / 2 − 0.79) km, unless it has a
-  radius of its own. Slow creep after an earthquake isn't modeled, and may show as jumps.
+  radius of its own.
 - The position on an event's own day isn't used.
 - A station's centers are shifted to agree with the one that has the most days, and a day's position
   is their median. A center that shares under 10 days with the others isn't shifted. The shifts are
@@ -49,7 +70,7 @@
 - Uncertainties allow for white and flicker noise, with the wobble left in, since its slow part
   can't be told from motion. No day's position is trusted to better than 0.5 mm.
 - Months that are over twice as noisy as the rest of a record are fitted like any others, and widen
-  its uncertainties on all three axes.
+  its uncertainties on all three axes, often by several times more than they need.
 - A station is compared with its nearest three to eight within 300 km that have a rate. It's unlike
   them if it differs from their median by three standard deviations, and by over 1 mm a year.
 - A draft can't be published if it has no stations, or if an event was added or withdrawn or a

@@ -78,8 +78,8 @@ solution that's kept adds some kilobytes for each station.
 ## What's proved
 **Antenna changes**
 - No level is fitted across a recorded equipment change, and each change with used days on both
-  sides has a step. That the fit's arithmetic then keeps the step's size out of the rate is only
-  tested.
+  sides has a step. That the step's size then stays out of the rate, even where centers disagree
+  about it, is only tested.
 - A step with a recorded equipment change in it is never added to the ground's position, or labeled
   as ground movement.
 - Every change to an event, and every correction of a station, raises a count that never falls. A
@@ -106,7 +106,8 @@ solution that's kept adds some kilobytes for each station.
 - A solution's list of used days is exactly the days of the station's final fit, and the reply has
   those dates.
 - Each day of a station's record is listed as just one of used, an event's day or an outlier, and no
-  other day is listed. Making that record from what the centers posted is only tested.
+  other day is listed. Making that record from what the centers posted is only tested, and so is
+  which days are outliers.
 
 **Warnings**
 - A position has each warning in the table above whenever the station's model calls for it. The size
@@ -129,7 +130,8 @@ The proofs assume that the store's library works as it says.
 ## What's only tested
 All of the numerical work: the fit, the wobble, outliers, jumps, neighbors and uncertainties. It's
 tested on made-up records whose true motion is known, and hasn't been tried on real ones. Over
-hundreds of noisy records, the typical error is 0.75 to 1.25 times the stated uncertainty.
+hundreds of evenly noisy records, the typical error is 0.75 to 1.25 times the stated uncertainty.
+NOTES.md begins with the cases where it's known to be larger.
 
 A published position is worked out afresh on each request, so two sets of tests pin it:
 - src/geodesy/model.tests has models with and without a rate, with a step of each cause, and numbers
