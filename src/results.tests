@@ -1,19 +1,11 @@
-import server/scenarios { Reply, anonymous, power_loss }
+import server/scenarios { anonymous, power_loss }
 import ./geodesy/synthetic { exact, mm, noisy, shifted, start, truth }
 import ./scenes {
-  add_station, center, change_antenna, draft, post_record, published, staff, technician,
-  with_server,
+  add_station, center, change_antenna, draft, is_about, position_on, post_record, published, staff,
+  technician, with_server,
 }
 
 with scenarios
-
-fn is_about(reply: Reply, path: Str, expected: F64, tolerance: F64) -> Bool {
-  reply.json_at(path).to_float() is some(value) and (value - expected).abs() <= tolerance
-}
-
-fn position_on(date: Str, code: Str = "ZIMM") -> Reply {
-  anonymous().get("/solutions/current/stations/{code}/position?date={date}")
-}
 
 // Nearly four years, with a new antenna on 2021-02-04 and an earthquake on 2021-12-01.
 fn post_eventful_station() {

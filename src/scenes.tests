@@ -1,6 +1,6 @@
 // Helpers for the tests that run the real server on a simulated network, disk and clock.
 import json
-import server/scenarios { TestClient, as_user, becomes_true }
+import server/scenarios { Reply, TestClient, anonymous, as_user, becomes_true }
 import ./geodesy/series { Sample }
 import ./main
 import ./replies { date_of }
@@ -68,4 +68,12 @@ pub fn published() -> Text {
   id = draft()
   expect staff().post("/solutions/{id}/publish", "").status() == 200
   id
+}
+
+pub fn is_about(reply: Reply, path: Str, expected: F64, tolerance: F64) -> Bool {
+  reply.json_at(path).to_float() is some(value) and (value - expected).abs() <= tolerance
+}
+
+pub fn position_on(date: Str, code: Str = "ZIMM") -> Reply {
+  anonymous().get("/solutions/current/stations/{code}/position?date={date}")
 }
