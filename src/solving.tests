@@ -3,7 +3,7 @@ import ./geodesy/locate { locate }
 import ./geodesy/model { Model }
 import ./geodesy/place { Place }
 import ./geodesy/solving { record }
-import ./geodesy/synthetic { exact, is_near, mm, noisy, shifted, start }
+import ./geodesy/synthetic { exact, is_near, mm, noisy, shifted, start, truth }
 import ./replies { date_of }
 import ./state { Solution, Station }
 
@@ -93,4 +93,26 @@ test "whatever each center makes of an antenna change, the ground moves the same
 
 fn movement(found: Model) -> Enu {
   locate(found, start + 1_199).ground.minus(locate(found, start).ground)
+}
+
+type Tens = Int where 0 <= it <= 4
+type Extra = Int where 0 <= it <= 200
+
+// They all have days 40 to 49, and each goes on for some more.
+test "however many days each center posts, coordinates follow the first that has 30" (
+  drawn: [(Tens, Extra); 3],
+) {
+  periods = drawn.map(((tens, extra)) => (10 * tens, 50 + extra))
+  biases = [mm(30.0), mm(0.0, -8.0), mm(-5.0, 0.0, 12.0)]
+  posted = List.filled_by(3, c => shifted(exact(periods[c].1)[periods[c].0..], biases[c], 0))
+  least = if posted.any(it => it.size >= 30) { 30 } else { 0 }
+  var reference: Int? = none
+  for c, own in posted {
+    if own.size < least { continue }
+    if reference is some(best) and periods[best].0 <= periods[c].0 { continue }
+    reference = c
+  }
+
+  expected = truth(start + 45).plus(biases[reference else panic("one has enough days")])
+  expect is_near(locate(model_from(posted, []), start + 45).ground, expected, 0.5)
 }
