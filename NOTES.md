@@ -1,7 +1,7 @@
 # Notes
 
 ## Open questions about the spec
-The first five can break rule 5 below, by giving too small an uncertainty. The figures are from
+The first four can break rule 5 below, by giving too small an uncertainty. The figures are from
 made-up records of five years.
 - **Should a handover between centers get a step?** With under 10 shared days, the new center's bias
   stays in. 3 mm puts a rate off by 0.9 mm a year, or four sigmas, with no warning, as does any jump
@@ -10,9 +10,6 @@ made-up records of five years.
 - **Should a day that's alone between two events be used?** Nothing can check it. If it's the first
   day, or follows an earthquake and precedes an antenna change, its error stays in `ground` with no
   warning. Leaving it out would make that earthquake's step doubtful.
-- **Should one center be the reference?** The one with the most days is. If two are 30 mm apart,
-  coordinates move by 30 mm in the next solution when the other overtakes it. No uncertainty or
-  review shows that they disagree.
 - **Should creep after an earthquake be modeled?** It isn't. 100 mm of it made a rate of 20 mm a
   year 31 ± 0.6, though staff got jumps and positions a warning. If most stations creep, some of it
   is taken for wobble, and reaches the others.
@@ -50,9 +47,9 @@ made-up records of five years.
 - An earthquake gives a step to each station within 10^(magnitude / 2 − 0.79) km, unless it has a
   radius of its own.
 - The position on an event's own day isn't used.
-- A station's centers are shifted to agree with the one that has the most days, and a day's position
-  is their median. A center that shares under 10 days with the others isn't shifted. The shifts are
-  measured afresh between equipment changes, wherever 10 days are shared.
+- A station's centers are shifted to agree with the reference, and a day's position is their median.
+  A center that shares under 10 days with the others isn't shifted. The shifts are measured afresh
+  between equipment changes, wherever 10 days are shared.
 - A station's wobble is the median of the other stations' residuals that day, across the whole
   network. It takes three others, and days that end up as outliers count toward it.
 - A shift that most stations share, and that comes back within 30 days, is wobble too. If it lasts

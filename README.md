@@ -70,6 +70,11 @@ again, use the id in the reply. A position's `warnings` can be:
 | `after_doubtful_step` | An earlier step may have been the ground's. It's left out of `ground`, and added to its uncertainty |
 | `unmeasured_earthquake`, `unmeasured_equipment_change` | One lies between the record and the date. The uncertainty doesn't cover it |
 
+## Several centers
+Each center has a bias of its own. A station's coordinates follow its *reference*, whose own bias
+isn't in the uncertainty. That's the center whose record there begins first, among those with at
+least 30 days, or among all if none has. A tie goes to the name that sorts first.
+
 ## Size
 All data is kept in memory. 1,000 stations with 30 years each took 350 MB on disk, and a solution
 of them took 11 seconds and 2.7 GB of memory at its peak. `slow/national.sh` repeats that. Each

@@ -7,14 +7,16 @@ pub data CenterRecord { center: Text, samples: List<Sample> }
 // With fewer days in common, a center's bias can't be told from noise.
 const min_shared_days = 10
 
+// So that a center's brief trial doesn't set a station's coordinates for good.
+const min_reference_days = 30
+
 // Each center has a bias of its own, which would look like a step wherever one starts or stops. So
-// the others are shifted to agree with the one that has the most days, and a day's position is
-// their median.
+// the others are shifted to agree with the reference, and a day's position is their median.
 pub fn combine(records: [CenterRecord], equipment_changes: [Day]) -> List<Sample> {
   claim series.is_in_order(result)
 
   if records is [only] { return only.samples.sorted_by(it => it.day) }
-  aligned = align(records.sorted_by(it => (-it.samples.size, it.center[..])))
+  aligned = align(by_seniority(records))
 
   // Centers model equipment differently, so each change gives them new biases.
   var by_day = Map<Day, List<Enu>>()
@@ -25,6 +27,17 @@ pub fn combine(records: [CenterRecord], equipment_changes: [Day]) -> List<Sample
   by_day
     .map((day, positions) => Sample { day, position: enu.median(positions) })
     .sorted_by(it => it.day)
+}
+
+// Puts the reference first. Once it has enough days, no later ones can displace it.
+fn by_seniority(records: [CenterRecord]) -> List<CenterRecord> {
+  records
+    .filter(it => not it.samples.is_empty())
+    .sorted_by(it => (it.samples.size < min_reference_days, it.first_day(), it.center[..]))
+}
+
+fn CenterRecord.first_day(self) -> Day {
+  @samples.map(it => it.day).min() else panic("empty records were left out")
 }
 
 // Shifts each record to agree with those before it, unless it shares too few days with them.

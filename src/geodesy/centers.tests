@@ -20,6 +20,14 @@ test "a handover between biased centers makes no step" {
   expect is_same(combine(records, []), all)
 }
 
+test "the reference is the first center with 30 days, or the first of all if none has" {
+  all = exact(100)
+  for (first, second, bias) in [(30, 100, 7.0), (29, 100, 0.0), (29, 35, 0.0), (20, 34, 7.0)] {
+    records = [from("a", all[5..second]), from("b", all[..first], mm(7.0))]
+    expect is_same(combine(records, []), shifted(all[..second], mm(bias), 0))
+  }
+}
+
 test "a short record links two longer ones that don't meet" {
   all = exact(300)
   records = [
