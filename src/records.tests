@@ -1,10 +1,12 @@
 // Follows five years of one station's days, from its centers to what a surveyor is told. It moves
-// 20 mm a year east, with 1 mm of daily noise.
+// 20 mm a year east, with about 1 mm of daily noise.
 import time { Date }
 import server/scenarios { Reply, anonymous }
 import ./geodesy/series { Day, Sample }
 import ./geodesy/synthetic { exact, mm, noisy, shifted, truth }
-import ./scenes { add_station, is_about, position_on, post_record, published, with_server }
+import ./scenes {
+  add_station, client, is_about, position_on, post_record, published, staff, with_server,
+}
 
 with scenarios
 
@@ -12,11 +14,8 @@ fn day_of(date: Str) -> Day { (Date.parse(date) else panic("it's a date")).day_n
 
 // Each center has noise of its own, and is `east` millimeters off. Both dates are included.
 fn post(center: Str, from: Str, through: Str, east: F64 = 0.0) {
-  all = shifted(
-    noisy(exact(1_827), if center == "bern" { 1 } else { 2 }, flicker: 0.0),
-    mm(east),
-    0,
-  )
+  seed = if center == "bern" { 1 } else { 2 }
+  all = shifted(noisy(exact(1_827), seed, flicker: 0.0), mm(east), 0)
   post_record("ZIMM", all.filter(it => day_of(from) <= it.day <= day_of(through)), from: center)
 }
 
@@ -40,5 +39,74 @@ test "coordinates stay as they were when a newer center comes to have the most d
     post("graz", "2024-01-01", "2024-12-31", east: 30.0)
     expect solved().int_at("steps.size") == 0
     expect is_true("ground", "2021-01-01")
+  })
+}
+
+fn steps_of(station: Reply) -> List<Text> {
+  List.filled_by(station.int_at("steps.size"), k => {
+    "{station.text_at("steps.{k}.cause")} {station.text_at("steps.{k}.date")}"
+  })
+}
+
+fn has_true_rate(station: Reply) -> Bool { is_about(station, "rate.mm_per_year.east", 20.0, 0.3) }
+
+fn warnings_on(date: Str) -> Text { position_on(date).json_at("warnings") }
+
+test "a handover between centers is a step, and not motion" {
+  with_server(() => {
+    add_station("ZIMM")
+    post("bern", "2020-01-01", "2022-06-30")
+    post("graz", "2022-07-01", "2024-12-31", east: 3.0)
+    station = solved()
+    expect has_true_rate(station)
+    expect steps_of(station) == ["handover 2022-07-01"]
+    expect is_about(station, "steps.0.size_mm.east", 3.0, 1.0)
+    expect station.json_at("steps.0.is_ground_movement") == "false"
+    expect station.int_at("steps.0.events.size") == 0 and station.int_at("days.used_count") == 1_827
+    expect is_true("ground", "2024-12-31") and is_true("measured", "2024-12-31", east: 3.0)
+    for date in ["2022-06-30", "2022-07-01", "2024-12-31"] { expect warnings_on(date) == "[]" }
+    expect staff().get("/solutions/current/review").int_at("unexplained_jumps.size") == 0
+    expect anonymous().get("/events").int_at("events.size") == 0
+  })
+}
+
+test "a handover that's too small to find as a jump doesn't reach the rate" {
+  with_server(() => {
+    add_station("ZIMM")
+    post("bern", "2020-01-01", "2022-06-30")
+    post("graz", "2022-07-01", "2024-12-31", east: 1.5)
+    expect has_true_rate(solved())
+  })
+}
+
+test "nine shared days take the reference's positions, and a tenth leaves no handover" {
+  with_server(() => {
+    add_station("ZIMM")
+    post("bern", "2020-01-01", "2022-07-09")
+    post("graz", "2022-07-01", "2024-12-31", east: 30.0)
+    nine = solved()
+    expect steps_of(nine) == ["handover 2022-07-10"]
+    expect is_about(nine, "steps.0.size_mm.east", 30.0, 2.0)
+    expect nine.int_at("days.used_count") == 1_827 and is_true("measured", "2022-07-09")
+    expect has_true_rate(nine) and is_true("ground", "2024-12-31")
+
+    post("bern", "2022-07-10", "2022-07-10")
+    ten = solved()
+    expect steps_of(ten).is_empty() and has_true_rate(ten) and is_true("ground", "2024-12-31")
+  })
+}
+
+test "a center that fills 30 days gets a handover at each end, and one that fills 29 gets none" {
+  with_server(() => {
+    add_station("ZIMM")
+    post("bern", "2020-01-01", "2022-06-30")
+    post("graz", "2022-07-01", "2022-07-30", east: 0.5)
+    post("bern", "2022-07-31", "2024-12-31")
+    expect steps_of(solved()) == ["handover 2022-07-01", "handover 2022-07-31"]
+
+    last_day = "/stations/ZIMM/positions?from=2022-07-30&through=2022-07-30"
+    expect client("graz").delete(last_day).status() == 200
+    post("bern", "2022-07-30", "2022-07-30")
+    expect steps_of(solved()).is_empty()
   })
 }
