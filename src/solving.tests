@@ -1,4 +1,4 @@
-import ./geodesy/event { EquipmentChange, Event }
+import ./geodesy/event { Earthquake, EquipmentChange, Event, Kind }
 import ./geodesy/locate { locate }
 import ./geodesy/model { Model }
 import ./geodesy/place { Place }
@@ -34,10 +34,12 @@ test "nothing is saved for a solution that was deleted" {
   expect not state.solutions.has("deleted") and state.results.size() == 0
 }
 
-// Solves one station from what its centers posted, with a new antenna on each of `changes`.
-fn model_from(posted: [List<Sample>], changes: [Int]) -> Model {
+// Solves one station from what its centers posted, with a new antenna on each of `changes` and an
+// earthquake on each of `quakes`.
+fn model_from(posted: [List<Sample>], changes: [Int], quakes: [Int] = []) -> Model {
   var state = State {}
-  state.stations.put("ZIMM", Station { name: "Z", place: Place { latitude: 46.0, longitude: 8.0 } })
+  place = Place { latitude: 46.0, longitude: 8.0 }
+  state.stations.put("ZIMM", Station { name: "Z", place })
   for center, samples in posted {
     for month in samples.chunks_by(it => date_of(it.day).with_day(1)) {
       state.positions.put(("ZIMM", "{center}", date_of(month[0].day).with_day(1)), month.map(it => {
@@ -47,13 +49,10 @@ fn model_from(posted: [List<Sample>], changes: [Int]) -> Model {
     }
   }
 
-  change = EquipmentChange { station: "ZIMM", equipment: :antenna }
-  for id, offset in changes {
-    state.events.put("{id}", Event {
-      date: date_of(start + offset),
-      kind: :equipment_change(change),
-      note: "",
-    })
+  change = Kind.equipment_change(EquipmentChange { station: "ZIMM", equipment: :antenna })
+  quake = Kind.earthquake(Earthquake { epicenter: place, magnitude: 6.0, radius_km: 100.0 })
+  for id, (offset, kind) in changes.map(at => (at, change)) + quakes.map(at => (at, quake)) {
+    state.events.put("{id}", Event { date: date_of(start + offset), kind, note: "" })
   }
 
   solve(gather(state)).results[0].1.solved.model else panic("the record has a usable day")
@@ -115,4 +114,37 @@ test "however many days each center posts, coordinates follow the first that has
 
   expected = truth(start + 45).plus(biases[reference else panic("one has enough days")])
   expect is_near(locate(model_from(posted, []), start + 45).ground, expected, 0.5)
+}
+
+type Center = Int where 0 <= it < 4
+type Overlap = Int where -15 <= it <= 15
+type Turn = Int where 1 <= it < 8
+type Beside = Int where -20 <= it <= 20
+
+// Four centers take turns of 150 days. Each turn runs on into the next, or ends short of it.
+test "however centers take turns, their biases move neither the ground nor the rate" (
+  turns: [(Center, Overlap); 8],
+  biases: [(i8, i16); 4],
+  quake: (Turn, Beside),
+) {
+  real = noisy(exact(1_200), 9)
+  plain = List.filled_by(4, c => real.filter(it => any k, (center, overlap) in turns {
+    center == c and 150 * k <= it.day - start < 150 * (k + 1) + overlap
+  }))
+
+  biased = List.filled_by(4, c => {
+    shifted(plain[c], mm(F64(biases[c].0) / 10.0, 0.0, F64(biases[c].1)), 0)
+  })
+
+  quakes = [150 * quake.0 + quake.1]
+  (found, expected) = (model_from(biased, [], quakes), model_from(plain, [], quakes))
+  expect is_near(movement(found), movement(expected), 1e-3)
+  expect is_near(found.curve[0], expected.curve[0], 1e-3)
+
+  // Nor do they cost a day, make a jump or add a warning.
+  expect found.used == expected.used
+  expect found.steps.map(it => (it.day, it.cause)) == expected.steps.map(it => (it.day, it.cause))
+  for day in start..start + 1_200 {
+    expect locate(found, day).warnings == locate(expected, day).warnings
+  }
 }
