@@ -1,12 +1,8 @@
 # Notes
 
 ## Open questions about the spec
-The first four can break rule 5 below, by giving too small an uncertainty. The figures are from
+The first three can break rule 5 below, by giving too small an uncertainty. The figures are from
 made-up records of five years.
-- **Should a handover between centers get a step?** With under 10 shared days, the new center's bias
-  stays in. 3 mm puts a rate off by 0.9 mm a year, or four sigmas, with no warning, as does any jump
-  that's too small to find. Recording an `other` equipment change on that day cures it. An automatic
-  step would cost precision wherever one center only fills another's gaps.
 - **Should a day that's alone between two events be used?** Nothing can check it. If it's the first
   day, or follows an earthquake and precedes an antenna change, its error stays in `ground` with no
   warning. Leaving it out would make that earthquake's step doubtful.
@@ -39,6 +35,7 @@ made-up records of five years.
 5. A position's uncertainty covers its likely error, or a warning says what it leaves out.
 6. Only a center changes its own positions, only technicians and staff record events, and only
    staff publish.
+7. A handover's step never counts as ground movement, in a position or in a rate.
 
 ## Other rules
 - Positions and events are dated from 1980-01-06 to today. A batch can't have a station's day twice.
@@ -47,9 +44,14 @@ made-up records of five years.
 - An earthquake gives a step to each station within 10^(magnitude / 2 − 0.79) km, unless it has a
   radius of its own.
 - The position on an event's own day isn't used.
-- A station's centers are shifted to agree with the reference, and a day's position is their median.
-  A center that shares under 10 days with the others isn't shifted. The shifts are measured afresh
-  between equipment changes, wherever 10 days are shared.
+- Two centers are linked by 10 days that they both have. Five shared with each of two others link
+  nothing. A group's name, for a tie, is that of the center that began it.
+- A group's centers are shifted to agree with the one that would be its reference if it were alone,
+  and a day's position is their median. The shifts are measured afresh between equipment changes,
+  wherever 10 days are shared.
+- Events' days and outliers count toward those 10 days, a reference's 30 and a stretch's 30.
+- A step that a handover shares with an event has the event's date. A handover alone gives no
+  warning, even on the days of an outage that it falls in.
 - A station's wobble is the median of the other stations' residuals that day, across the whole
   network. It takes three others, and days that end up as outliers count toward it.
 - A shift that most stations share, and that comes back within 30 days, is wobble too. If it lasts

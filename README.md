@@ -75,6 +75,20 @@ Each center has a bias of its own. A station's coordinates follow its *reference
 isn't in the uncertainty. That's the center whose record there begins first, among those with at
 least 30 days, or among all if none has. A tie goes to the name that sorts first.
 
+Centers that share 10 days, directly or through others, form a *group*, and are shifted to agree. A
+day that several groups have takes the position of the reference's group, or else of the group that
+began first, with ties by name.
+
+Where 30 or more of the record's days in a row come from one group that isn't the reference's, each
+end of that stretch is a *handover*, unless the record ends there. Missing days don't break a
+stretch. A handover gets a step with the cause `handover`, dated on the first day used after it,
+which counts in `measured` and never in `ground`. With no used day between it and a recorded event,
+they share one step: `equipment`, or `equipment_and_earthquake` if there's an earthquake.
+
+## Limits
+- A stretch of under 30 days from another group gets no handover. Its bias stays in the record,
+  unless it's large enough to be taken for jumps or outliers.
+
 ## Size
 All data is kept in memory. 1,000 stations with 30 years each took 350 MB on disk, and a solution
 of them took 11 seconds and 2.7 GB of memory at its peak. `slow/national.sh` repeats that. Each

@@ -5,7 +5,8 @@ import server/scenarios { Reply, anonymous }
 import ./geodesy/series { Day, Sample }
 import ./geodesy/synthetic { exact, mm, noisy, shifted, truth }
 import ./scenes {
-  add_station, client, is_about, position_on, post_record, published, staff, with_server,
+  add_station, client, is_about, position_on, post_record, published, staff, technician,
+  with_server,
 }
 
 with scenarios
@@ -17,6 +18,11 @@ fn post(center: Str, from: Str, through: Str, east: F64 = 0.0) {
   seed = if center == "bern" { 1 } else { 2 }
   all = shifted(noisy(exact(1_827), seed, flicker: 0.0), mm(east), 0)
   post_record("ZIMM", all.filter(it => day_of(from) <= it.day <= day_of(through)), from: center)
+}
+
+fn record_earthquake(date: Str) {
+  body = "\{\"date\":\"{date}\",\"latitude\":46,\"longitude\":8,\"magnitude\":6}"
+  expect technician().post("/earthquakes", body).status() == 201
 }
 
 // Publishes a solution, and returns the station's part of it.
@@ -93,6 +99,18 @@ test "nine shared days take the reference's positions, and a tenth leaves no han
     post("bern", "2022-07-10", "2022-07-10")
     ten = solved()
     expect steps_of(ten).is_empty() and has_true_rate(ten) and is_true("ground", "2024-12-31")
+  })
+}
+
+test "a handover on an earthquake's day isn't counted as ground movement" {
+  with_server(() => {
+    add_station("ZIMM")
+    post("bern", "2020-01-01", "2022-06-30")
+    post("graz", "2022-07-01", "2024-12-31", east: 30.0)
+    record_earthquake("2022-07-01")
+    expect steps_of(solved()) == ["equipment_and_earthquake 2022-07-01"]
+    expect is_true("ground", "2024-12-31")
+    expect warnings_on("2024-12-31") == `["after_doubtful_step"]`
   })
 }
 

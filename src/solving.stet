@@ -6,7 +6,7 @@ import server/http
 import server/jobs
 import server/rules
 import server/saved_state { Tx }
-import ./geodesy/centers { CenterRecord }
+import ./geodesy/centers { CenterRecord, Combined }
 import ./geodesy/enu { Enu }
 import ./geodesy/network { Record }
 import ./geodesy/series { Sample }
@@ -127,13 +127,13 @@ fn gather(state: State) -> Inputs {
 
     if by_center.is_empty() { continue }
     marks = steps.marks_for(events, code, station.place)
-    samples = centers.combine(
+    Combined { samples, handovers } = centers.combine(
       by_center.map((center, posted) => CenterRecord { center, samples: posted }),
       marks.filter(mark => mark.is_equipment).map(mark => mark.day),
     )
 
     inputs.centers.push(by_center.keys())
-    inputs.records.push(Record { code, place: station.place, samples, marks })
+    inputs.records.push(Record { code, place: station.place, samples, marks, handovers })
   }
 
   inputs

@@ -5,22 +5,22 @@ import ./series { Day, Sample, Segment }
 import ./trajectory { Fit }
 
 pub data Analysis {
-  cuts: List<Day>,  // The days of the events, and of the jumps that were found.
+  cuts: List<Day>,  // The days of the events and handovers, and of the jumps that were found.
   jump_days: List<Day>,
   segments: List<Segment>,  // Exactly the samples that were fitted.
   fit: Fit,
 }
 
-// Every event gets a step, whether or not one shows.
-pub fn analyze(samples: [Sample], event_days: [Day]) -> Analysis {
+// Each of `known_cuts` is an event's or a handover's day, and gets a step whether or not one shows.
+pub fn analyze(samples: [Sample], known_cuts: [Day]) -> Analysis {
   claim identical(result.fit, trajectory.fit(result.segments))
   claim every day in result.days() { series.has_day(samples, day) }
   claim if series.is_in_order(samples) {
     series.are_in_order(result.segments)
-      and every day in event_days { series.is_cut_at(result.segments, day) }
+      and every day in known_cuts { series.is_cut_at(result.segments, day) }
   }
 
-  var cuts = copy event_days
+  var cuts = copy known_cuts
 
   // A blunder would bend the first curve, so the worst days are removed before there is one.
   raw = series.split(samples, cuts)
@@ -39,7 +39,7 @@ pub fn analyze(samples: [Sample], event_days: [Day]) -> Analysis {
   kept = outliers.remove(all, rough.flatten(all))
   Analysis {
     cuts,
-    jump_days: copy cuts[event_days.size..],
+    jump_days: copy cuts[known_cuts.size..],
     fit: trajectory.fit(kept),
     segments: kept,
   }

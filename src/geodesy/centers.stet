@@ -10,23 +10,36 @@ const min_shared_days = 10
 // So that a center's brief trial doesn't set a station's coordinates for good.
 const min_reference_days = 30
 
-// Each center has a bias of its own, which would look like a step wherever one starts or stops. So
-// the others are shifted to agree with the reference, and a day's position is their median.
-pub fn combine(records: [CenterRecord], equipment_changes: [Day]) -> List<Sample> {
-  claim series.is_in_order(result)
+// A shorter stretch gets no steps, which would cost precision wherever a center fills a gap.
+const min_stretch_days = 30
 
-  if records is [only] { return only.samples.sorted_by(it => it.day) }
-  aligned = align(by_seniority(records))
+// Each of `handovers` is the record's first day after one.
+pub data Combined { samples: List<Sample>, handovers: List<Day> }
 
-  // Centers model equipment differently, so each change gives them new biases.
-  var by_day = Map<Day, List<Enu>>()
-  for period in split_at(aligned, equipment_changes.sorted()) {
-    for record in align(period) { add_to(edit by_day, record) }
+// Centers that share enough days, directly or through others. They're in order of seniority.
+type Group = List<CenterRecord>
+
+// A day of the record, and the place of the group that it came from. The reference's is 0.
+data Taken { sample: Sample, group: Int }
+
+// Each center has a bias of its own, which would look like motion wherever one starts or stops. It
+// can be measured within a group. Between groups it can't, so the fit needs a step there.
+pub fn combine(records: [CenterRecord], equipment_changes: [Day]) -> Combined {
+  claim series.is_in_order(result.samples)
+
+  if records is [only] {
+    return Combined { samples: only.samples.sorted_by(it => it.day), handovers: [] }
   }
 
-  by_day
-    .map((day, positions) => Sample { day, position: enu.median(positions) })
-    .sorted_by(it => it.day)
+  var by_day = Map<Day, Taken>()
+  for group, members in by_precedence(groups_of(by_seniority(records))) {
+    for sample in merge(members, equipment_changes) {
+      if not by_day.has(sample.day) { by_day[sample.day] = Taken { sample, group } }
+    }
+  }
+
+  taken = by_day.values().sorted_by(it => it.sample.day)
+  Combined { samples: taken.map(it => it.sample), handovers: handovers_in(taken) }
 }
 
 // Puts the reference first. Once it has enough days, no later ones can displace it.
@@ -38,6 +51,61 @@ fn by_seniority(records: [CenterRecord]) -> List<CenterRecord> {
 
 fn CenterRecord.first_day(self) -> Day {
   @samples.map(it => it.day).min() else panic("empty records were left out")
+}
+
+// Each group keeps the order of `records`, and the first has the first record.
+fn groups_of(records: [CenterRecord]) -> List<Group> {
+  var groups = List<Group>(), waiting = List.filled_by(records.size, i => i)
+  while not waiting.is_empty() {
+    var members: List<Int> = [waiting.remove(0)], searched = 0
+    while searched < members.size and not waiting.is_empty() {
+      days = Set.of(records[members[searched]].samples.map(it => it.day))
+      members += waiting.filter(i => {
+        records[i].samples.count(it => days.has(it.day)) >= min_shared_days
+      })
+
+      waiting.retain(i => not members.has(i))
+      searched += 1
+    }
+
+    groups.push(members.sorted().map(i => records[i]))
+  }
+
+  groups
+}
+
+// The reference's group stays first, and the others follow in the order that they began.
+fn by_precedence(take groups: List<Group>) -> List<Group> {
+  if groups.size > 1 {
+    groups[1..].sort_by(group => {
+      group.map(it => (it.first_day(), it.center)).min() else panic("no group is empty")
+    })
+  }
+
+  groups
+}
+
+// The group's centers are shifted to agree with its first, and a day's position is their median.
+fn merge(group: Group, equipment_changes: [Day]) -> List<Sample> {
+  // Centers model equipment differently, so each change gives them new biases.
+  var by_day = Map<Day, List<Enu>>()
+  for period in split_at(align(group), equipment_changes.sorted()) {
+    for record in align(period) { add_to(edit by_day, record) }
+  }
+
+  by_day.map((day, positions) => Sample { day, position: enu.median(positions) })
+}
+
+fn handovers_in(record: [Taken]) -> List<Day> {
+  stretches = record.chunks_by(it => it.group)
+  var handovers = List<Day>()
+  for k in 1..stretches.size {
+    if stretches[k - 1..k + 1].any(it => it[0].group != 0 and it.size >= min_stretch_days) {
+      handovers.push(stretches[k][0].sample.day)
+    }
+  }
+
+  handovers
 }
 
 // Shifts each record to agree with those before it, unless it shares too few days with them.

@@ -14,7 +14,7 @@ pub data DayAway {
 }
 
 // `flat` has had its curve taken off, and `levels` has one for each of its segments. `jump_days`
-// are the first days of the segments that no event began.
+// are the first days of the segments that no event or handover began.
 pub fn find(flat: [Segment], levels: [Enu], jump_days: [Day]) -> List<DayAway> {
   var found = List<DayAway>(), home = 0, index = 0
   if jump_days.size < 2 { return found }

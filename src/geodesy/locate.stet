@@ -76,7 +76,7 @@ pub fn locate(model: Model, day: Day) -> Location {
   claim result.warnings.has(:outside_record) == not (model.first_day <= day <= model.last_day)
   claim every step in model.steps {
     (if step.unsure_from <= day <= step.unsure_through { result.warnings.has(:during_step) })
-      and if step.day <= day and step.cause is not :earthquake | :equipment {
+      and if step.day <= day and step.cause is not :earthquake | :equipment | :handover {
         result.warnings.has(:after_doubtful_step)
       }
   }

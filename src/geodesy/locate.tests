@@ -53,6 +53,23 @@ test "a step that may or may not be the ground's is left out, and widens its unc
   }
 }
 
+test "a handover in an outage moves only what's measured, from the first day used, with no doubt" {
+  samples = shifted(shifted(exact(1_200), mm(50.0), 600), mm(400.0), 610, 611)
+    .filter(it => not (590 < it.day - start < 610))
+  found = model_of(samples, handovers: [610])
+  expect found.steps.map(it => (it.day - start, it.cause)) == [(611, :handover)]
+  for day in start + 585..start + 615 {
+    at = locate(found, day)
+    expect is_near(at.ground, truth(day), 0.02) and at.warnings.is_empty()
+    expect is_near(
+      at.measured,
+      at.ground.plus(mm(if day < start + 611 { 0.0 } else { 50.0 })),
+      0.02,
+    )
+    expect at.ground_sigma.east < 1.0 and at.measured_sigma.east < 1.0
+  }
+}
+
 test "a short record isn't extrapolated, and its uncertainty covers the motion" {
   found = model_of(noisy(exact(400), 2))
   (last, later) = (locate(found, start + 399), locate(found, start + 1_200))

@@ -62,7 +62,7 @@ pub type Model {
 
 pub Model is store.Row
 
-pub fn Model.new(found: Analysis, marks: [Mark], noise: Noise) -> Model {
+pub fn Model.new(found: Analysis, marks: [Mark], handovers: [Day], noise: Noise) -> Model {
   require not found.segments.is_empty()
   proved require series.are_in_order(found.segments)
 
@@ -90,7 +90,7 @@ pub fn Model.new(found: Analysis, marks: [Mark], noise: Noise) -> Model {
   curve_spreads = errors.curve_spreads()
   no_rate_reason = why_no_rate(used, found.fit.rate_inflation())
   rate = Rate { value: found.fit.curve[0], sigma: curve_spreads[0].variance.each(it => it.sqrt()) }
-  all_steps = measure_steps(found, marks, errors)
+  all_steps = measure_steps(found, marks, handovers, errors)
   Model {
     first_day: used[0],
     last_day: used[used.size - 1],
@@ -111,7 +111,12 @@ fn why_no_rate(used: [Day], rate_inflation: F64) -> NoRate? {
   if rate_inflation <= max_rate_inflation { none } else { :tangled_with_seasons }
 }
 
-fn measure_steps(found: Analysis, marks: [Mark], errors: Propagation) -> List<Step> {
+fn measure_steps(
+  found: Analysis,
+  marks: [Mark],
+  handovers: [Day],
+  errors: Propagation,
+) -> List<Step> {
   claim every step in result {
     if steps.has_equipment_change(marks, step.before, step.after) { step.cause is not :earthquake }
   }
@@ -129,9 +134,8 @@ fn measure_steps(found: Analysis, marks: [Mark], errors: Propagation) -> List<St
     earlier = found.segments[k - 1]
     size = found.fit.levels[k].minus(found.fit.levels[k - 1])
     sigma = errors.spread(step_weights(errors, k)).variance.each(it => it.sqrt())
-    measured.push(
-      steps.between(marks, earlier[earlier.size - 1].day, found.segments[k][0].day, size, sigma)
-    )
+    (before, after) = (earlier[earlier.size - 1].day, found.segments[k][0].day)
+    measured.push(steps.between(marks, handovers, before, after, size, sigma))
   }
 
   measured

@@ -20,8 +20,8 @@ fn saved_model() -> Model {
     rate: Rate { value: mm(20.0), sigma: mm(0.1) },
     no_rate_reason: none,
     steps: [
-      steps.between(marks, 18_499, 18_501, mm(8.0), enu.zero),
-      steps.between(marks, 18_999, 19_001, mm(-70.0), enu.zero),
+      steps.between(marks, [], 18_499, 18_501, mm(8.0), enu.zero),
+      steps.between(marks, [], 18_999, 19_001, mm(-70.0), enu.zero),
     ],
     marks,
     curve_spreads,
@@ -78,7 +78,8 @@ fn step_on(day: Day, cause: steps.Cause, size: Enu) -> Step {
   }
 }
 
-// A saved model with a step of each cause, and an event beyond each end of its record.
+// A saved model with a step of each cause but a handover, and an event beyond each end of its
+// record.
 fn eventful_model(has_rate: Bool) -> Model {
   events = [
     (18_000, true),
@@ -201,6 +202,16 @@ test "a saved model gives the same east, north and height at each kind of step" 
     measured_sigma: mm(5.567953, 7.874275, 16.703860),
     warnings: [:outside_record, :after_doubtful_step, :unmeasured_earthquake],
   })
+}
+
+test "a saved model gives the same coordinates after a handover as after an equipment change" {
+  var saved = eventful_model(has_rate: true)
+  saved.marks.retain(mark => mark.day != 18_500)
+  saved.steps[0] = steps.between([], [18_500], 18_499, 18_501, saved.steps[0].size, enu.zero)
+  expect saved.steps[0].cause == :handover
+  for day in [18_499, 18_501, 25_000] {
+    expect is_at(saved, day, locate(eventful_model(has_rate: true), day))
+  }
 }
 
 test "a saved model with no rate gives the same coordinates, inside its record and past each end" {

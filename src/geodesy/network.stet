@@ -10,7 +10,13 @@ import ./series { Day, Sample }
 import ./steps { Mark }
 import ./wobble
 
-pub data Record { code: Text, place: Place, samples: List<Sample>, marks: List<Mark> }
+pub data Record {
+  code: Text,
+  place: Place,
+  samples: List<Sample>,
+  marks: List<Mark>,
+  handovers: List<Day>,  // The first day after each handover between centers.
+}
 
 // Each of the record's days is in just one of the model's `used`, `event_days` and `outliers`.
 pub data Solved {
@@ -52,7 +58,7 @@ pub fn solve(records: [Record]) -> List<Solved> {
   }
 
   usable = records.map(record => without_event_days(record))
-  first = List.filled_by(records.size, s => analysis.analyze(usable[s], event_days_of(records[s])))
+  first = List.filled_by(records.size, s => analysis.analyze(usable[s], known_cuts(records[s])))
   filtered = wobble.remove(usable, first)
   var solved = List.filled_by(records.size, s => solve_station(records[s], first[s], filtered[s]))
 
@@ -73,6 +79,8 @@ pub fn solve(records: [Record]) -> List<Solved> {
 }
 
 fn event_days_of(record: Record) -> List<Day> { record.marks.map(mark => mark.day) }
+
+fn known_cuts(record: Record) -> List<Day> { event_days_of(record) + record.handovers }
 
 // The position on an event's own day is a blend of those before and after.
 fn without_event_days(record: Record) -> List<Sample> {
@@ -98,7 +106,7 @@ fn solve_station(record: Record, unfiltered: Analysis, filtered: [Sample]) -> So
   claim result.accounts_for(record)
   claim if result.model is some(model) { model.marks == record.marks }
 
-  found = analysis.analyze(filtered, event_days_of(record))
+  found = analysis.analyze(filtered, known_cuts(record))
   raw = noise.measure(unfiltered.fit.flatten(unfiltered.segments))
   own = noise.measure(found.fit.flatten(found.segments))
 
@@ -116,7 +124,11 @@ fn solve_station(record: Record, unfiltered: Analysis, filtered: [Sample]) -> So
 
   (event_days, outliers) = left_out(record, used)
   Solved {
-    model: if found.segments.is_empty() { none } else { Model(found, record.marks, worst) },
+    model: if found.segments.is_empty() {
+      none
+    } else {
+      Model(found, record.marks, record.handovers, worst)
+    },
     event_days,
     outliers,
     raw_scatter: scatter_of(raw),

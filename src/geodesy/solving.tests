@@ -15,10 +15,17 @@ pub fn quake(offset: Int) -> Mark {
   Mark { id: "quake", day: start + offset, is_equipment: false }
 }
 
-pub fn record(samples: [Sample], marks: [Mark] = []) -> Record {
-  Record { code: "TEST", place: Place { latitude: 46.0, longitude: 8.0 }, samples, marks }
+pub fn record(samples: [Sample], marks: [Mark] = [], handovers: [Int] = []) -> Record {
+  Record {
+    code: "TEST",
+    place: Place { latitude: 46.0, longitude: 8.0 },
+    samples,
+    marks,
+    handovers: handovers.map(offset => start + offset),
+  }
 }
 
-pub fn model_of(samples: [Sample], marks: [Mark] = []) -> Model {
-  network.solve([record(samples, marks)])[0].model else panic("the record has a usable day")
+pub fn model_of(samples: [Sample], marks: [Mark] = [], handovers: [Int] = []) -> Model {
+  network.solve([record(samples, marks, handovers)])[0].model
+    else panic("the record has a usable day")
 }

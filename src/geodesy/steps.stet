@@ -52,7 +52,8 @@ pub fn marks_for(events: [(Text, Event)], code: Str, place: Place) -> List<Mark>
   marks
 }
 
-pub type Cause = earthquake | equipment | equipment_and_earthquake | unexplained
+// A handover between centers that shares its step with an event counts as an equipment change.
+pub type Cause = earthquake | equipment | equipment_and_earthquake | unexplained | handover
 
 pub data Step {
   before: Day,       // The last day that was used before it.
@@ -81,11 +82,24 @@ pub spec fn has_earthquake(marks: [Mark], before: Day, after: Day) -> Bool {
   any mark in marks { not mark.is_equipment and before < mark.day <= after }
 }
 
-// Describes the step between two days that were used, with every event that falls between them.
-pub fn between(marks: [Mark], before: Day, after: Day, size: Enu, sigma: Enu) -> Step {
+pub spec fn has_handover(handovers: [Day], before: Day, after: Day) -> Bool {
+  any day in handovers { before < day <= after }
+}
+
+// Describes the step between two days that were used, with all that falls between them.
+pub fn between(
+  marks: [Mark],
+  handovers: [Day],
+  before: Day,
+  after: Day,
+  size: Enu,
+  sigma: Enu,
+) -> Step {
   claim result.before == before and result.after == after and identical(result.size, size)
   claim (result.cause is :earthquake)
-    == (has_earthquake(marks, before, after) and not has_equipment_change(marks, before, after))
+    == (has_earthquake(marks, before, after)
+      and not has_equipment_change(marks, before, after)
+      and not has_handover(handovers, before, after))
 
   // An earthquake's step is counted or doubted, never dropped, from the earthquake's day at latest.
   claim every mark in marks {
@@ -94,31 +108,41 @@ pub fn between(marks: [Mark], before: Day, after: Day, size: Enu, sigma: Enu) ->
     }
   }
 
-  claim (result.cause is :unexplained) == not any mark in marks { before < mark.day <= after }
+  claim (result.cause is :unexplained | :handover)
+    == not any mark in marks { before < mark.day <= after }
+  claim if result.cause is :unexplained | :handover {
+    (result.cause is :handover) == has_handover(handovers, before, after)
+  }
 
   inside = marks.filter(mark => before < mark.day <= after)
   days = inside.map(mark => mark.day)
+  cause = cause_of(
+    inside.any(mark => mark.is_equipment),
+    inside.any(mark => not mark.is_equipment),
+    handovers.any(day => before < day <= after),
+  )
+
   Step {
     before,
     after,
     day: days.min() else after,
-    unsure_from: days.min() else (before + 1),
+    // A handover doesn't move the station, so it leaves no day unsure, even in an outage.
+    unsure_from: days.min() else if cause is :handover { after } else { before + 1 },
     unsure_through: days.max() else (after - 1),
-    cause: cause_of(
-      inside.any(mark => mark.is_equipment),
-      inside.any(mark => not mark.is_equipment),
-    ),
+    cause,
     event_ids: inside.map(mark => mark.id),
     size,
     sigma,
   }
 }
 
-table cause_of(has_equipment_change: Bool, has_earthquake: Bool) -> Cause {
-  true  | true  => :equipment_and_earthquake
-  true  | false => :equipment
-  false | true  => :earthquake
-  false | false => :unexplained
+table cause_of(has_equipment_change: Bool, has_earthquake: Bool, has_handover: Bool) -> Cause {
+  true  | true  | _     => :equipment_and_earthquake
+  true  | false | _     => :equipment
+  false | true  | true  => :equipment_and_earthquake
+  false | true  | false => :earthquake
+  false | false | true  => :handover
+  false | false | false => :unexplained
 }
 
 pub fn total(steps: [Step]) -> Enu {
