@@ -20,6 +20,10 @@ pub fn analyze(samples: [Sample], known_cuts: [Day]) -> Analysis {
       and every day in known_cuts { series.is_cut_at(result.segments, day) }
   }
 
+  // No level rests on a single day, unless the station has no better one.
+  claim (every segment in result.segments { segment.size > 1 })
+    or every segment in result.segments { segment.size == 1 }
+
   var cuts = copy known_cuts
 
   // A blunder would bend the first curve, so the worst days are removed before there is one.

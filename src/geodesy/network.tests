@@ -156,14 +156,15 @@ test "zeros that are posted two days after an antenna change don't reach the rat
   expect is_near(rate_of(solve([record(samples, [antenna(1_823)])])[0]), true_rate, 0.01)
 }
 
-type DayKind = good | wild | missing | antenna_day | quake_day
+type DayKind = good | wild | missing | antenna_day | quake_day | handover_day
 
-// No two wild days agree. A day that's alone between events has nothing to be checked against.
-test "however events and gaps fall, a wild day is used only if it's alone between them" (
+// No two wild days agree.
+test "however events, handovers and gaps fall, no wild or lone day is used, and the rest are" (
   kinds: [DayKind; 12],
 ) {
   from = each(0, 500, 988)
   var samples = noisy(exact(1_000), 3), marks = List<Mark>(), wild_days = List<Day>()
+  var handovers = List<Int>()
   for i, kind in kinds {
     at = from + i
     match kind {
@@ -175,16 +176,20 @@ test "however events and gaps fall, a wild day is used only if it's alone betwee
       :missing => samples.retain(it => it.day != start + at)
       :antenna_day => marks.push(antenna(at))
       :quake_day => marks.push(quake(at))
+      :handover_day => handovers.push(at)
     }
   }
 
-  used = listed(model_of(samples, marks).used)
+  used = listed(model_of(samples, marks, handovers).used)
   posted = samples.map(it => it.day).filter(day => not marks.any(mark => mark.day == day))
-  for between in posted.chunks_by(day => marks.count(mark => mark.day < day)) {
+  cuts = marks.map(mark => mark.day) + handovers.map(at => start + at)
+  for between in posted.chunks_by(day => cuts.count(cut => cut <= day)) {
     (wild, good) =
       (between.filter(day => wild_days.has(day)), between.filter(day => not wild_days.has(day)))
-    if between.size > 1 { expect not wild.any(day => used.has(day - start)) }
-    if wild.is_empty() { expect good.all(day => used.has(day - start)) }
+    expect not wild.any(day => used.has(day - start))
+    if wild.is_empty() {
+      expect good.all(day => used.has(day - start) == (between.size > 1))
+    }
   }
 }
 
