@@ -1,11 +1,8 @@
 # Notes
 
 ## Open questions about the spec
-The first three can break rule 5 below, by giving too small an uncertainty. The figures are from
+The first two can break rule 5 below, by giving too small an uncertainty. The figures are from
 made-up records of five years.
-- **Should a day that's alone between two events be used?** Nothing can check it. If it's the first
-  day, or follows an earthquake and precedes an antenna change, its error stays in `ground` with no
-  warning. Leaving it out would make that earthquake's step doubtful.
 - **Should creep after an earthquake be modeled?** It isn't. 100 mm of it made a rate of 20 mm a
   year 31 ± 0.6, though staff got jumps and positions a warning. If most stations creep, some of it
   is taken for wobble, and reaches the others.
@@ -59,6 +56,7 @@ made-up records of five years.
   a jump may still leave some, mostly in records of under two years.
 - A day is an outlier if it's five standard deviations from the median of the seven around it, or from
   every one of the others. So two days that disagree, alone between events, are both left out.
+- A day also counts as alone if all the others between its two steps are outliers.
 - A jump takes five standard deviations and four days on each side, so a new one shows as outliers
   for its first three days. It's fitted as a step. A smaller one is missed, and biases the rate.
 - Toward the 913 days that a rate takes, an outage counts for at most 30.

@@ -85,7 +85,13 @@ stretch. A handover gets a step with the cause `handover`, dated on the first da
 which counts in `measured` and never in `ground`. With no used day between it and a recorded event,
 they share one step: `equipment`, or `equipment_and_earthquake` if there's an earthquake.
 
+## Lone days
+Nothing can check a day that's alone between two events or handovers, or between one and an end of
+the record. It's left out as an outlier, however good it looks.
+
 ## Limits
+- If leaving out its lone days would leave a station no day, they're all kept, as in the example
+  above. Their errors then stay in its positions, with no warning.
 - A stretch of under 30 days from another group gets no handover. Its bias stays in the record,
   unless it's large enough to be taken for jumps or outliers.
 

@@ -40,7 +40,7 @@ pub fn analyze(samples: [Sample], known_cuts: [Day]) -> Analysis {
 
   // Now that motion can't be mistaken for noise, every day is judged afresh.
   all = series.split(samples, cuts)
-  kept = outliers.remove(all, rough.flatten(all))
+  kept = outliers.remove_lone_days(outliers.remove(all, rough.flatten(all)))
   Analysis {
     cuts,
     jump_days: copy cuts[known_cuts.size..],

@@ -114,9 +114,19 @@ test "an antenna step of any size, on any day, changes no station's rate" (
 
 test "a change gets a step if a used day is on each side, even one that moved nothing" {
   record_with_gap = exact(1_000).filter(it => not (500 <= it.day - start < 600))
-  changes = [-5, 0, 2, 300, 301, 510, 590, 998, 1_000].map(at => antenna(at))
+  changes = [-5, 0, 3, 300, 301, 510, 590, 997, 1_000].map(at => antenna(at))
   expect model_of(record_with_gap, changes).steps.map(it => (it.before - start, it.after - start))
-    == [(1, 3), (299, 302), (499, 600), (997, 999)]
+    == [(2, 4), (299, 302), (499, 600), (996, 998)]
+}
+
+test "lone days are kept if the station has no others that can be used" {
+  expect listed(model_of(exact(1)).used) == [0]
+  expect listed(model_of(exact(5), [antenna(1), quake(3)]).used) == [0, 2, 4]
+  expect listed(model_of(exact(4), [antenna(1)]).used) == [2, 3]
+
+  // Nothing else measures this record's noise, so two days that disagree widen its uncertainty.
+  pair = model_of(shifted(exact(4), mm(1e4), 3), [antenna(1)])
+  expect listed(pair.used) == [2, 3] and locate(pair, start + 2).ground_sigma.east > 5e3
 }
 
 test "a rate takes two and a half years of days that were used" {

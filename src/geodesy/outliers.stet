@@ -47,8 +47,15 @@ pub fn remove(segments: [Segment], flat: [Segment]) -> List<Segment> {
   cleaned
 }
 
+// A day that's alone in its segment sets that level by itself, and nothing can check it. Such days
+// are kept only if the station has no others.
+pub fn remove_lone_days(take segments: List<Segment>) -> List<Segment> {
+  if segments.any(it => it.size > 1) { segments.retain(it => it.size > 1) }
+  segments
+}
+
 fn is_outlier(segment: Segment, at: Int, limit: Enu) -> Bool {
-  if segment.size == 1 { return false }  // There's nothing to check it against.
+  if segment.size == 1 { return false }  // That's for `remove_lone_days` to decide.
   start = max(min(at - neighborhood / 2, segment.size - neighborhood), 0)
   around = segment[start..min(start + neighborhood, segment.size)]
   position = segment[at].position
