@@ -18,6 +18,7 @@ pub fn remove(segments: [Segment], flat: [Segment]) -> List<Segment> {
     any segment in segments { series.is_part_of(part, segment) }
   }
 
+  claim every part in result { part.size > 0 }
   claim if series.are_in_order(segments) { series.are_in_order(result) }
   claim every cut: Day {
     if series.is_cut_at(segments, cut) { series.is_cut_at(result, cut) }
@@ -50,6 +51,22 @@ pub fn remove(segments: [Segment], flat: [Segment]) -> List<Segment> {
 // A day that's alone in its segment sets that level by itself, and nothing can check it. Such days
 // are kept only if the station has no others.
 pub fn remove_lone_days(take segments: List<Segment>) -> List<Segment> {
+  claim every kept in result {
+    any segment in old segments { identical(kept, segment) }
+  }
+
+  claim if series.are_in_order(old segments) { series.are_in_order(result) }
+  claim if any segment in old segments { segment.size > 1 } {
+    every kept in result { kept.size > 1 }
+  } else {
+    identical(result, old segments)
+  }
+
+  // Nothing else is lost.
+  claim every segment in old segments {
+    segment.size <= 1 or any kept in result { identical(kept, segment) }
+  }
+
   if segments.any(it => it.size > 1) { segments.retain(it => it.size > 1) }
   segments
 }
