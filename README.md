@@ -115,6 +115,14 @@ solution that's kept adds some kilobytes for each station.
   earthquake reaches is only tested. So is the hand-over from the computation to the change that
   stamps the draft, which goes through the task and job libraries.
 
+**Handovers**
+- No level is fitted across a handover that was found, and each with used days on both sides has a
+  step. Choosing the reference, grouping the centers, finding the handovers and passing them to the
+  fit are only tested. So is that a step's size then stays out of the rate.
+- Such a step is never added to the ground's position, or labeled as ground movement or as an
+  unexplained jump. One with no event in it is dated on the first day used after it, and doesn't
+  cause `after_doubtful_step`.
+
 **Rates**
 - No rate is given unless the days used count for 913, where the time from one used day to the next
   counts for at most 30. So two short visits get none, however far apart they are.
@@ -133,6 +141,8 @@ solution that's kept adds some kilobytes for each station.
 - Each day of a station's record is listed as just one of used, an event's day or an outlier, and no
   other day is listed. Making that record from what the centers posted is only tested, and so is
   which days are outliers.
+- No level of a station's fit rests on a single day, unless all of them do. That a station of only
+  lone days keeps them is proved of the function that leaves them out, and tested beyond it.
 
 **Warnings**
 - A position has each warning in the table above whenever the station's model calls for it. The size

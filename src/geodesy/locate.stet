@@ -37,6 +37,9 @@ fn ground_steps(model: Model, day: Day) -> List<Step> {
     not steps.has_equipment_change(model.marks, step.before, step.after)
   }
 
+  // Nor does a handover's, or any other that isn't an earthquake's alone.
+  claim every step in result { step.cause is :earthquake }
+
   // Every step that's an earthquake's alone does count, from its day on.
   claim every step in model.steps {
     if step.cause is :earthquake and step.day <= day {
@@ -79,6 +82,13 @@ pub fn locate(model: Model, day: Day) -> Location {
       and if step.day <= day and step.cause is not :earthquake | :equipment | :handover {
         result.warnings.has(:after_doubtful_step)
       }
+  }
+
+  // A handover alone casts no doubt.
+  claim if result.warnings.has(:after_doubtful_step) {
+    any step in model.steps {
+      step.day <= day and step.cause is :equipment_and_earthquake | :unexplained
+    }
   }
 
   claim every mark in model.marks {

@@ -62,17 +62,28 @@ pub type Model {
 
 pub Model is store.Row
 
+// Each handover with used days on both sides has a step, which isn't ground movement.
+pub spec fn Model.allows_for(self, handovers: [Day]) -> Bool {
+  (every step in @steps { step.allows_for(handovers) }) and every day in handovers {
+    if @first_day < day <= @last_day {
+      any step in @steps { step.before < day <= step.after }
+    }
+  }
+}
+
 pub fn Model.new(found: Analysis, marks: [Mark], handovers: [Day], noise: Noise) -> Model {
   require not found.segments.is_empty()
   proved require series.are_in_order(found.segments)
 
-  // No level was fitted across an event, which would have put that event's step into the rate.
+  // No level was fitted across an event or a handover, which would have put its step into the rate.
   proved require every mark in marks { series.is_cut_at(found.segments, mark.day) }
+  proved require every day in handovers { series.is_cut_at(found.segments, day) }
   proved require identical(found.fit, trajectory.fit(found.segments))
 
   claim identical(result.curve, found.fit.curve)
   claim if result.rate is some(rate) { identical(rate.value, found.fit.curve[0]) }
   claim result.marks == marks
+  claim result.allows_for(handovers)
 
   // It lists the days of the samples that were fitted, and no others.
   claim every day: Day { days.lists(result.used, day) == found.days().has(day) }
@@ -120,6 +131,8 @@ fn measure_steps(
   claim every step in result {
     if steps.has_equipment_change(marks, step.before, step.after) { step.cause is not :earthquake }
   }
+
+  claim every step in result { step.allows_for(handovers) }
 
   // There's one from each segment to the next, whose size is the difference of their levels.
   claim result.size == max(found.segments.size - 1, 0)

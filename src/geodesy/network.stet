@@ -54,7 +54,9 @@ pub fn solve(records: [Record]) -> List<Solved> {
   claim result.size == records.size
   claim every s, solved in result { solved.accounts_for(records[s]) }
   claim every s, solved in result {
-    if solved.model is some(model) { model.marks == records[s].marks }
+    if solved.model is some(model) {
+      model.marks == records[s].marks and model.allows_for(records[s].handovers)
+    }
   }
 
   usable = records.map(record => without_event_days(record))
@@ -104,7 +106,9 @@ fn solve_station(record: Record, unfiltered: Analysis, filtered: [Sample]) -> So
   }
 
   claim result.accounts_for(record)
-  claim if result.model is some(model) { model.marks == record.marks }
+  claim if result.model is some(model) {
+    model.marks == record.marks and model.allows_for(record.handovers)
+  }
 
   found = analysis.analyze(filtered, known_cuts(record))
   raw = noise.measure(unfiltered.fit.flatten(unfiltered.segments))

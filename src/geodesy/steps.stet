@@ -86,6 +86,15 @@ pub spec fn has_handover(handovers: [Day], before: Day, after: Day) -> Bool {
   any day in handovers { before < day <= after }
 }
 
+// A step with a handover in it is neither ground movement nor a jump, and no other is called one.
+pub spec fn Step.allows_for(self, handovers: [Day]) -> Bool {
+  if has_handover(handovers, @before, @after) {
+    @cause is :handover | :equipment | :equipment_and_earthquake
+  } else {
+    @cause is not :handover
+  }
+}
+
 // Describes the step between two days that were used, with all that falls between them.
 pub fn between(
   marks: [Mark],
@@ -110,8 +119,11 @@ pub fn between(
 
   claim (result.cause is :unexplained | :handover)
     == not any mark in marks { before < mark.day <= after }
-  claim if result.cause is :unexplained | :handover {
-    (result.cause is :handover) == has_handover(handovers, before, after)
+  claim result.allows_for(handovers)
+
+  // A handover alone is dated on the first day used after it, and leaves no day unsure.
+  claim if result.cause is :handover {
+    result.day == after and result.unsure_through < result.unsure_from
   }
 
   inside = marks.filter(mark => before < mark.day <= after)
