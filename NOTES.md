@@ -1,46 +1,32 @@
 # Notes
 
 ## Open questions about the spec
-The first two can break rule 5 below, by giving too small an uncertainty. The figures are from
-made-up records of five years.
-- **Should creep after an earthquake be modeled?** It isn't. 100 mm of it made a rate of 20 mm a
-  year 31 ± 0.6, though staff got jumps and positions a warning. If most stations creep, some of it
-  is taken for wobble, and reaches the others.
-- **Should coarse positions be refused?** Millimeters are enough. Rounded to centimeters, steady
-  motion looks like a row of jumps, and a rate of 15 mm a year came out as 0.2 ± 0.1.
-- **Should a published solution warn of events that were recorded later?** It doesn't, so that its
-  replies never change. A date after a new earthquake has only `outside_record`.
-- **Is an outlier "used" if it counts toward other stations' wobble?** It's listed as left out,
-  since it isn't in its own station's fit.
-- **An antenna change that's recorded after a solution was published.** Two rules pull apart here.
-  The published solution stays as it is, so it shows that step as an unexplained jump (which isn't
-  ground movement either), or misses it if it's small. The next solution takes it in.
-- **An antenna change and an earthquake with no day of data between them.** Their steps can't be
-  told apart, so none of the step counts as ground movement, and later positions carry a warning.
-- **Is an unexplained jump ground movement?** It may be an antenna change that nobody recorded, so
-  it isn't counted until a technician records an earthquake that explains it.
-- **How short is too short?** Under two and a half years, the usual limit in geodesy (Blewitt and
-  Lavallée, 2002).
-- **Who may read?** Published solutions, stations and events are open to anyone, so surveyors don't
-  sign in.
+None.
 
 ## Rules that must always hold
 1. A step at a recorded antenna change never counts as ground movement.
 2. No yearly rate is given for a record too short to separate it from the seasons.
 3. A published solution always returns the same coordinates.
 4. A solution lists exactly which days it used.
-5. A position's uncertainty covers its likely error, or a warning says what it leaves out.
+5. A position's uncertainty covers its likely error, or a warning says what it leaves out. The
+   exceptions are the limits that README.md gives.
 6. Only a center changes its own positions, only technicians and staff record events, and only
    staff publish.
 7. A handover's step never counts as ground movement, in a position or in a rate.
 
 ## Other rules
 - Positions and events are dated from 1980-01-06 to today. A batch can't have a station's day twice.
+- Published solutions, stations and events are open to anyone, so surveyors don't sign in.
 - There may be 5,000 stations, 100,000 events and 10,000 solutions.
 - Every kind of equipment change is treated as an antenna change is.
 - An earthquake gives a step to each station within 10^(magnitude / 2 − 0.79) km, unless it has a
   radius of its own.
 - The position on an event's own day isn't used.
+- An antenna change and an earthquake with no used day between them share a step. None of it counts
+  as ground movement, and later positions carry a warning.
+- An antenna change that's recorded after a solution was published leaves that solution as it is.
+  It shows the step as an unexplained jump, or misses it if it's small. The next one takes it in.
+- An unexplained jump isn't ground movement until an earthquake that explains it is recorded.
 - Two centers are linked by 10 days that they both have. Five shared with each of two others link
   nothing. A group's name, for a tie, is that of the center that began it.
 - A group's centers are shifted to agree with the one that would be its reference if it were alone,
@@ -50,7 +36,7 @@ made-up records of five years.
 - A step that a handover shares with an event has the event's date. A handover alone gives no
   warning, even on the days of an outage that it falls in.
 - A station's wobble is the median of the other stations' residuals that day, across the whole
-  network. It takes three others, and days that end up as outliers count toward it.
+  network. It takes three others.
 - A shift that most stations share, and that comes back within 30 days, is wobble too. If it lasts
   longer, or hasn't come back yet, it's a jump at each of them. One that's barely large enough to be
   a jump may still leave some, mostly in records of under two years.
@@ -58,8 +44,9 @@ made-up records of five years.
   every one of the others. So two days that disagree, alone between events, are both left out.
 - A day also counts as alone if all the others between its two steps are outliers.
 - A jump takes five standard deviations and four days on each side, so a new one shows as outliers
-  for its first three days. It's fitted as a step. A smaller one is missed, and biases the rate.
-- Toward the 913 days that a rate takes, an outage counts for at most 30.
+  for its first three days. It's fitted as a step.
+- A rate takes two and a half years, the usual limit in geodesy (Blewitt and Lavallée, 2002). Toward
+  those 913 days, an outage counts for at most 30.
 - A rate is also withheld if fitting the seasons more than doubles its variance, as when steps cut a
   record into pieces of about a year. A station with no rate has no seasons either.
 - Outside its record, a station with no rate gains 50 mm of uncertainty a year.

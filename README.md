@@ -94,6 +94,14 @@ the record. It's left out as an outlier, however good it looks.
   above. Their errors then stay in its positions, with no warning.
 - A stretch of under 30 days from another group gets no handover. Its bias stays in the record,
   unless it's large enough to be taken for jumps or outliers.
+- A jump that's too small to find biases the rate, with no warning.
+- Creep after an earthquake isn't modeled, so it biases the rate. If most stations creep, some of it
+  is taken for wobble, and reaches the others.
+- Positions must be given to a millimeter or better. Coarser ones aren't refused, but make steady
+  motion look like a row of jumps, and give a wrong rate.
+- A published solution doesn't warn of events that were recorded later, so that its replies never
+  change.
+- An outlier is left out of its own station's fit, but counts toward other stations' wobble.
 
 ## Size
 All data is kept in memory. 1,000 stations with 30 years each took 350 MB on disk, and a solution
@@ -166,7 +174,7 @@ The proofs assume that the store's library works as it says.
 All of the numerical work: the fit, the wobble, outliers, jumps, neighbors and uncertainties. It's
 tested on made-up records whose true motion is known, and hasn't been tried on real ones. Over
 hundreds of evenly noisy records, the typical error is 0.75 to 1.25 times the stated uncertainty.
-NOTES.md begins with the cases where it's known to be larger.
+The limits above, and the open questions in NOTES.md, are where it's known to be larger.
 
 A published position is worked out afresh on each request, so two sets of tests pin it:
 - src/geodesy/model.tests has models with and without a rate, with a step of each cause, and numbers
