@@ -105,8 +105,9 @@ the record. It's left out as an outlier, however good it looks.
 
 ## Size
 All data is kept in memory. 1,000 stations with 30 years each took 350 MB on disk, and a solution
-of them took 11 seconds and 2.7 GB of memory at its peak. `slow/national.sh` repeats that. Each
-solution that's kept adds some kilobytes for each station.
+of them took 19 to 24 seconds and 2.7 GB of memory at its peak. 5,000 stations with six years each
+took 25 to 39 seconds and 2.9 GB. Those are four runs of each on one machine with four cores, and
+`slow/national.sh` repeats them. Each solution that's kept adds some kilobytes for each station.
 
 ## What's proved
 **Antenna changes**

@@ -1,6 +1,6 @@
 #!/bin/sh
 # Runs two national networks of 11 million positions through the server that PROGRAM names: one
-# with long records, and one with as many stations as are allowed. Each takes about two minutes.
+# with long records, and one with as many stations as are allowed. Each takes about four minutes.
 set -e
 script="$(cd "$(dirname "$0")/.." && pwd)/test/network.py"
 export PROGRAM="$(realpath "$PROGRAM")" PORT="${PORT:-18080}"
