@@ -1,7 +1,21 @@
 # Notes
 
 ## Open questions about the spec
-None.
+The first three can break rule 5 below, by giving too small an uncertainty. The figures are from
+made-up records of five years, with 1 mm of daily noise.
+- **Should centers be grouped afresh after each equipment change?** Days that they shared before one
+  still link them after it. If they see the change 3 mm apart, and one later takes over with no
+  overlap, there's no handover. Unless it was found as a jump, that made a rate of 20 mm a year
+  21.0 ± 0.1 with no warning, which also strains rule 1. Recording an `other` change that day cures
+  it.
+- **Should the error of a center's shift be in the uncertainty?** It isn't. Where one takes over
+  with just 10 shared days, rates were typically 0.15 mm a year off, or twice the stated sigma.
+- **Should `ground` follow the reference if the first day used is another group's?** It follows that
+  day's group, with no warning. That takes a reference whose first days are all left out, or an
+  earlier group whose centers each have under 30 days.
+- **Should a reference ever change?** It does if a center that began earlier reaches 30 days, or if
+  days are posted or withdrawn so that another begins first. The next solution's coordinates then
+  shift, with no warning.
 
 ## Rules that must always hold
 1. A step at a recorded antenna change never counts as ground movement.

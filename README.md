@@ -94,6 +94,8 @@ the record. It's left out as an outlier, however good it looks.
   above. Their errors then stay in its positions, with no warning.
 - A stretch of under 30 days from another group gets no handover. Its bias stays in the record,
   unless it's large enough to be taken for jumps or outliers.
+- `ground` is tied to the first day that was used. If that day is another group's, coordinates
+  follow that group and not the reference.
 - A jump that's too small to find biases the rate, with no warning.
 - Creep after an earthquake isn't modeled, so it biases the rate. If most stations creep, some of it
   is taken for wobble, and reaches the others.
