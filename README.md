@@ -130,9 +130,9 @@ took 25 to 39 seconds and 2.9 GB. Those are four runs of each on one machine wit
 - No level is fitted across a handover that was found, and each with used days on both sides has a
   step. Choosing the reference, grouping the centers, finding the handovers and passing them to the
   fit are only tested. So is that a step's size then stays out of the rate.
-- Such a step is never added to the ground's position, or labeled as ground movement or as an
-  unexplained jump. One with no event in it is dated on the first day used after it, and doesn't
-  cause `after_doubtful_step`.
+- Such a step is never added to the ground's position or labeled as ground movement, and its cause
+  is never `unexplained`. One whose cause is `handover` never gives `after_doubtful_step`. Its date
+  in a reply, and that the review leaves it out, are only tested.
 
 **Rates**
 - No rate is given unless the days used count for 913, where the time from one used day to the next
@@ -181,6 +181,7 @@ The limits above, and the open questions in NOTES.md, are where it's known to be
 
 A published position is worked out afresh on each request, so two sets of tests pin it:
 - src/geodesy/model.tests has models with and without a rate, with a step of each cause, and numbers
-  for all three axes that were worked out apart from this program.
+  for all three axes that were worked out apart from this program. A handover's step has to give
+  the same numbers as an equipment change's.
 - src/golden.tests starts the server on a data folder that an earlier build saved, and compares its
   replies with that build's, to the byte. Never record those files again to make it pass.
