@@ -1,21 +1,7 @@
 # Notes
 
 ## Open questions about the spec
-The first three can break rule 5 below, by giving too small an uncertainty. The figures are from
-made-up records of five years, with 1 mm of daily noise.
-- **Should centers be grouped afresh after each equipment change?** Days that they shared before one
-  still link them after it. If they see the change 3 mm apart, and one later takes over with no
-  overlap, there's no handover. Unless it was found as a jump, that made a rate of 20 mm a year
-  21.0 ± 0.1 with no warning, which also strains rule 1. Recording an `other` change that day cures
-  it.
-- **Should the error of a center's shift be in the uncertainty?** It isn't. Where one takes over
-  with just 10 shared days, rates were typically 0.15 mm a year off, or twice the stated sigma.
-- **Should `ground` follow the reference if the first day used is another group's?** It follows that
-  day's group, with no warning. That takes a reference whose first days are all left out, or an
-  earlier group whose centers each have under 30 days.
-- **Should a reference ever change?** It does if a center that began earlier reaches 30 days, or if
-  days are posted or withdrawn so that another begins first. The next solution's coordinates then
-  shift, with no warning.
+None.
 
 ## Rules that must always hold
 1. A step at a recorded antenna change never counts as ground movement.
@@ -24,9 +10,12 @@ made-up records of five years, with 1 mm of daily noise.
 4. A solution lists exactly which days it used.
 5. A position's uncertainty covers its likely error, or a warning says what it leaves out. The
    exceptions are the limits that README.md gives.
-6. Only a center changes its own positions, only technicians and staff record events, and only
-   staff publish.
+6. Only a center changes its own positions, only technicians and staff record events or mark
+   creep, and only staff publish.
 7. A handover's step never counts as ground movement, in a position or in a rate.
+8. Creep adds nothing to any position on or before its earthquake's date.
+9. However large an equipment change's step is, none of it becomes creep or ground movement.
+10. A published solution gives the same replies, to the byte, whatever is marked or unmarked later.
 
 ## Other rules
 - Positions and events are dated from 1980-01-06 to today. A batch can't have a station's day twice.
@@ -71,6 +60,16 @@ made-up records of five years, with 1 mm of daily noise.
   its uncertainties on all three axes, often by several times more than they need.
 - A station is compared with its nearest three to eight within 300 km that have a rate. It's unlike
   them if it differs from their median by three standard deviations, and by over 1 mm a year.
-- A draft can't be published if it has no stations, or if an event was added or withdrawn or a
-  station was corrected after it was computed. New positions don't stop it.
+- A draft can't be published if it has no stations, or if an event was added, withdrawn, marked or
+  unmarked, or a station was corrected, after it was computed. New positions don't stop it.
 - A station with no positions isn't in a solution.
+- At most 20 earthquakes are marked as creeping, each with a radius no larger than its own.
+- Within that radius, creep adds size × ln(1 + days / pace) to `ground` and `measured`. Each station
+  gets its own size for each axis, and one pace of 1 to 1,000 days. Creeps add up, and those of one
+  date count as one.
+- A creep is fitted if 30 of the record's days, used or not, lie between its date and the next
+  creep's. Otherwise positions warn `unmeasured_creep` from its date until a fitted creep's.
+- Fitted creep is in no rate, and isn't taken for jumps, outliers or wobble. Uncertainties include
+  the errors of its size and pace.
+- A rate that neither other reason withholds is `tangled_with_creep` if fitting creep multiplies its
+  variance by over 25.

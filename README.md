@@ -94,8 +94,18 @@ the record. It's left out as an outlier, however good it looks.
   above. Their errors then stay in its positions, with no warning.
 - A stretch of under 30 days from another group gets no handover. Its bias stays in the record,
   unless it's large enough to be taken for jumps or outliers.
+- Centers aren't grouped afresh after an equipment change. If they see it 3 mm apart, and one later
+  takes over with no overlap, there's no handover. In a made-up record of five years, that made a
+  rate of 20 mm a year 21.0 ± 0.1, with no warning. To cure it, record an `other` equipment change
+  on the day that the center takes over.
+- The error of a center's shift isn't in the uncertainty. Where one takes over with just 10 shared
+  days, five-year rates were typically 0.15 mm a year off, or twice the stated sigma.
 - `ground` is tied to the first day that was used. If that day is another group's, coordinates
-  follow that group and not the reference.
+  follow that group and not the reference, with no warning. That takes a reference whose first days
+  are all left out, or an earlier group whose centers each have under 30 days.
+- The reference changes if a center that began earlier reaches 30 days, or if days are posted or
+  withdrawn so that another begins first. The next solution's coordinates then shift, with no
+  warning.
 - A jump that's too small to find biases the rate, with no warning.
 - Creep after an earthquake isn't modeled, so it biases the rate. If most stations creep, some of it
   is taken for wobble, and reaches the others.
@@ -177,7 +187,7 @@ The proofs assume that the store's library works as it says.
 All of the numerical work: the fit, the wobble, outliers, jumps, neighbors and uncertainties. It's
 tested on made-up records whose true motion is known, and hasn't been tried on real ones. Over
 hundreds of evenly noisy records, the typical error is 0.75 to 1.25 times the stated uncertainty.
-The limits above, and the open questions in NOTES.md, are where it's known to be larger.
+The limits above are where it's known to be larger.
 
 A published position is worked out afresh on each request, so two sets of tests pin it:
 - src/geodesy/model.tests has models with and without a rate, with a step of each cause, and numbers
