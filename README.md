@@ -47,6 +47,8 @@ in UTC. Every length in a reply but a raw position has its unit in its name.
 | `DELETE /stations/:code/positions?from=&through=` | center | Withdraws its own |
 | `POST /equipment-changes` | technician, staff | `station`, `date`, `equipment` (`antenna`, `radome`, `receiver` or `other`), and optionally `note` |
 | `POST /earthquakes` | technician, staff | `date`, `latitude`, `longitude`, `magnitude`, and optionally `radius_km` and `note` |
+| `PUT /earthquakes/:id/creep` | technician, staff | Marks it as creeping. Optionally `radius_km`, which defaults to its own and can't exceed it |
+| `DELETE /earthquakes/:id/creep` | technician, staff | Unmarks it |
 | `GET /events?station=&cursor=` | anyone | Both kinds, in pages. Pass `next` as the `cursor` |
 | `DELETE /events/:id` | technician, staff | Withdraws one |
 | `POST /solutions` | staff | `title`. Its `status` goes from `computing` to `draft`, or `failed` |

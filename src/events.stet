@@ -8,14 +8,17 @@ import ./access { Technician }
 import ./dates
 import ./geodesy/event { Earthquake, Equipment, EquipmentChange, Event, Magnitude, Radius }
 import ./geodesy/place { Latitude, Longitude, Place }
-import ./state { Code, database }
+import ./state { Code, State, database }
 
 const max_events = 100_000
+const max_creeping = 20
 
 pub fn add_routes(edit router: http.Router<Text>) {
   router.read("GET /events", list)
   router.write("POST /equipment-changes", add_equipment_change)
   router.write("POST /earthquakes", add_earthquake)
+  router.write("PUT /earthquakes/:id/creep", mark)
+  router.write("DELETE /earthquakes/:id/creep", unmark)
   router.write("DELETE /events/:id", withdraw)
 }
 
@@ -73,6 +76,67 @@ fn withdraw(technician: Technician, request: Request, id: Str) -> Response {
   })
 }
 
+data NewCreep is Json { radius_km: Radius? = none }
+
+fn mark(
+  technician: Technician,
+  request: Request,
+  id: Str,
+  body: http.Body,
+  later: http.Later<NewCreep>,
+) -> Response {
+  new = if body.bytes.is_empty() { NewCreep {} } else { later.read() }
+  database.write(request, technician.caller, (state, _) => {
+    quake = find_earthquake(state, id)
+    radius_km = new.radius_km else quake.radius_km
+    if radius_km > quake.radius_km {
+      fail error.with_field(
+        error.bad_request("can't exceed the earthquake's own", code: "bad_radius"),
+        "radius_km",
+      )
+    }
+
+    if quake.creep_radius_km is none and creeping_count(state) >= max_creeping {
+      fail error.conflict(code: "too_many_creeping")
+    }
+
+    // Marking makes drafts stale even if the radius stays, which the State wouldn't count.
+    if quake.creep_radius_km == radius_km { state.events_version += 1 }
+    marked = save_earthquake(edit state, id, Earthquake { ..quake, creep_radius_km: radius_km })
+    http.json_of(200, event_reply(id, marked))
+  })
+}
+
+fn unmark(technician: Technician, request: Request, id: Str) -> Response {
+  database.write(request, technician.caller, (state, _) => {
+    quake = find_earthquake(state, id)
+    if quake.creep_radius_km is none { fail error.not_found() }
+    _ = save_earthquake(edit state, id, Earthquake { ..quake, creep_radius_km: none })
+    http.empty(204)
+  })
+}
+
+fn find_earthquake(state: State, id: Str) -> Earthquake {
+  :earthquake(quake) = error.found(state.events.get(id)).kind else fail error.not_found()
+  quake
+}
+
+// Returns the event as it now is.
+fn save_earthquake(edit state: State, id: Str, quake: Earthquake) -> Event {
+  changed = Event { ..error.found(state.events.get(id)), kind: :earthquake(quake) }
+  state.events.put(id, changed)
+  changed
+}
+
+fn creeping_count(state: State) -> Int {
+  var count = 0
+  for row in state.events.all() {
+    if row.value().kind is :earthquake(quake) and quake.creep_radius_km is not none { count += 1 }
+  }
+
+  count
+}
+
 // An event has the fields of its own kind.
 data EventReply is Json {
   id: Text,
@@ -84,6 +148,7 @@ data EventReply is Json {
   longitude: F64? = none,
   magnitude: F64? = none,
   radius_km: F64? = none,
+  creep_radius_km: F64? = none,
   note: Text,
 }
 
@@ -102,6 +167,7 @@ fn event_reply(id: Str, recorded: Event) -> EventReply {
       epicenter: Place { latitude, longitude },
       magnitude,
       radius_km,
+      creep_radius_km,
     }) => EventReply {
       id,
       kind: "earthquake",
@@ -110,6 +176,7 @@ fn event_reply(id: Str, recorded: Event) -> EventReply {
       longitude,
       magnitude,
       radius_km,
+      creep_radius_km,
       note,
     }
   }

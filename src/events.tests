@@ -1,5 +1,6 @@
-import server/scenarios { anonymous }
-import ./scenes { add_station, center, staff, technician, with_server }
+import tasks
+import server/scenarios { anonymous, kill }
+import ./scenes { add_station, center, mark_creep, staff, technician, unmark_creep, with_server }
 
 with scenarios
 
@@ -44,5 +45,73 @@ test "an event needs a known station, a past date and a technician" {
     expect technician().put("/stations/ZIMM", `{"name":"Z","latitude":1,"longitude":1}`).status()
       == 403
     expect anonymous().get("/events").int_at("events.size") == 0
+  })
+}
+
+// Returns the id of a new earthquake, whose radius is 200 km.
+fn new_quake() -> Text {
+  technician().post("/earthquakes", quake.replace("}", `,"radius_km":200}`)).text_at("id")
+}
+
+fn listed_events() -> Text { copy anonymous().get("/events").body }
+
+test "an earthquake is marked as creeping, within its own radius, until it's unmarked" {
+  with_server(() => {
+    id = new_quake()
+    unmarked = listed_events()
+    expect not unmarked.contains("creep")
+    expect anonymous().put("/earthquakes/{id}/creep", `{}`).status() == 401
+    expect center().put("/earthquakes/{id}/creep", `{}`).status() == 403
+    for radius in [201, -1] {
+      expect mark_creep(id, "\{\"radius_km\":{radius}}").status() == 400
+    }
+
+    expect listed_events() == unmarked
+
+    expect staff().put("/earthquakes/{id}/creep", `{"radius_km":50}`).int_at("creep_radius_km")
+      == 50
+    marked = mark_creep(id, each(`{}`, ""))
+    expect marked.status() == 200 and marked.int_at("creep_radius_km") == 200
+    kill()
+    scenarios.start([])
+    expect anonymous().get("/events").json_at("events.0") == marked.body
+
+    expect anonymous().delete("/earthquakes/{id}/creep").status() == 401
+    expect center().delete("/earthquakes/{id}/creep").status() == 403
+    expect unmark_creep(id).status() == 204
+    expect unmark_creep(id).status() == 404
+    expect listed_events() == unmarked
+  })
+}
+
+test "only an earthquake can be marked or unmarked" {
+  with_server(() => {
+    add_station("ZIMM")
+    for id in [technician().post("/equipment-changes", new_antenna).text_at("id"), "unknown"] {
+      expect mark_creep(id).status() == 404 and unmark_creep(id).status() == 404
+    }
+  })
+}
+
+test "at most 20 are marked at once" {
+  with_server(() => {
+    ids = List.filled_by(23, _ => new_quake())
+    for id in ids[..20] { expect mark_creep(id).status() == 200 }
+    expect mark_creep(ids[20]).status() == 409
+    expect mark_creep(ids[0], `{"radius_km":200}`).status() == 200
+
+    expect technician().delete("/events/{ids[0]}").status() == 204
+    expect mark_creep(ids[20]).status() == 200 and mark_creep(ids[21]).status() == 409
+    expect unmark_creep(ids[1]).status() == 204
+    expect mark_creep(ids[21]).status() == 200 and mark_creep(ids[22]).status() == 409
+  })
+}
+
+test "of three who mark the twentieth at once, one succeeds" {
+  with_server(() => {
+    ids = List.filled_by(22, _ => new_quake())
+    for id in ids[3..] { expect mark_creep(id).status() == 200 }
+    statuses = simulate(only: [], () => tasks.map_index(3, i => mark_creep(ids[i]).status()))
+    expect statuses.sorted() == [200, 409, 409]
   })
 }

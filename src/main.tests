@@ -3,7 +3,7 @@ import server/request_search
 import server/scenarios
 import ./geodesy/synthetic { exact, start }
 import ./scenes {
-  add_station, center, change_antenna, draft, post_record, published, staff, technician,
+  add_station, center, change_antenna, draft, mark_creep, post_record, published, staff, technician,
   with_server,
 }
 
@@ -15,8 +15,9 @@ fn set_up(name: Str) -> Customer {
   add_station(code)
   post_record(code, exact(5))
   _ = change_antenna(code, start + 2)
-  _ = technician()
+  quake = technician()
     .post("/earthquakes", `{"date":"2020-01-04","latitude":46,"longitude":8,"magnitude":6}`)
+  _ = mark_creep(quake.text_at("id"))
   _ = (published(), draft())
   Customer { people: [staff(), technician(), center()] }
 }
@@ -34,7 +35,10 @@ test "each route refuses the roles that it isn't for" {
     name => Customer {
       ..set_up(name),
       refused: [
-        (technician(), "POST PUT DELETE /* except /equipment-changes /earthquakes /events/*"),
+        (
+          technician(),
+          "POST PUT DELETE /* except /equipment-changes /earthquakes /earthquakes/:id/creep /events/*",
+        ),
         (center(), "POST PUT DELETE /* except /positions /stations/:code/positions"),
         (staff(), "POST DELETE /positions /stations/:code/positions"),
         (technician(), "GET /solutions/:id/review"),

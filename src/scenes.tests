@@ -55,6 +55,12 @@ pub fn change_antenna(code: Str, day: Int) -> Text {
   technician().post("/equipment-changes", body.finish()).text_at("id")
 }
 
+pub fn mark_creep(id: Str, body: Str = `{}`) -> Reply {
+  technician().put("/earthquakes/{id}/creep", body)
+}
+
+pub fn unmark_creep(id: Str) -> Reply { technician().delete("/earthquakes/{id}/creep") }
+
 pub fn status_of(id: Str) -> Text { staff().get("/solutions/{id}").text_at("status") }
 
 // Returns the solution's id, once it has been computed.

@@ -3,8 +3,8 @@ import tasks
 import server/scenarios { Reply, anonymous, becomes_true }
 import ./geodesy/synthetic { exact, start }
 import ./scenes {
-  add_station, center, change_antenna, draft, post_record, published, staff, status_of, technician,
-  with_server,
+  add_station, center, change_antenna, draft, mark_creep, unmark_creep, post_record, published,
+  staff, status_of, technician, with_server,
 }
 
 with scenarios
@@ -98,6 +98,26 @@ test "a draft goes stale when an event is added or withdrawn, or a station is mo
     add_station("WAB2")
     post_record("ZIMM", exact(30))
     expect try_to_publish(fourth).status() == 200
+  })
+}
+
+test "a draft goes stale when an earthquake is marked, marked again or unmarked" {
+  with_one_station(() => {
+    quake = `{"date":"2020-01-10","latitude":46,"longitude":8,"magnitude":6}`
+    id = technician().post("/earthquakes", quake).text_at("id")
+    for body in [`{}`, `{"radius_km":50}`, `{"radius_km":50}`] {
+      earlier = draft()
+      expect mark_creep(id, body).status() == 200
+      expect try_to_publish(earlier).text_at("error") == "stale_draft"
+    }
+
+    marked = draft()
+    expect unmark_creep(id).status() == 204
+    expect try_to_publish(marked).text_at("error") == "stale_draft"
+
+    last = draft()
+    expect unmark_creep(id).status() == 404 and mark_creep(id, `{"radius_km":999}`).status() == 400
+    expect try_to_publish(last).status() == 200
   })
 }
 

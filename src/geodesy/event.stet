@@ -7,7 +7,13 @@ pub type Magnitude = F64 where 0.0 <= it <= 10.0
 pub type Radius = F64 where 0.0 <= it <= 20_016.0  // In kilometers, up to half of the globe.
 
 pub data EquipmentChange { station: Text, equipment: Equipment }
-pub data Earthquake { epicenter: Place, magnitude: Magnitude, radius_km: Radius }
+
+pub data Earthquake {
+  epicenter: Place,
+  magnitude: Magnitude,
+  radius_km: Radius,
+  creep_radius_km: Radius? = none,  // None unless it's marked as creeping.
+}
 
 pub type Kind = equipment_change(EquipmentChange) | earthquake(Earthquake)
 pub data Event { date: Date, kind: Kind, note: Text }
