@@ -1,4 +1,4 @@
-// A number for each of east, north and height. The three are always worked on separately.
+// A number for each of east, north and height. The three are nearly always worked on separately.
 import sorted
 
 pub data Enu { east: F64, north: F64, height: F64 }
@@ -17,6 +17,10 @@ pub fn Enu.pair(self, other: Enu, f: fn(F64, F64) -> F64) -> Enu {
   }
 }
 
+// East, north and height are the axes 0, 1 and 2.
+pub fn by_axis(f: fn(Int) -> F64) -> Enu { Enu { east: f(0), north: f(1), height: f(2) } }
+pub fn Enu.axes(self) -> [F64; 3] { [@east, @north, @height] }
+
 pub fn Enu.plus(self, other: Enu) -> Enu { @pair(other, (a, b) => a + b) }
 pub fn Enu.minus(self, other: Enu) -> Enu { @pair(other, (a, b) => a - b) }
 pub fn Enu.times(self, factor: F64) -> Enu { @each(a => a * factor) }
@@ -26,6 +30,14 @@ pub fn Enu.largest(self) -> F64 { max(@east.abs(), max(@north.abs(), @height.abs
 
 pub fn Enu.is_within(self, limit: Enu) -> Bool {
   @east.abs() <= limit.east and @north.abs() <= limit.north and @height.abs() <= limit.height
+}
+
+pub fn weighted_sum(values: [Enu], weights: [F64]) -> Enu {
+  require values.size == weights.size
+
+  var total = zero
+  for i, value in values { total = total.plus(value.times(weights[i])) }
+  total
 }
 
 pub fn mean(values: [Enu]) -> Enu {

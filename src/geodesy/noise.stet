@@ -12,7 +12,7 @@ pub data Noise { white: Enu, flicker: Enu }
 pub const window = 16
 
 // No position is trusted to better than 0.5 mm, even if a record is perfectly smooth.
-const least_variance = 0.25
+pub const least_variance = 0.25
 
 // What's assumed where a record is too short to measure: 3, 3 and 8 mm, and a quarter as flicker.
 const usual_variance = Enu { east: 9.0, north: 9.0, height: 64.0 }

@@ -33,6 +33,14 @@ pub fn shifted(samples: [Sample], size: Enu, from: Int, until: Int = 100_000) ->
   })
 }
 
+// Adds creep from `start + from` on.
+pub fn crept(samples: [Sample], size: Enu, pace: F64, from: Int) -> List<Sample> {
+  samples.map(it => {
+    days = F64(max(it.day - start - from, 0))
+    Sample { ..it, position: it.position.plus(size.times((days / pace).log1p())) }
+  })
+}
+
 pub fn is_near(a: Enu, b: Enu, tolerance: F64) -> Bool {
   (a.east - b.east).abs() <= tolerance
     and (a.north - b.north).abs() <= tolerance

@@ -1,9 +1,12 @@
 // Fits a station's trajectory by least squares: a level for each segment, and one curve of steady
-// motion and seasons for them all.
+// motion and seasons for them all, with any creep on top.
 //
 // The curve is fitted to each sample's distance from the mean of its own segment. So the size of a
 // step between two segments can't reach the rate.
 import math { tau }
+import ./creep { Creep }
+import ./creep_search
+import ./matrix
 import ./enu { Enu }
 import ./series { Day, Sample, Segment }
 
@@ -43,13 +46,23 @@ pub const pull: Terms = [0.0001, 0.05, 0.05, 0.05, 0.05]
 
 pub data Fit {
   curve: Curve,
-  levels: List<Enu>,        // For each segment. A position is its segment's level plus the curve.
+  creeps: List<Creep> = [],
+  // For each segment. A position is its segment's level, plus the curve and the creeps.
+  levels: List<Enu>,
   mean_terms: List<Terms>,  // For each segment.
-  normal: Matrix,
+  normal: Matrix,           // This and its inverse are as if there were no creep.
   inverse: Matrix,
 }
 
-pub fn fit(segments: [Segment]) -> Fit {
+// A creep begins on each of `creep_days`.
+pub fn fit(segments: [Segment], creep_days: [Day] = []) -> Fit {
+  steady = fit_steady(segments)
+  if creep_days.is_empty() { return steady }
+  creeps = creep_search.search(segments, steady, creep_days)
+  Fit { ..fit_steady(creep.remove(segments, creeps)), creeps }
+}
+
+fn fit_steady(segments: [Segment]) -> Fit {
   mean_terms = segments.map(segment => mean_terms_of(segment))
   means = segments.map(segment => enu.mean(segment.map(it => it.position)))
   var normal: Matrix = [[0.0; term_count]; term_count], sums: Curve = [enu.zero; term_count]
@@ -72,13 +85,11 @@ pub fn fit(segments: [Segment]) -> Fit {
   Fit { curve, levels, mean_terms, normal, inverse }
 }
 
-// What's left of each sample once the curve is taken off: its segment's level, and noise.
+// What's left of each sample once the curve and the creeps are taken off: its level, and noise.
 pub fn Fit.flatten(self, segments: [Segment]) -> List<Segment> {
   segments.map(segment => segment.map(sample => {
-    Sample {
-      day: sample.day,
-      position: sample.position.minus(combine(@curve, terms_at(sample.day))),
-    }
+    off_curve = sample.position.minus(combine(@curve, terms_at(sample.day)))
+    Sample { day: sample.day, position: creep.add(off_curve, @creeps, sample.day, times: -1.0) }
   }))
 }
 
@@ -103,20 +114,11 @@ fn mean_terms_of(segment: Segment) -> Terms {
   mean
 }
 
-// Gauss-Jordan elimination in place. The pull makes the matrix positive definite, so no pivot is
-// zero and no rows need to be swapped.
-fn invert(take matrix: Matrix) -> Matrix {
-  for p in 0..term_count {
-    pivot = matrix[p][p]
-    matrix[p][p] = 1.0
-    for j in 0..term_count { matrix[p][j] /= pivot }
-    for i in 0..term_count {
-      if i == p { continue }
-      factor = matrix[i][p]
-      matrix[i][p] = 0.0
-      for j in 0..term_count { matrix[i][j] -= factor * matrix[p][j] }
-    }
+// The pull makes the matrix positive definite.
+fn invert(take normal: Matrix) -> Matrix {
+  for i, row in matrix.invert(normal.map(row => copy row[..])) {
+    for j, entry in row { normal[i][j] = entry }
   }
 
-  matrix
+  normal
 }

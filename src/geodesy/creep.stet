@@ -1,0 +1,35 @@
+// Creep: the ground's sliding after an earthquake, which goes on ever more slowly.
+//
+// Published coordinates depend on this code, so it may never give a different answer for a Creep
+// that's already saved.
+import ./enu { Enu }
+import ./series { Day, Sample, Segment }
+
+// `day` is the earthquake's, and `pace` is in days.
+pub data Creep { day: Day, pace: F64, size: Enu }
+
+// What its size is multiplied by on `day`.
+pub fn Creep.size_term(self, day: Day) -> F64 {
+  if day <= @day { 0.0 } else { (1.0 + F64(day - @day) / @pace).ln() }
+}
+
+// How fast that changes with the logarithm of the pace.
+pub fn Creep.pace_term(self, day: Day) -> F64 {
+  if day <= @day { 0.0 } else { -F64(day - @day) / (F64(day - @day) + @pace) }
+}
+
+// Returns `position` moved by `times` the creep that there has been by `day`.
+pub fn add(position: Enu, creeps: [Creep], day: Day, times: F64 = 1.0) -> Enu {
+  var moved = position
+  for it in creeps {
+    if it.day < day { moved = moved.plus(it.size.times(times * it.size_term(day))) }
+  }
+
+  moved
+}
+
+pub fn remove(segments: [Segment], creeps: [Creep]) -> List<Segment> {
+  segments.map(segment => segment.map(sample => {
+    Sample { day: sample.day, position: add(sample.position, creeps, sample.day, times: -1.0) }
+  }))
+}
