@@ -18,6 +18,11 @@ pub fn Creep.pace_term(self, day: Day) -> F64 {
   if day <= @day { 0.0 } else { -F64(day - @day) / (F64(day - @day) + @pace) }
 }
 
+// A term for each creep's size, and then one for each pace.
+pub fn terms_at(creeps: [Creep], day: Day) -> List<F64> {
+  creeps.map(it => it.size_term(day)) + creeps.map(it => it.pace_term(day))
+}
+
 // Returns `position` moved by `times` the creep that there has been by `day`.
 pub fn add(position: Enu, creeps: [Creep], day: Day, times: F64 = 1.0) -> Enu {
   var moved = position

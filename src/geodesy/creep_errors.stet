@@ -19,7 +19,7 @@ const pace_pull = 0.1
 pub type Linearized {
   creeps: List<Creep>,
   // For each term, the part that the levels, the steady motion and the seasons leave unexplained.
-  columns: List<Column>,
+  pub readonly columns: List<Column>,
   weights: [F64; 3],  // Of a day's position on each axis.
 }
 
@@ -90,4 +90,28 @@ pub fn Linearized.pace_changes(
   }
 
   matrix.apply(matrix.invert(normal), slopes).split_off(3 * count)
+}
+
+// An entry for each two terms.
+pub type Table = List<List<Enu>>
+
+fn Linearized.over_terms(self, of_unknowns: Square) -> Table {
+  List.filled_by(@columns.size, i => List.filled_by(@columns.size, j => enu.by_axis(axis => {
+    (row, factor) = @unknown(axis, i)
+    (column, other) = @unknown(axis, j)
+    factor * other * of_unknowns[row][column]
+  })))
+}
+
+// How much each term's error grows with each column's sum of the errors on the same axis.
+pub fn Linearized.response(self) -> Table {
+  @over_terms(matrix.invert(@normal()))
+    .map(row => row.map(it => { enu.by_axis(axis => it.axes()[axis] * @weights[axis]) }))
+}
+
+// The covariances of the terms' errors, given those of the columns' sums.
+pub fn Linearized.covariance(self, of_sums: Table) -> Table {
+  inverse = matrix.invert(@normal())
+  middle = @over_unknowns((axis, i, j) => @weights[axis] * of_sums[i][j].axes()[axis])
+  @over_terms(inverse.map(row => matrix.apply(inverse, matrix.apply(middle, row))))
 }

@@ -52,6 +52,12 @@ pub fn search(segments: [Segment], steady: Fit, days: [Day]) -> List<Creep> {
   best.creeps
 }
 
+// `fit` is that of `segments`.
+pub fn linearize(segments: [Segment], fit: Fit) -> Linearized {
+  problem = Problem(segments, fit)
+  problem.linearize(problem.trial_of(fit.creeps))
+}
+
 fn Problem.new(segments: [Segment], fit: Fit) -> Problem {
   layout = Design(segments, fit)
 

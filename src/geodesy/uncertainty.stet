@@ -2,7 +2,12 @@
 // five to ten times better than it is, so the flicker's correlation between days is carried too.
 //
 // Whatever is fitted is a weighted sum of the positions, and its variance follows from the weights.
+// Where there's creep, it's that sum of the positions less their creep, so it has the errors of the
+// creep's sizes and paces too.
 import math
+import ./creep
+import ./creep_errors { Table }
+import ./creep_search
 import ./enu { Enu }
 import ./noise { Noise }
 import ./series { Segment }
@@ -15,8 +20,8 @@ const memories = [1.0, 4.0, 16.0, 64.0, 256.0, 1_024.0, 4_096.0]
 // the record doesn't show, such as the seasons in which it has no days.
 pub type Weights = List<F64>
 
-// A fitted value's variance, and its covariance with each term of the curve.
-pub data Spread { variance: Enu, with_curve: Curve }
+// A fitted value's variance, and its covariance with each term of the curve and of the creeps.
+pub data Spread { variance: Enu, with_curve: Curve, with_creep: List<Enu> = [] }
 
 // The variance of a level plus the curve at `terms`. `curve` has a Spread for each term.
 pub fn variance_at(level: Spread, curve: [Spread], terms: Terms) -> Enu {
@@ -28,6 +33,32 @@ pub fn variance_at(level: Spread, curve: [Spread], terms: Terms) -> Enu {
   total
 }
 
+// What the creeps at `creep_terms` add to that variance. `creeps` has a Spread for each such term.
+pub fn creep_variance_at(level: Spread, creeps: [Spread], terms: Terms, creep_terms: [F64]) -> Enu {
+  with_position = List.filled_by(creeps.size, j => {
+    with_rest = level.with_creep[j].plus(trajectory.combine(creeps[j].with_curve, terms))
+    with_rest.times(2.0).plus(enu.weighted_sum(creeps[j].with_creep, creep_terms))
+  })
+
+  enu.weighted_sum(with_position, creep_terms)
+}
+
+// How a weighted sum of the positions bears on each of the creeps' terms.
+data Link {
+  shares: List<F64>,       // The same sum of the term.
+  covariances: List<Enu>,  // With the term's error.
+}
+
+// These are all empty if there's no creep.
+data CreepErrors {
+  terms: List<Weights> = [],
+  columns: List<Weights> = [],  // What the levels and the curve leave of the terms.
+  response: Table = [],
+  covariance: Table = [],
+  curve: List<Link> = List.filled(term_count, Link { shares: [], covariances: [] }),
+  rate_inflation: F64 = 1.0,
+}
+
 pub type Propagation {
   noise: Noise,
   scales: List<F64>,  // For each sample, how many times as large as `noise` its errors are.
@@ -35,6 +66,7 @@ pub type Propagation {
   mean_terms: List<Terms>,
   curve: List<Weights>,     // For each term.
   decays: List<List<F64>>,  // For each memory, how much is left at each sample of the one before.
+  creep: CreepErrors = CreepErrors {},
 }
 
 pub fn Propagation.new(segments: [Segment], fit: Fit, usual: Noise) -> Propagation {
@@ -60,10 +92,80 @@ pub fn Propagation.new(segments: [Segment], fit: Fit, usual: Noise) -> Propagati
   })
 
   scales = noise.error_scales(fit.flatten(segments), usual)
-  Propagation { noise: usual, scales, starts, mean_terms: fit.mean_terms, curve, decays }
+  var errors = Propagation {
+    noise: usual,
+    scales,
+    starts,
+    mean_terms: fit.mean_terms,
+    curve,
+    decays,
+  }
+
+  if not fit.creeps.is_empty() { errors.creep = errors.of_creep(segments, fit) }
+  errors
 }
 
+fn Propagation.of_creep(self, segments: [Segment], fit: Fit) -> CreepErrors {
+  linear = creep_search.linearize(segments, fit)
+  by_sample = segments.flat_map(segment => segment.map(it => creep.terms_at(fit.creeps, it.day)))
+  var found = CreepErrors {
+    terms: List.filled_by(linear.columns.size, j => {
+      by_sample.map(terms => terms[j]) + List.filled(term_count, 0.0)
+    }),
+    columns: linear.columns,
+    response: linear.response(),
+    covariance: linear.covariance(linear.columns.map(column => {
+      (white, flicker) = @times_noise(column)
+      linear.columns.map(other => @covariance(white, flicker, other))
+    })),
+  }
+
+  found.curve = @curve.map(weights => {
+    (white, flicker) = @times_noise(weights)
+    found.link(weights, other => @covariance(white, flicker, other))
+  })
+
+  shares = found.curve[0].shares
+  added = enu.weighted_sum(found.response.map(row => enu.weighted_sum(row, shares)), shares)
+  found.rate_inflation = 1.0 + added.largest() / fit.inverse[0][0]
+  found
+}
+
+// `covariance` gives that of the sum by `weights` with a sum by other weights.
+fn CreepErrors.link(self, weights: Weights, covariance: fn(Weights) -> Enu) -> Link {
+  with_columns = @columns.map(column => covariance(column))
+  Link {
+    shares: @terms.map(term => math.dot(weights, term)),
+    covariances: @response.map(row => {
+      enu.by_axis(
+        axis => math.sum_of_pairs(row, with_columns, (a, b) => a.axes()[axis] * b.axes()[axis])
+      )
+    }),
+  }
+}
+
+// How many times the rate's variance grows because creep has to be fitted too, on the worst axis.
+// Like the seasons' share, it's worked out for white noise.
+pub fn Propagation.creep_inflation(self) -> F64 { @creep.rate_inflation }
+
 pub fn Propagation.curve_spreads(self) -> List<Spread> { @curve.map(weights => @spread(weights)) }
+
+// For each creep's size, and then for each pace.
+pub fn Propagation.creep_spreads(self) -> List<Spread> {
+  of_curve = @creep.curve.map(link => @creep.with_terms(link))
+  List.filled_by(@creep.terms.size, j => {
+    var with_curve: Curve = [enu.zero; term_count]
+    for i in 0..term_count { with_curve[i] = of_curve[i][j] }
+    Spread { variance: @creep.covariance[j][j], with_curve, with_creep: @creep.covariance[j] }
+  })
+}
+
+// A fitted value's covariance with each term.
+fn CreepErrors.with_terms(self, link: Link) -> List<Enu> {
+  List.filled_by(@terms.size, j => {
+    link.covariances[j].minus(enu.weighted_sum(@covariance[j], link.shares))
+  })
+}
 
 pub fn Propagation.level_weights(self, segment: Int) -> Weights {
   var weights = List.filled(@curve[0].size, 0.0)
@@ -80,11 +182,28 @@ pub fn add(take to: Weights, other: Weights, factor: F64) -> Weights {
 }
 
 pub fn Propagation.spread(self, weights: Weights) -> Spread {
-  scaled = @scale(weights)
-  (white, flicker) = (@scale(scaled), @scale(@correlate(scaled)))
+  (white, flicker) = @times_noise(weights)
+  own = @creep.link(weights, other => @covariance(white, flicker, other))
+  with_creep = @creep.with_terms(own)
   var with_curve: Curve = [enu.zero; term_count]
-  for i, term in @curve { with_curve[i] = @covariance(white, flicker, term) }
-  Spread { variance: @covariance(white, flicker, weights), with_curve }
+  for i, term in @curve {
+    with_curve[i] =
+      @covariance(white, flicker, term).minus(through_creep(own, with_creep, @creep.curve[i]))
+  }
+
+  variance = @covariance(white, flicker, weights).minus(through_creep(own, with_creep, own))
+  Spread { variance, with_curve, with_creep }
+}
+
+// What fitting creep takes from two values' covariance. `with_creep` is the first one's.
+fn through_creep(first: Link, with_creep: [Enu], second: Link) -> Enu {
+  enu.weighted_sum(with_creep, second.shares)
+    .plus(enu.weighted_sum(second.covariances, first.shares))
+}
+
+fn Propagation.times_noise(self, weights: Weights) -> (Weights, Weights) {
+  scaled = @scale(weights)
+  (@scale(scaled), @scale(@correlate(scaled)))
 }
 
 // `white` and `flicker` are one value's weights, times the covariance matrix of that kind of noise.
