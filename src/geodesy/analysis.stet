@@ -4,6 +4,8 @@ import ./outliers
 import ./series { Day, Sample, Segment }
 import ./trajectory { Fit }
 
+const max_creep_fits = 4
+
 pub data Analysis {
   cuts: List<Day>,  // The days of the events and handovers, and of the jumps that were found.
   jump_days: List<Day>,
@@ -12,8 +14,9 @@ pub data Analysis {
 }
 
 // Each of `known_cuts` is an event's or a handover's day, and gets a step whether or not one shows.
-pub fn analyze(samples: [Sample], known_cuts: [Day]) -> Analysis {
-  claim identical(result.fit, trajectory.fit(result.segments))
+// A creep is fitted from each of `creep_days`.
+pub fn analyze(samples: [Sample], known_cuts: [Day], creep_days: [Day] = []) -> Analysis {
+  claim identical(result.fit, trajectory.fit(result.segments, creep_days))
   claim every day in result.days() { series.has_day(samples, day) }
   claim if series.is_in_order(samples) {
     series.are_in_order(result.segments)
@@ -28,14 +31,20 @@ pub fn analyze(samples: [Sample], known_cuts: [Day]) -> Analysis {
 
   // A blunder would bend the first curve, so the worst days are removed before there is one.
   raw = series.split(samples, cuts)
-  screened = outliers.remove(raw, raw).flat_map(segment => segment)
+  plausible = if creep_days.is_empty() {
+    outliers.remove(raw, raw)
+  } else {
+    outliers.remove(raw, without_creep(raw, creep_days))
+  }
+
+  screened = plausible.flat_map(segment => segment)
 
   // A large jump bends the curve too, so it's fitted before a smaller one is looked for.
-  var segments = series.split(screened, cuts), rough = trajectory.fit(segments)
+  var segments = series.split(screened, cuts), rough = trajectory.fit(segments, creep_days)
   while jumps.clearest(rough.flatten(segments)) is some(day) {
     cuts.push(day)
     segments = series.split(screened, cuts)
-    rough = trajectory.fit(segments)
+    rough = trajectory.fit(segments, creep_days)
   }
 
   // Now that motion can't be mistaken for noise, every day is judged afresh.
@@ -44,9 +53,26 @@ pub fn analyze(samples: [Sample], known_cuts: [Day]) -> Analysis {
   Analysis {
     cuts,
     jump_days: copy cuts[known_cuts.size..],
-    fit: trajectory.fit(kept),
+    fit: trajectory.fit(kept, creep_days),
     segments: kept,
   }
+}
+
+// Creep can be so fast that its days look like blunders, so they're first judged without it. The
+// record is cut at every break for this fit, so that no blunder or jump can bend it.
+fn without_creep(raw: [Segment], creep_days: [Day]) -> List<Segment> {
+  var flat = copy raw, breaks = outliers.breaks(raw)
+  for _ in 0..max_creep_fits {
+    pieces = series.split(raw.flat_map(segment => segment), breaks)
+    flat = trajectory.fit(pieces, creep_days).flatten(raw)
+
+    // The creep's own first days may have looked like breaks.
+    remaining = outliers.breaks(flat)
+    if remaining == breaks { break }
+    breaks = remaining
+  }
+
+  flat
 }
 
 pub fn Analysis.days(self) -> List<Day> { @segments.flat_map(segment => segment).map(it => it.day) }

@@ -1,4 +1,5 @@
-import ./synthetic { exact, is_near, mm, noisy, shifted, start, true_rate }
+import ./enu { Enu }
+import ./synthetic { crept, exact, is_near, mm, noisy, shifted, start, true_rate }
 
 // The first day of each segment but the first, counted from the record's start.
 fn steps_in(samples: [Sample], event_days: [Day] = []) -> List<Int> {
@@ -51,4 +52,74 @@ test "a noisy first year makes no jumps" {
 test "most steps of 6 mm are found within two days" {
   found = List.filled_by(50, seed => steps_in(shifted(noisy(exact(1_100), seed), mm(6.0), 500)))
   expect found.count(days => days.size == 1 and (days[0] - 500).abs() <= 2) >= 40
+}
+
+// An earthquake on day 1,000, whose own day is left out.
+fn creeping(length: Size, size: Enu, pace: F64, seed: Int = 1) -> List<Sample> {
+  crept(shifted(noisy(exact(length), seed), mm(500.0), 1_000), size, pace, 1_000)
+    .filter(it => it.day != start + 1_000)
+}
+
+fn with_creep(samples: [Sample], other_cuts: [Int] = []) -> Analysis {
+  analyze(samples, (other_cuts + [1_000]).map(at => start + at), [start + 1_000])
+}
+
+fn left_out(samples: [Sample], found: Analysis) -> List<Int> {
+  used = Set.of(found.days())
+  samples.filter(it => not used.has(it.day)).map(it => it.day - start)
+}
+
+type Pace = Int where 1 <= it <= 1_000
+type Length = Int where 1_031 <= it <= 1_500
+
+test "creep of any size and pace makes no jump and no outlier" (
+  size: (i16, i8, i16),
+  pace: Pace,
+  length: Length,
+) {
+  samples = creeping(length, mm(F64(size.0), F64(size.1), F64(size.2)), F64(pace))
+  found = with_creep(samples)
+  expect found.jump_days.is_empty() and left_out(samples, found).is_empty()
+}
+
+test "the fastest creep's days are kept before an outage, a month apart or between events" {
+  all = creeping(2_000, mm(400.0, -300.0), each(1.0, 30.0))
+  for samples in [
+    all.filter(it => not (1_003 < it.day - start < 1_200)),
+    all.filter(it => it.day < start + 1_000 or (it.day - start) % 30 == 11),
+  ] {
+    found = with_creep(samples)
+    expect found.jump_days.is_empty() and left_out(samples, found).is_empty()
+  }
+
+  found = with_creep(all[..1_030], [1_010, 1_020])
+  expect found.jump_days.is_empty() and left_out(all[..1_030], found).is_empty()
+}
+
+type Early = Int where 1_001 <= it <= 1_030
+
+test "a blunder amid fast creep is left out, and no other day" (at: Early) {
+  (length, pace, blunder) = (each(1_031, 1_500), each(3.0, 30.0), each(40.0, 2_000.0, -2.6e9))
+  samples = shifted(creeping(length, mm(400.0), pace), mm(blunder), at, at + 1)
+  found = with_creep(samples)
+  expect found.jump_days.is_empty() and left_out(samples, found) == [at]
+}
+
+type Soon = Int where 1_008 <= it <= 1_200
+
+test "a jump amid creep is found as it would be without, and doesn't become creep" (at: Soon) {
+  jump = mm(each(30.0, -200.0, 4_000.0))
+  (samples, plain) = (
+    shifted(creeping(2_000, mm(100.0), 30.0), jump, at),
+    shifted(creeping(2_000, enu.zero, 30.0), jump, at),
+  )
+  (found, expected) = (with_creep(samples), analyze(plain, [start + 1_000]))
+  expect found.jump_days.size == 1 and found.jump_days == expected.jump_days
+  expect found.days() == expected.days() and is_near(found.fit.creeps[0].size, mm(100.0), 8.0)
+}
+
+test "a large jump in creep's first month is one jump" {
+  at = each(1_005, 1_008, 1_020)
+  expect with_creep(shifted(creeping(2_000, mm(100.0), 30.0), mm(4_000.0), at)).jump_days
+    == [start + at]
 }

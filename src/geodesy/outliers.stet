@@ -71,6 +71,21 @@ pub fn remove_lone_days(take segments: List<Segment>) -> List<Segment> {
   segments
 }
 
+// The days that don't follow smoothly from the one before: each segment's first, and those reached
+// at a speed that the speeds around it don't bear out. They're in order.
+pub fn breaks(segments: [Segment]) -> List<Day> {
+  speeds = segments.filter(it => it.size > 2).map(segment => List.filled_by(segment.size - 1, i => {
+    (from, to) = (segment[i], segment[i + 1])
+    Sample {
+      day: to.day,
+      position: to.position.minus(from.position).times(1.0 / F64(to.day - from.day)),
+    }
+  }))
+
+  smooth = Set.of(remove(speeds, speeds).flat_map(it => it).map(it => it.day))
+  segments.flat_map(it => it).map(it => it.day).filter(day => not smooth.has(day))
+}
+
 fn is_outlier(segment: Segment, at: Int, limit: Enu) -> Bool {
   if segment.size == 1 { return false }  // That's for `remove_lone_days` to decide.
   start = max(min(at - neighborhood / 2, segment.size - neighborhood), 0)
