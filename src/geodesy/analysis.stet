@@ -9,6 +9,7 @@ const max_creep_fits = 4
 pub data Analysis {
   cuts: List<Day>,  // The days of the events and handovers, and of the jumps that were found.
   jump_days: List<Day>,
+  creep_days: List<Day>,
   segments: List<Segment>,  // Exactly the samples that were fitted.
   fit: Fit,
 }
@@ -16,7 +17,8 @@ pub data Analysis {
 // Each of `known_cuts` is an event's or a handover's day, and gets a step whether or not one shows.
 // A creep is fitted from each of `creep_days`.
 pub fn analyze(samples: [Sample], known_cuts: [Day], creep_days: [Day] = []) -> Analysis {
-  claim identical(result.fit, trajectory.fit(result.segments, creep_days))
+  claim result.creep_days == creep_days
+  claim identical(result.fit, trajectory.fit(result.segments, result.creep_days))
   claim every day in result.days() { series.has_day(samples, day) }
   claim if series.is_in_order(samples) {
     series.are_in_order(result.segments)
@@ -53,6 +55,7 @@ pub fn analyze(samples: [Sample], known_cuts: [Day], creep_days: [Day] = []) -> 
   Analysis {
     cuts,
     jump_days: copy cuts[known_cuts.size..],
+    creep_days,
     fit: trajectory.fit(kept, creep_days),
     segments: kept,
   }

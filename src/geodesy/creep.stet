@@ -4,9 +4,22 @@
 // that's already saved.
 import ./enu { Enu }
 import ./series { Day, Sample, Segment }
+import ./steps { Mark }
+
+const min_days_to_fit = 30
 
 // `day` is the earthquake's, and `pace` is in days.
 pub data Creep { day: Day, pace: F64, size: Enu }
+
+// The days of the creeps that a record has enough days to fit, in order. Those of one day are one.
+pub fn days_to_fit(marks: [Mark], record: [Sample]) -> List<Day> {
+  days = Set.of(marks.filter(mark => mark.has_creep).map(mark => mark.day)).keys().sorted()
+  days.filter(day => {
+    next = days.filter(other => other > day).min()
+    record.count(it => day < it.day and (next is none or (next is some(end) and it.day < end)))
+      >= min_days_to_fit
+  })
+}
 
 // What its size is multiplied by on `day`.
 pub fn Creep.size_term(self, day: Day) -> F64 {

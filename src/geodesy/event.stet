@@ -21,6 +21,12 @@ pub data Event { date: Date, kind: Kind, note: Text }
 // How far away an earthquake may move a station, by the Nevada Geodetic Laboratory's rule.
 pub fn usual_radius_km(magnitude: Magnitude) -> Radius { F64(10).pow(magnitude / 2.0 - 0.79) }
 
+pub fn Event.creeps_at(self, place: Place) -> Bool {
+  @kind is :earthquake(quake)
+    and quake.creep_radius_km is some(km)
+    and quake.epicenter.km_to(place) <= km
+}
+
 pub fn Event.affects(self, code: Str, place: Place) -> Bool {
   match @kind {
     :equipment_change(change) => change.station == code

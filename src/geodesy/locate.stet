@@ -1,13 +1,15 @@
 // A station's position on any date, from its model alone.
 //
-// Published coordinates depend on this code and on `trajectory.terms_at`, so neither may ever give
-// a different answer for a model that's already saved. model.tests and ../golden.tests pin some.
+// Published coordinates depend on this code, on `trajectory.terms_at` and on creep's terms, so none
+// may ever give a different answer for a model that's already saved. model.tests and
+// ../golden.tests pin some.
+import ./creep
 import ./enu { Enu }
 import ./model { Model }
 import ./series { Day }
 import ./steps { Step }
 import ./trajectory { days_per_year }
-import ./uncertainty
+import ./uncertainty { Spread }
 
 // How fast a station with no rate may be moving, in millimeters a year, as one standard deviation.
 // The fastest plates move at about twice this.
@@ -21,9 +23,10 @@ pub type Warning =
   | after_doubtful_step
   | unmeasured_earthquake  // One lies between the record and the date, and its size is unknown.
   | unmeasured_equipment_change
+  | unmeasured_creep  // The last creep to begin had too few days to be fitted.
 
 pub data Location {
-  ground: Enu,  // Moved only by steady motion, the seasons and earthquakes.
+  ground: Enu,  // Moved only by steady motion, the seasons, earthquakes and their creep.
   ground_sigma: Enu,
   measured: Enu,  // What the station's equipment would report on that day, with every step.
   measured_sigma: Enu,
@@ -63,9 +66,9 @@ fn curve_day(model: Model, day: Day) -> Day {
 }
 
 fn smooth_position(model: Model, day: Day) -> Enu {
-  model.first_level.plus(
-    trajectory.combine(model.curve, trajectory.terms_at(curve_day(model, day)))
-  )
+  on_curve = curve_day(model, day)
+  steady = model.first_level.plus(trajectory.combine(model.curve, trajectory.terms_at(on_curve)))
+  creep.add(steady, model.creeps, on_curve)
 }
 
 pub fn locate(model: Model, day: Day) -> Location {
@@ -114,11 +117,9 @@ pub fn locate(model: Model, day: Day) -> Location {
 // Returns the ground's and the measured position's. A step that may or may not apply adds its size.
 fn variances(model: Model, day: Day, segment: Int) -> (Enu, Enu) {
   on_curve = curve_day(model, day)
-  terms = trajectory.terms_at(on_curve)
-  drift = unknown_speed * F64(day - on_curve) / days_per_year
   spreads = model.level_spreads[segment]
-  var ground = uncertainty.variance_at(spreads.ground, model.curve_spreads, terms)
-  var measured = uncertainty.variance_at(spreads.measured, model.curve_spreads, terms)
+  var ground = smooth_variance(model, spreads.ground, on_curve)
+  var measured = smooth_variance(model, spreads.measured, on_curve)
   for step in model.steps {
     square = step.size.each(it => it * it)
     if step.is_unsure_on(day) { measured = measured.plus(square) }
@@ -127,7 +128,17 @@ fn variances(model: Model, day: Day, segment: Int) -> (Enu, Enu) {
     }
   }
 
-  (ground.each(it => it + drift * drift), measured.each(it => it + drift * drift))
+  // A position that's held at an end of the record misses any steady motion and creep beyond it.
+  drift = unknown_speed * F64(day - on_curve) / days_per_year
+  missed = creep.add(enu.zero, model.creeps, day).minus(creep.add(enu.zero, model.creeps, on_curve))
+  held = missed.each(it => it * it + drift * drift)
+  (ground.plus(held), measured.plus(held))
+}
+
+fn smooth_variance(model: Model, level: Spread, day: Day) -> Enu {
+  (terms, creep_terms) = (trajectory.terms_at(day), creep.terms_at(model.creeps, day))
+  uncertainty.variance_at(level, model.curve_spreads, terms)
+    .plus(uncertainty.creep_variance_at(level, model.creep_spreads, terms, creep_terms))
 }
 
 fn applies(warning: Warning, model: Model, day: Day) -> Bool {
@@ -140,6 +151,9 @@ fn applies(warning: Warning, model: Model, day: Day) -> Bool {
       model.marks.any(it => not it.is_equipment and is_crossed(model, it.day, day))
     :unmeasured_equipment_change =>
       model.marks.any(it => it.is_equipment and is_crossed(model, it.day, day))
+    :unmeasured_creep => model.marks.any(mark => {
+      mark.has_creep and mark.day <= day and not model.creeps.any(it => mark.day <= it.day <= day)
+    })
   }
 }
 

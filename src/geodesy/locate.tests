@@ -1,5 +1,5 @@
-import ./solving { antenna, model_of, quake }
-import ./synthetic { exact, is_near, mm, noisy, shifted, start, true_rate, truth }
+import ./solving { antenna, creeping, model_of, quake }
+import ./synthetic { crept, exact, is_near, mm, noisy, shifted, start, true_rate, truth }
 
 test "an earthquake moves the ground, and a new antenna only what's measured" {
   (lift, slip) = (mm(0.0, 0.0, 40.0), mm(-90.0, 30.0))
@@ -176,5 +176,128 @@ test "every date has a finite position and uncertainty" (day: AnyDay) {
     }
 
     expect at.ground_sigma.east > 0.0
+  }
+}
+
+const slide = Enu { east: 100.0, north: -60.0, height: 20.0 }
+
+// An earthquake on day 1,000 moves it 500 mm east, and it then creeps.
+fn sliding(take samples: List<series.Sample>) -> List<series.Sample> {
+  crept(shifted(samples, mm(500.0), 1_000), slide, 30.0, 1_000)
+}
+
+test "creep moves both positions, through a new antenna, a handover and an outage, and beyond" {
+  real = sliding(exact(4_000))
+  samples = shifted(shifted(real[..2_000], mm(40.0), 1_060), mm(7.0), 1_100)
+    .filter(it => not (1_200 < it.day - start < 1_500))
+  found = model_of(samples, [creeping(1_000), antenna(1_060)], [1_100])
+  for (offset, bias) in [(999, 0.0), (1_001, 0.0), (1_061, 40.0), (1_300, 47.0), (3_999, 47.0)] {
+    at = locate(found, start + offset)
+    expect is_near(at.ground, real[offset].position, 0.02)
+    expect is_near(at.measured, at.ground.plus(mm(bias)), 0.02)
+    expect at.warnings == if offset < 2_000 { [] } else { [:outside_record] }
+  }
+}
+
+test "a record that begins after the earthquake follows its creep back to that day, and no further" {
+  found = model_of(sliding(exact(4_000))[1_009..], [creeping(1_000)])
+  for offset in [0, 999, 1_000, 1_001, 1_008] {
+    expected = crept(shifted(exact(1_009), mm(500.0), 0), slide, 30.0, 1_000)[offset].position
+    expect is_near(locate(found, start + offset).ground, expected, 0.02)
+  }
+}
+
+test "a creeping station with no rate is held at each end, and its uncertainty covers the creep" {
+  real = sliding(exact(2_000))
+  found = model_of(real[1_020..1_120], [creeping(1_000)])
+  for (offset, end) in [(1_001, 1_020), (1_200, 1_119), (1_999, 1_119)] {
+    at = locate(found, start + offset)
+    expect at.ground == locate(found, start + end).ground
+    expect at.warnings == [:no_rate, :outside_record]
+    expect at.ground.minus(real[offset].position).is_within(at.ground_sigma.times(2.0))
+  }
+}
+
+type AfterQuake = Int where 990 <= it < 1_400
+
+test "the size of an antenna's step never shows in the creep or the ground" (
+  at: AfterQuake,
+  size: (i16, i32),
+  is_creeping: Bool,
+) {
+  plain = noisy(exact(1_400), 1)
+  (samples, marks) =
+    (if is_creeping { sliding(plain) } else { plain }, [creeping(1_000), antenna(at)])
+  expected = model_of(samples, marks)
+  moved = model_of(shifted(samples, mm(F64(size.0), 0.0, F64(size.1)), at), marks)
+  expect is_near(moved.creeps[0].size, expected.creeps[0].size, 1e-3)
+  for offset in [999, 1_001, 1_399, 3_000] {
+    expect is_near(
+      locate(moved, start + offset).ground,
+      locate(expected, start + offset).ground,
+      1e-3,
+    )
+  }
+}
+
+type Tens = Int where 0 <= it < 16
+type Nudge = Int where 0 <= it <= 1
+
+// Days are multiples of ten, or one more, so that there are often just 29 or 30 between.
+test "a creep is fitted if it has 30 days of its own, and is otherwise warned of until the next" (
+  drawn: [(Tens, Nudge, Bool); 4],
+  missing: Tens,
+) {
+  marks = drawn.map(((tens, nudge, is_marked)) => {
+    steps.Mark { ..quake(10 * tens + nudge - 20), has_creep: is_marked }
+  })
+
+  samples = exact(111).filter(it => it.day != start + 10 * missing)
+  found = model_of(samples, marks)
+  var fitted = List<Day>(), is_warned = false
+  for day in start - 30..start + 150 {
+    if marks.any(it => it.has_creep and it.day == day) {
+      var own_days = 0
+      for later in day + 1..start + 150 {
+        if marks.any(it => it.has_creep and it.day == later) { break }
+        if samples.any(it => it.day == later) { own_days += 1 }
+      }
+
+      is_warned = own_days < 30
+      if not is_warned { fitted.push(day) }
+    }
+
+    expect locate(found, day).warnings.has(:unmeasured_creep) == is_warned
+  }
+
+  expect found.creeps.map(it => it.day) == fitted
+}
+
+// An error divided by its stated uncertainty should be about 1.
+test "after a month of creep or years of it, errors on every axis are near their sigmas" {
+  set_time_limit(120s)
+  length = each(1_031, 1_800)
+  real = sliding(exact(2_827))
+  var squares = List.filled(5, enu.zero)
+  for seed in 0..200 {
+    found = model_of(sliding(noisy(exact(length), seed)), [creeping(1_000)])
+    rate = found.rate else panic("the record is long enough")
+
+    // Noise alone makes a jump in a few records, so this may not be the first step.
+    step = found.steps.first_where(it => it.cause is :earthquake) else panic("it has one")
+    (last, ahead) = (locate(found, start + length - 1), locate(found, start + 2_826))
+    for i, (miss, sigma) in [
+      (rate.value.minus(true_rate), rate.sigma),
+      (step.size.minus(mm(500.0)), step.sigma),
+      (found.creeps[0].size.minus(slide), found.creep_spreads[0].variance.each(it => it.sqrt())),
+      (last.ground.minus(real[length - 1].position), last.ground_sigma),
+      (ahead.ground.minus(real[2_826].position), ahead.ground_sigma),
+    ] {
+      squares[i] = squares[i].plus(miss.pair(sigma, (a, b) => (a / b).powi(2) / 200.0))
+    }
+  }
+
+  for mean in squares {
+    expect is_near(mean.each(it => it.sqrt()), mm(1.0, 1.0, 1.0), 0.25)
   }
 }

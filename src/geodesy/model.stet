@@ -2,6 +2,7 @@
 // any date, so that nothing posted later can change an answer.
 import server/store
 import ./analysis { Analysis }
+import ./creep { Creep }
 import ./days { Run }
 import ./enu { Enu }
 import ./noise { Noise }
@@ -33,8 +34,10 @@ pub type Model {
   pub readonly rate: Rate?,
   pub readonly no_rate_reason: NoRate?,
   pub readonly steps: List<Step>,
-  pub readonly curve_spreads: List<Spread>,   // For each term.
-  pub readonly level_spreads: List<Spreads>,  // For each segment.
+  pub readonly curve_spreads: List<Spread>,       // For each term.
+  pub readonly level_spreads: List<Spreads>,      // For each segment.
+  pub readonly creeps: List<Creep> = [],          // Those that were fitted, in order.
+  pub readonly creep_spreads: List<Spread> = [],  // For each size, and then each pace.
 }
   // No rate comes from a record of under two and a half years.
   claim if @rate is not none { @last_day - @first_day + 1 >= 913 }
@@ -78,7 +81,7 @@ pub fn Model.new(found: Analysis, marks: [Mark], handovers: [Day], noise: Noise)
   // No level was fitted across an event or a handover, which would have put its step into the rate.
   proved require every mark in marks { series.is_cut_at(found.segments, mark.day) }
   proved require every day in handovers { series.is_cut_at(found.segments, day) }
-  proved require identical(found.fit, trajectory.fit(found.segments))
+  proved require identical(found.fit, trajectory.fit(found.segments, found.creep_days))
 
   claim identical(result.curve, found.fit.curve)
   claim if result.rate is some(rate) { identical(rate.value, found.fit.curve[0]) }
@@ -114,6 +117,8 @@ pub fn Model.new(found: Analysis, marks: [Mark], handovers: [Day], noise: Noise)
     level_spreads: level_spreads(all_steps, errors),
     steps: all_steps,
     curve_spreads,
+    creeps: found.fit.creeps,
+    creep_spreads: errors.creep_spreads(),
   }
 }
 

@@ -1,5 +1,6 @@
 // Solves the whole network: fits each station, removes the shared wobble, and fits each again.
 import ./analysis { Analysis }
+import ./creep
 import ./days { Run }
 import ./enu { Enu }
 import ./model { Model }
@@ -60,7 +61,10 @@ pub fn solve(records: [Record]) -> List<Solved> {
   }
 
   usable = records.map(record => without_event_days(record))
-  first = List.filled_by(records.size, s => analysis.analyze(usable[s], known_cuts(records[s])))
+  first = List.filled_by(
+    records.size,
+    s => analysis.analyze(usable[s], known_cuts(records[s]), creep_days(records[s])),
+  )
   filtered = wobble.remove(usable, first)
   var solved = List.filled_by(records.size, s => solve_station(records[s], first[s], filtered[s]))
 
@@ -83,6 +87,8 @@ pub fn solve(records: [Record]) -> List<Solved> {
 fn event_days_of(record: Record) -> List<Day> { record.marks.map(mark => mark.day) }
 
 fn known_cuts(record: Record) -> List<Day> { event_days_of(record) + record.handovers }
+
+fn creep_days(record: Record) -> List<Day> { creep.days_to_fit(record.marks, record.samples) }
 
 // The position on an event's own day is a blend of those before and after.
 fn without_event_days(record: Record) -> List<Sample> {
@@ -110,7 +116,7 @@ fn solve_station(record: Record, unfiltered: Analysis, filtered: [Sample]) -> So
     model.marks == record.marks and model.allows_for(record.handovers)
   }
 
-  found = analysis.analyze(filtered, known_cuts(record))
+  found = analysis.analyze(filtered, known_cuts(record), creep_days(record))
   raw = noise.measure(unfiltered.fit.flatten(unfiltered.segments))
   own = noise.measure(found.fit.flatten(found.segments))
 

@@ -1,5 +1,5 @@
 import ./locate { locate }
-import ./solving { antenna, model_of, quake, record }
+import ./solving { antenna, creeping, model_of, quake, record }
 import ./synthetic { exact, is_near, mm, noisy, shifted, start, true_rate, truth }
 
 fn rate_of(solved: Solved) -> Enu { solved.model?.rate?.value else panic("it has a rate") }
@@ -206,23 +206,20 @@ test "however events, handovers and gaps fall, no wild or lone day is used, and 
 type Near = Int where 0 <= it < 40
 type Reading = small(i8) | huge(Bool)
 
+fn millimeters_of(reading: Reading) -> F64 {
+  match reading {
+    :small(n) => F64(n)
+    :huge(is_up) => if is_up { 1e11 } else { -1e11 }
+  }
+}
+
 test "any odd records get finite answers, and each day is listed once" (
   stations: List<List<(Near, Reading)>>,
   events: List<(Near, Bool)>,
 ) {
   marks = events.map(((at, is_antenna)) => if is_antenna { antenna(at) } else { quake(at) })
   records = stations.map(rows => {
-    by_day = Map.of(
-      rows,
-      ((at, reading)) => (
-        start + at,
-        match reading {
-          :small(n) => F64(n)
-          :huge(is_up) => if is_up { 1e11 } else { -1e11 }
-        },
-      ),
-    )
-
+    by_day = Map.of(rows, ((at, reading)) => (start + at, millimeters_of(reading)))
     record(
       by_day.map((day, east) => Sample { day, position: mm(east, -east) }).sorted_by(it => it.day),
       marks,
@@ -235,5 +232,37 @@ test "any odd records get finite answers, and each day is listed once" (
     found = solved.model else continue
     expect found.rate is none and is_near(found.first_level, enu.zero, 1e20)
     expect found.steps.all(it => is_near(it.size, enu.zero, 1e20) and it.sigma.east > 0.0)
+  }
+}
+
+type Month = Int where 0 <= it < 4
+
+// Each station has runs of days, which may be wild, and which events may cut up or use up.
+test "any odd records with creep get finite answers and uncertainties" (
+  runs: List<(Near, Near, Reading, Reading)>,
+  creeps: List<Month>,
+  changes: (Near, Near),
+) {
+  var by_day = Map<Day, F64>()
+  for (from, length, level, slope) in runs {
+    for i in 0..length {
+      by_day[start + 3 * from + i] = millimeters_of(level) + millimeters_of(slope) * F64(i) / 40.0
+    }
+  }
+
+  samples =
+    by_day.map((day, east) => Sample { day, position: mm(east, -east) }).sorted_by(it => it.day)
+  marks = creeps.map(month => creeping(if month == 0 { -9_000 } else { 35 * month - 36 }))
+    + List.filled_by(changes.1, i => antenna(changes.0 + i))
+  found = solve([record(samples, marks)])[0].model else return
+  expect found.creeps.all(it => 1.0 <= it.pace <= 1_000.0 and is_near(it.size, enu.zero, 1e20))
+  expect found.creep_spreads[..found.creeps.size].all(it => it.variance.axes().all(x => x > 0.0))
+  expect found.steps.all(it => it.sigma.axes().all(x => 0.0 < x < 1e20))
+  for day in start - 5..start + 170 {
+    at = locate(found, day)
+    expect is_near(at.ground, enu.zero, 1e20) and is_near(at.measured, enu.zero, 1e20)
+    for sigma in [at.ground_sigma, at.measured_sigma] {
+      expect sigma.axes().all(x => 0.0 < x < 1e20)
+    }
   }
 }

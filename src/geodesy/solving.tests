@@ -15,6 +15,8 @@ pub fn quake(offset: Int) -> Mark {
   Mark { id: "quake", day: start + offset, is_equipment: false }
 }
 
+pub fn creeping(offset: Int) -> Mark { Mark { ..quake(offset), has_creep: true } }
+
 pub fn record(samples: [Sample], marks: [Mark] = [], handovers: [Int] = []) -> Record {
   Record {
     code: "TEST",

@@ -5,7 +5,12 @@ import ./place { Place }
 import ./series { Day }
 
 // A recorded event, as it bears on one station.
-pub data Mark { id: Text, day: Day, is_equipment: Bool }
+pub data Mark {
+  id: Text,
+  day: Day,
+  is_equipment: Bool,
+  has_creep: Bool = false,  // It's an earthquake whose creep reaches the station.
+}
 
 pub spec fn is_mark_of(mark: Mark, id: Str, recorded: Event) -> Bool {
   mark.id == id
@@ -45,6 +50,7 @@ pub fn marks_for(events: [(Text, Event)], code: Str, place: Place) -> List<Mark>
         id,
         day: recorded.date.day_number(),
         is_equipment: recorded.kind is :equipment_change(_),
+        has_creep: recorded.creeps_at(place),
       })
     }
   }
