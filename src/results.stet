@@ -6,6 +6,7 @@ import time { Date }
 import server/http { Request }
 import server/verbs { Verbs }
 import ./access { Reader }
+import ./geodesy/creep { Creep }
 import ./geodesy/days { Run }
 import ./geodesy/locate { Warning }
 import ./geodesy/model { Model, NoRate }
@@ -93,6 +94,27 @@ data DaysReply is Json {
 
 data SeasonsReply is Json { yearly_mm: Triple, half_yearly_mm: Triple }
 
+data CreepReply is Json {
+  date: Date,
+  event_ids: List<Text>,
+  pace_days: F64,
+  size_mm: Triple,
+  sigma_mm: Triple,
+}
+
+fn creep_replies(model: Model) -> List<CreepReply> {
+  List.filled_by(model.creeps.size, k => {
+    Creep { day, pace, size } = model.creeps[k]
+    CreepReply {
+      date: date_of(day),
+      event_ids: model.marks.filter(it => it.has_creep and it.day == day).map(it => it.id),
+      pace_days: pace.round_to(3),
+      size_mm: millimeters(size),
+      sigma_mm: millimeters(model.creep_spreads[k].variance.each(it => it.sqrt())),
+    }
+  })
+}
+
 data StationReply {
   solution: Text,
   station: Text,
@@ -101,6 +123,7 @@ data StationReply {
   no_rate_reason: NoRate?,
   seasons: SeasonsReply?,
   steps: List<StepReply>,
+  creep: List<CreepReply>??,  // It's left out, and never null, if there's none.
   raw_scatter_mm: Triple,
   scatter_mm: Triple,
   days: DaysReply,
@@ -158,6 +181,11 @@ fn station_reply(solution: Str, code: Str, station: StationResult) -> StationRep
       SeasonsReply { yearly_mm: millimeters(yearly), half_yearly_mm: millimeters(half_yearly) }
     }),
     steps: (solved.model?.steps else []).map(step => replies.step_reply(step)),
+    creep: if solved.model is some(model) and not model.creeps.is_empty() {
+      some(some(creep_replies(model)))
+    } else {
+      none
+    },
     raw_scatter_mm: millimeters(solved.raw_scatter),
     scatter_mm: millimeters(solved.scatter),
     days: DaysReply {

@@ -15,10 +15,13 @@ import ./uncertainty { Propagation, Spread }
 // seasons. A rate isn't given if that more than doubles its variance.
 const max_rate_inflation = 2.0
 
+// Long after its earthquake, creep is hard to tell from steady motion.
+const max_creep_inflation = 25.0
+
 // In millimeters a year.
 pub data Rate { value: Enu, sigma: Enu }
 
-pub type NoRate = record_too_short | tangled_with_seasons
+pub type NoRate = record_too_short | tangled_with_seasons | tangled_with_creep
 
 // For one segment, the spread of the ground's level and of the level that the antenna measures.
 pub data Spreads { ground: Spread, measured: Spread }
@@ -94,15 +97,26 @@ pub fn Model.new(found: Analysis, marks: [Mark], handovers: [Day], noise: Noise)
   claim every day in found.days() { result.first_day <= day <= result.last_day }
   claim days.day_count(result.used) == found.days().size
 
-  // A rate is withheld only from a record that's too short, or tangled with the seasons.
-  claim (result.rate is not none)
-    == (days.counted_length(result.used) >= 913 and found.fit.rate_inflation() <= 2.0)
+  // A rate is withheld only from a record that's too short, or tangled with the seasons or with
+  // creep, and the first of those that applies is the reason.
+  claim (result.rate is none) == (result.no_rate_reason is not none)
+  claim result.no_rate_reason
+    == if days.counted_length(result.used) < 913 {
+      some(NoRate.record_too_short)
+    } else if not (found.fit.rate_inflation() <= 2.0) {
+      some(NoRate.tangled_with_seasons)
+    } else if found.creep_days.is_empty()
+        or Propagation(found.segments, found.fit, noise).creep_inflation() <= 25.0 {
+          none
+        } else {
+          some(NoRate.tangled_with_creep)
+        }
 
   proof series.joined_in_order(found.segments)
   used = found.days()
   errors = Propagation(found.segments, found.fit, noise)
   curve_spreads = errors.curve_spreads()
-  no_rate_reason = why_no_rate(used, found.fit.rate_inflation())
+  no_rate_reason = why_no_rate(used, found.fit.rate_inflation(), errors.creep_inflation())
   rate = Rate { value: found.fit.curve[0], sigma: curve_spreads[0].variance.each(it => it.sqrt()) }
   all_steps = measure_steps(found, marks, handovers, errors)
   Model {
@@ -122,9 +136,10 @@ pub fn Model.new(found: Analysis, marks: [Mark], handovers: [Day], noise: Noise)
   }
 }
 
-fn why_no_rate(used: [Day], rate_inflation: F64) -> NoRate? {
+fn why_no_rate(used: [Day], rate_inflation: F64, creep_inflation: F64) -> NoRate? {
   if not days.is_long_enough_for_rate(used) { return :record_too_short }
-  if rate_inflation <= max_rate_inflation { none } else { :tangled_with_seasons }
+  if not (rate_inflation <= max_rate_inflation) { return :tangled_with_seasons }
+  if creep_inflation <= max_creep_inflation { none } else { :tangled_with_creep }
 }
 
 fn measure_steps(

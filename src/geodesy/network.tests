@@ -1,6 +1,6 @@
 import ./locate { locate }
 import ./solving { antenna, creeping, model_of, quake, record }
-import ./synthetic { exact, is_near, mm, noisy, shifted, start, true_rate, truth }
+import ./synthetic { crept, exact, is_near, mm, noisy, shifted, start, true_rate, truth }
 
 fn rate_of(solved: Solved) -> Enu { solved.model?.rate?.value else panic("it has a rate") }
 
@@ -143,6 +143,16 @@ test "a change of antenna every spring leaves the rate tangled with the seasons"
   // Three pieces of about a year each say little more about the seasons than one does.
   pieces = model_of(exact(1_096), [antenna(400), quake(700)])
   expect pieces.rate is none and pieces.no_rate_reason == :tangled_with_seasons
+}
+
+test "a rate is withheld for creep only if no other reason applies" {
+  samples = crept(exact(1_827), mm(0.0, 0.0, 300.0), 30.0, 0)
+  expect model_of(samples[9..], [creeping(0)]).rate is not none
+  expect model_of(samples[30..], [creeping(0)]).no_rate_reason == :tangled_with_creep
+  expect model_of(samples[915..], [creeping(0)]).no_rate_reason == :record_too_short
+
+  yearly = List.filled_by(5, year => antenna(100 + 365 * year))
+  expect model_of(samples[30..], yearly + [creeping(0)]).no_rate_reason == :tangled_with_seasons
 }
 
 test "days that aren't listed as used don't bear on a station's answer" {
