@@ -58,6 +58,30 @@ pub fn linearize(segments: [Segment], fit: Fit) -> Linearized {
   problem.linearize(problem.trial_of(fit.creeps))
 }
 
+// Gives each creep the longest of the scanned paces that's within two standard deviations of the
+// best fit, if that's over twice its own. For each creep, `variances` has the daily variance of
+// white noise that would hide its size as well as the record's real noise does.
+pub fn slowest_plausible(segments: [Segment], fit: Fit, variances: [Enu]) -> List<Creep> {
+  problem = Problem(segments, fit)
+  var slowest = problem.trial_of(fit.creeps)
+  for k, best in reverse fit.creeps {
+    for pace in scanned_paces.reversed() {
+      if pace <= 2.0 * best.pace { break }
+      var other = copy slowest
+      problem.set_pace(edit other, k, pace)
+      other = problem.solve(other)
+      loss =
+        other.variance.minus(slowest.variance).pair(variances[k], (added, unit) => added / unit)
+      if math.sum(loss.axes()) * F64(problem.positions[0].size) <= 4.0 {
+        slowest = other
+        break
+      }
+    }
+  }
+
+  slowest.creeps
+}
+
 fn Problem.new(segments: [Segment], fit: Fit) -> Problem {
   layout = Design(segments, fit)
 

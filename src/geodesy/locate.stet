@@ -136,7 +136,7 @@ fn variances(model: Model, day: Day, segment: Int) -> (Enu, Enu) {
 }
 
 fn smooth_variance(model: Model, level: Spread, day: Day) -> Enu {
-  (terms, creep_terms) = (trajectory.terms_at(day), creep.terms_at(model.creeps, day))
+  (terms, creep_terms) = (trajectory.terms_at(day), creep.terms_at(model.slowest_creeps, day))
   uncertainty.variance_at(level, model.curve_spreads, terms)
     .plus(uncertainty.creep_variance_at(level, model.creep_spreads, terms, creep_terms))
 }

@@ -301,3 +301,22 @@ test "after a month of creep or years of it, errors on every axis are near their
     expect is_near(mean.each(it => it.sqrt()), mm(1.0, 1.0, 1.0), 0.25)
   }
 }
+
+test "creep that a month leaves open is still covered years ahead" {
+  set_time_limit(120s)
+  (size, pace) = each((slide, 300.0), (slide, 1_000.0), (slide.times(0.1), 30.0))
+  real = crept(exact(2_827), size, pace, 1_000)[2_826]
+  var covered = [0; 3]
+  for seed in 0..60 {
+    at = locate(
+      model_of(crept(noisy(exact(1_031), seed), size, pace, 1_000), [creeping(1_000)]),
+      real.day,
+    )
+    for i, is_inside in is_covered(at.ground, at.ground_sigma, real.position) {
+      if is_inside { covered[i] += 1 }
+    }
+  }
+
+  // 50 is four standard deviations under 57.
+  expect covered.all(count => count >= 50)
+}

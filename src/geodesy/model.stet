@@ -37,9 +37,11 @@ pub type Model {
   pub readonly rate: Rate?,
   pub readonly no_rate_reason: NoRate?,
   pub readonly steps: List<Step>,
-  pub readonly curve_spreads: List<Spread>,       // For each term.
-  pub readonly level_spreads: List<Spreads>,      // For each segment.
-  pub readonly creeps: List<Creep> = [],          // Those that were fitted, in order.
+  pub readonly curve_spreads: List<Spread>,   // For each term.
+  pub readonly level_spreads: List<Spreads>,  // For each segment.
+  pub readonly creeps: List<Creep> = [],      // Those that were fitted, in order.
+  // The same, at the paces that the spreads are for.
+  pub readonly slowest_creeps: List<Creep> = [],
   pub readonly creep_spreads: List<Spread> = [],  // For each size, and then each pace.
 }
   // No rate comes from a record of under two and a half years.
@@ -77,6 +79,12 @@ pub spec fn Model.allows_for(self, handovers: [Day]) -> Bool {
   }
 }
 
+spec fn creep_inflation(found: Analysis, noise: Noise) -> F64 {
+  Propagation(found.segments, found.fit, noise)
+    .at_slowest(found.segments, found.fit)
+    .creep_inflation()
+}
+
 pub fn Model.new(found: Analysis, marks: [Mark], handovers: [Day], noise: Noise) -> Model {
   require not found.segments.is_empty()
   proved require series.are_in_order(found.segments)
@@ -97,28 +105,28 @@ pub fn Model.new(found: Analysis, marks: [Mark], handovers: [Day], noise: Noise)
   claim every day in found.days() { result.first_day <= day <= result.last_day }
   claim days.day_count(result.used) == found.days().size
 
-  // A rate is withheld only from a record that's too short, or tangled with the seasons or with
-  // creep, and the first of those that applies is the reason.
-  claim (result.rate is none) == (result.no_rate_reason is not none)
-  claim result.no_rate_reason
-    == if days.counted_length(result.used) < 913 {
-      some(NoRate.record_too_short)
-    } else if not (found.fit.rate_inflation() <= 2.0) {
-      some(NoRate.tangled_with_seasons)
-    } else if found.creep_days.is_empty()
-        or Propagation(found.segments, found.fit, noise).creep_inflation() <= 25.0 {
-          none
-        } else {
-          some(NoRate.tangled_with_creep)
-        }
+  // A rate is withheld only from a record that's too short, or tangled with the seasons or creep.
+  claim (result.rate is not none)
+    == (days.counted_length(result.used) >= 913
+      and found.fit.rate_inflation() <= 2.0
+      and (found.creep_days.is_empty() or creep_inflation(found, noise) <= 25.0))
+
+  // Creep is the reason only if the others don't apply.
+  claim (result.no_rate_reason == :tangled_with_creep)
+    == (result.rate is none
+      and days.counted_length(result.used) >= 913
+      and found.fit.rate_inflation() <= 2.0)
 
   proof series.joined_in_order(found.segments)
   used = found.days()
-  errors = Propagation(found.segments, found.fit, noise)
+
+  // A step's error is smallest with slow creep, so it's worked out for the best fit.
+  at_best = Propagation(found.segments, found.fit, noise)
+  all_steps = measure_steps(found, marks, handovers, at_best)
+  errors = at_best.at_slowest(found.segments, found.fit)
   curve_spreads = errors.curve_spreads()
   no_rate_reason = why_no_rate(used, found.fit.rate_inflation(), errors.creep_inflation())
   rate = Rate { value: found.fit.curve[0], sigma: curve_spreads[0].variance.each(it => it.sqrt()) }
-  all_steps = measure_steps(found, marks, handovers, errors)
   Model {
     first_day: used[0],
     last_day: used[used.size - 1],
@@ -132,6 +140,7 @@ pub fn Model.new(found: Analysis, marks: [Mark], handovers: [Day], noise: Noise)
     steps: all_steps,
     curve_spreads,
     creeps: found.fit.creeps,
+    slowest_creeps: errors.creeps(),
     creep_spreads: errors.creep_spreads(),
   }
 }

@@ -1,3 +1,4 @@
+import arrays
 import ./locate { Location, locate }
 import ./synthetic { is_near, mm }
 
@@ -239,4 +240,60 @@ test "a saved model with no rate gives the same coordinates, inside its record a
     measured_sigma: mm(14.357688, 15.120182, 19.645783),
     warnings: [:no_rate, :outside_record, :after_doubtful_step],
   })
+}
+
+// A saved model with no steps and two creeps, of which the first began before its record.
+fn creeping_model(has_rate: Bool) -> Model {
+  creeps: List<Creep> = [
+    Creep { day: 18_200, pace: 30.0, size: mm(100.0, -60.0, 20.0) },
+    Creep { day: 18_300, pace: 2.5, size: mm(-8.0, 40.0, 5.0) },
+  ]
+
+  level = Spread {
+    ..level_spread(0),
+    with_creep: List.filled_by(4, j => covariance(-0.02 * F64(j + 1))),
+  }
+
+  Model {
+    ..eventful_model(has_rate),
+    marks: [],
+    steps: [],
+    level_spreads: [Spreads { ground: level, measured: level }],
+    creeps,
+    slowest_creeps: [Creep { ..creeps[0], pace: 100.0 }, creeps[1]],
+    creep_spreads: List.filled_by(4, j => Spread {
+      variance: covariance(F64(j + 1)),
+      with_curve: arrays.map(
+        [0.0, 1.0, 2.0, 3.0, 4.0],
+        i => covariance(0.001 * F64(j + 1) - 0.0005 * i),
+      ),
+      with_creep: List.filled_by(4, i => covariance(if i == j { F64(j + 1) } else { 0.1 })),
+    }),
+  }
+}
+
+// These numbers were worked out apart from this program too.
+test "a saved model with creep gives the coordinates that it always has" {
+  for (has_rate, day, position, sigma) in [
+    (true, 18_200, mm(1396.013699, -2299.371421, 854.646327), mm(2.767466, 3.913788, 8.302398)),
+    (true, 18_300, mm(1552.729908, -2389.101951, 890.817552), mm(2.966058, 4.194640, 8.898174)),
+    (true, 18_301, mm(1550.867105, -2376.139852, 892.699045), mm(3.057197, 4.323529, 9.171590)),
+    (true, 25_000, mm(2245.892983, -2585.536305, 975.086517), mm(13.041199, 18.443041, 39.123598)),
+    (
+      false,
+      18_100,
+      mm(1514.809120, -2367.635472, 881.411824),
+      mm(114.268462, 70.914581, 32.683279),
+    ),
+    (
+      false,
+      25_000,
+      mm(1795.994033, -2330.901455, 964.237654),
+      mm(767.744715, 753.615966, 754.632362),
+    ),
+  ] {
+    at = locate(creeping_model(has_rate), day)
+    expect is_near(at.ground, position, 1e-6) and at.measured == at.ground
+    expect is_near(at.ground_sigma, sigma, 1e-6) and at.measured_sigma == at.ground_sigma
+  }
 }

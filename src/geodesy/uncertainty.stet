@@ -5,7 +5,7 @@
 // Where there's creep, it's that sum of the positions less their creep, so it has the errors of the
 // creep's sizes and paces too.
 import math
-import ./creep
+import ./creep { Creep }
 import ./creep_errors { Table }
 import ./creep_search
 import ./enu { Enu }
@@ -51,6 +51,7 @@ data Link {
 
 // These are all empty if there's no creep.
 data CreepErrors {
+  creeps: List<Creep> = [],
   terms: List<Weights> = [],
   columns: List<Weights> = [],  // What the levels and the curve leave of the terms.
   response: Table = [],
@@ -105,10 +106,28 @@ pub fn Propagation.new(segments: [Segment], fit: Fit, usual: Noise) -> Propagati
   errors
 }
 
+// The errors of a creep's size and pace are worked out for small changes. But if a short record
+// leaves the pace open, a far slower and larger creep may fit it nearly as well. This returns the
+// errors of the slowest creeps that do, which cover the faster ones.
+pub fn Propagation.at_slowest(take self, segments: [Segment], fit: Fit) -> Propagation {
+  if fit.creeps.is_empty() { return self }
+  variances = List.filled_by(fit.creeps.size, k => {
+    @creep.covariance[k][k].pair(@creep.response[k][k], (real, per_unit) => real / per_unit)
+  })
+
+  creeps = creep_search.slowest_plausible(segments, fit, variances)
+  @creep = @of_creep(segments, Fit { ..fit, creeps })
+  self
+}
+
+// The creeps whose terms the spreads are for.
+pub fn Propagation.creeps(self) -> List<Creep> { @creep.creeps }
+
 fn Propagation.of_creep(self, segments: [Segment], fit: Fit) -> CreepErrors {
   linear = creep_search.linearize(segments, fit)
   by_sample = segments.flat_map(segment => segment.map(it => creep.terms_at(fit.creeps, it.day)))
   var found = CreepErrors {
+    creeps: fit.creeps,
     terms: List.filled_by(linear.columns.size, j => {
       by_sample.map(terms => terms[j]) + List.filled(term_count, 0.0)
     }),
