@@ -1,7 +1,9 @@
 #!/usr/bin/env python3
 """Runs a made-up network through the built server, and compares its answers with the truth.
 
-Usage: PROGRAM=... PORT=... network.py [STATIONS YEARS]
+Usage: PROGRAM=... PORT=... network.py [STATIONS YEARS [CREEPS]]
+
+CREEPS is the number of marked earthquakes, each of which reaches every station.
 """
 import datetime
 import http.client
@@ -13,13 +15,15 @@ import subprocess
 import sys
 import time
 
-STATIONS, YEARS = map(int, sys.argv[1:] or (40, 10))
+STATIONS, YEARS = map(int, sys.argv[1:3] or (40, 10))
+CREEPS = int(sys.argv[3]) if len(sys.argv) > 3 else 0
 DAYS = round(YEARS * 365.25)
 START = datetime.date(2026, 1, 1) - datetime.timedelta(DAYS)
 DATES = [str(START + datetime.timedelta(day)) for day in range(DAYS)]
 MAX_BATCH = 10_000
 JUMPER, SINKER = "S3", "S5"
 JUMP_DAY = DAYS * 3 // 4
+QUAKE_DAYS = [DAYS // 2 + 20 + k * (DAYS // 2 - 60) // CREEPS for k in range(CREEPS)]
 TOKENS = {role: f"{role}-0123456789abcdef" for role in ("STAFF", "TECHNICIAN", "CENTER")}
 
 
@@ -59,13 +63,23 @@ def true_rate(code):
     return {"east": 20, "north": 15, "height": -20 if code == SINKER else 0}
 
 
-def make_positions(code, antenna_day, wobble, rng):
+def make_slip():
+    """How far the earthquakes and their creep have moved the nearest station, on each day."""
+    return [
+        sum(200 + 60 * math.log1p((day - quake) / (30, 3, 200)[k % 3])
+            for k, quake in enumerate(QUAKE_DAYS) if quake < day)
+        for day in range(DAYS)
+    ]
+
+
+def make_positions(code, antenna_day, wobble, slip, rng):
     rate = true_rate(code)
+    share = int(code[1:]) % 5 / 4  # Of the slip. A fifth of the stations have none.
     for day, own_east, own_north, own_height in zip(range(DAYS), *(make_noise(rng) for _ in range(3))):
         years = day / 365.25
         shared = wobble[day] + 2 * math.sin(math.tau * years)
         east = rate["east"] * years + shared + own_east + 15 * (code == JUMPER and day >= JUMP_DAY)
-        north = rate["north"] * years - shared + own_north
+        north = rate["north"] * years - shared + own_north + share * slip[day]
         height = rate["height"] * years + 3 * (shared + own_height) + 40 * (day >= antenna_day)
         if day == JUMP_DAY or rng.random() > 0.02:
             yield {
@@ -80,6 +94,11 @@ def make_positions(code, antenna_day, wobble, rng):
 def post_network():
     rng = random.Random(1)
     wobble = [2 * value for value in make_noise(rng)]
+    slip = make_slip()
+    for day in QUAKE_DAYS:
+        quake = {"date": DATES[day], "latitude": 47, "longitude": 8, "magnitude": 7.5}
+        recorded = call("TECHNICIAN", "POST", "/earthquakes", quake)
+        call("TECHNICIAN", "PUT", f"/earthquakes/{recorded['id']}/creep", {})
     waiting = []
     for index in range(STATIONS):
         code, antenna_day = f"S{index}", rng.randrange(30, DAYS // 2)
@@ -87,7 +106,7 @@ def post_network():
         call("STAFF", "PUT", f"/stations/{code}", {"name": code} | place)
         change = {"station": code, "date": DATES[antenna_day], "equipment": "antenna"}
         call("TECHNICIAN", "POST", "/equipment-changes", change)
-        waiting += make_positions(code, antenna_day, wobble, rng)
+        waiting += make_positions(code, antenna_day, wobble, slip, rng)
         while len(waiting) >= MAX_BATCH or (waiting and index == STATIONS - 1):
             call("CENTER", "POST", "/positions", {"positions": waiting[:MAX_BATCH]})
             del waiting[:MAX_BATCH]
@@ -121,6 +140,11 @@ def check_answers():
     print(f"{len(jumps) - 1} false jumps in {STATIONS * YEARS} station-years")
     assert (JUMPER, DATES[JUMP_DAY]) in jumps and len(jumps) <= 1 + STATIONS * YEARS / 200, jumps
     assert [row["station"] for row in review["unlike_neighbors"]] == [SINKER]
+
+    creeps = call(None, "GET", "/solutions/current/stations/S4").get("creep", [])
+    assert [creep["date"] for creep in creeps] == [DATES[day] for day in QUAKE_DAYS]
+    for creep in creeps:
+        assert abs(creep["size_mm"]["north"] - 60) < 4 * creep["sigma_mm"]["north"], creep
 
     everything = f"/stations/S0/positions?from={DATES[0]}&through={DATES[-1]}"
     days = call(None, "GET", "/solutions/current/stations/S0")["days"]

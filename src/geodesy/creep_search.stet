@@ -149,8 +149,8 @@ fn Problem.restart_pairs(self, trial: Trial) -> Trial? {
     // At these paces, each would slow down just as the other does now.
     apart = F64(second.day - first.day)
     swapped = (in_range(second.pace - apart), in_range(first.pace + apart))
+    alone = Problem { design: @design, positions: @without(best, j => j != k - 1 and j != k) }
     for (one, other) in [swapped, (3.0, 300.0), (300.0, 3.0), (300.0, greatest_pace)] {
-      alone = Problem { design: @design, positions: @without(best, j => j != k - 1 and j != k) }
       pair = alone.descend(alone.trial_of([
         Creep { ..first, pace: one },
         Creep { ..second, pace: other },
