@@ -320,3 +320,18 @@ test "creep that a month leaves open is still covered years ahead" {
   // 50 is four standard deviations under 57.
   expect covered.all(count => count >= 50)
 }
+
+// Six years come before the earthquake, and 30 days after it.
+test "with daily noise alone too, a month of creep leaves an error near its sigma five years on" {
+  set_time_limit(120s)
+  real = crept(shifted(exact(4_018), mm(500.0), 2_191), mm(100.0), 30.0, 2_191)
+  scores = List.filled_by(100, seed => {
+    at = locate(
+      model_of(noisy(real[..2_222], seed, flicker: 0.0), [creeping(2_191)]),
+      start + 4_017,
+    )
+    (at.ground.east - real[4_017].position.east) / at.ground_sigma.east
+  })
+
+  expect 0.75 < (scores.sum(it => it * it) / 100.0).sqrt() < 1.25
+}
