@@ -66,6 +66,13 @@ fn curve_day(model: Model, day: Day) -> Day {
 }
 
 fn smooth_position(model: Model, day: Day) -> Enu {
+  // Only the creeps of earlier earthquakes count, unless the station is held at an end of its
+  // record.
+  claim if model.rate is not none or model.first_day <= day <= model.last_day {
+    steady = model.first_level.plus(trajectory.combine(model.curve, trajectory.terms_at(day)))
+    identical(result, creep.moved_by(steady, model.creeps.filter(it => it.day < day), day, 1.0))
+  }
+
   on_curve = curve_day(model, day)
   steady = model.first_level.plus(trajectory.combine(model.curve, trajectory.terms_at(on_curve)))
   creep.add(steady, model.creeps, on_curve)
@@ -75,6 +82,11 @@ pub fn locate(model: Model, day: Day) -> Location {
   claim identical(
     result.ground,
     smooth_position(model, day).plus(steps.total(ground_steps(model, day))),
+  )
+
+  claim identical(
+    result.measured,
+    smooth_position(model, day).plus(steps.total(model.steps.filter(step => step.day <= day))),
   )
 
   // Nothing that the position leaves out goes without a warning.
@@ -100,6 +112,14 @@ pub fn locate(model: Model, day: Day) -> Location {
         if mark.is_equipment { :unmeasured_equipment_change } else { :unmeasured_earthquake }
       )
     }
+  }
+
+  // Creep that wasn't fitted is warned of from its date, until a later one that was fitted begins.
+  claim result.warnings.has(:unmeasured_creep) == any mark in model.marks {
+    mark.has_creep
+      and mark.day <= day
+      and (every fitted in model.creeps { fitted.day != mark.day })
+      and every fitted in model.creeps { fitted.day <= mark.day or day < fitted.day }
   }
 
   passed = model.steps.filter(step => step.day <= day)

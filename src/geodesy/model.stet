@@ -109,7 +109,7 @@ pub fn Model.new(found: Analysis, marks: [Mark], handovers: [Day], noise: Noise)
   claim (result.rate is not none)
     == (days.counted_length(result.used) >= 913
       and found.fit.rate_inflation() <= 2.0
-      and (found.creep_days.is_empty() or creep_inflation(found, noise) <= 25.0))
+      and (found.fit.creeps.is_empty() or creep_inflation(found, noise) <= 25.0))
 
   // Creep is the reason only if the others don't apply.
   claim (result.no_rate_reason == :tangled_with_creep)

@@ -56,6 +56,8 @@ pub data Fit {
 
 // A creep begins on each of `creep_days`.
 pub fn fit(segments: [Segment], creep_days: [Day] = []) -> Fit {
+  claim if creep_days.is_empty() { result.creeps.is_empty() }
+
   steady = fit_steady(segments)
   if creep_days.is_empty() { return steady }
   creeps = creep_search.search(segments, steady, creep_days)

@@ -71,6 +71,8 @@ pub type Propagation {
 }
 
 pub fn Propagation.new(segments: [Segment], fit: Fit, usual: Noise) -> Propagation {
+  claim if fit.creeps.is_empty() { result.creep_inflation() == 1.0 }
+
   var curve = List.filled(term_count, List<F64>()), starts: List<Int> = [0], gaps = List<Int>()
   var previous = segments[0][0].day
   for k, segment in segments {
