@@ -1,7 +1,10 @@
 # Notes
 
 ## Open questions about the spec
-None.
+- **Does rule 8 apply to a station that's held?** One with no rate is held at the nearer end of its
+  record. If that record begins after an earthquake, a date before the earthquake gets the first
+  day's position, which has the creep up to then in it. It warns `no_rate` and `outside_record`, and
+  that creep is added to its uncertainty. Taking it off would use a size that's often barely known.
 
 ## Rules that must always hold
 1. A step at a recorded antenna change never counts as ground movement.
@@ -13,7 +16,8 @@ None.
 6. Only a center changes its own positions, only technicians and staff record events or mark
    creep, and only staff publish.
 7. A handover's step never counts as ground movement, in a position or in a rate.
-8. Creep adds nothing to any position on or before its earthquake's date.
+8. Creep adds nothing to any position on or before its earthquake's date. A station that's held
+   at an end of its record has that day's position, as the question above says.
 9. However large an equipment change's step is, none of it becomes creep or ground movement.
 10. A published solution gives the same replies, to the byte, whatever is marked or unmarked later.
 
@@ -52,7 +56,8 @@ None.
   those 913 days, an outage counts for at most 30.
 - A rate is also withheld if fitting the seasons more than doubles its variance, as when steps cut a
   record into pieces of about a year. A station with no rate has no seasons either.
-- Outside its record, a station with no rate gains 50 mm of uncertainty a year.
+- Outside its record, a station with no rate gains 50 mm of uncertainty a year, and the size of the
+  creep between the date and the record's nearer end.
 - `ground` is tied to the equipment on the record's first day that was used.
 - Uncertainties allow for white and flicker noise, with the wobble left in, since its slow part
   can't be told from motion. No day's position is trusted to better than 0.5 mm.
@@ -63,13 +68,11 @@ None.
 - A draft can't be published if it has no stations, or if an event was added, withdrawn, marked or
   unmarked, or a station was corrected, after it was computed. New positions don't stop it.
 - A station with no positions isn't in a solution.
-- At most 20 earthquakes are marked as creeping, each with a radius no larger than its own.
-- Within that radius, creep adds size × ln(1 + days / pace) to `ground` and `measured`. Each station
-  gets its own size for each axis, and one pace of 1 to 1,000 days. Creeps add up, and those of one
-  date count as one.
-- A creep is fitted if 30 of the record's days, used or not, lie between its date and the next
-  creep's. Otherwise positions warn `unmeasured_creep` from its date until a fitted creep's.
-- Fitted creep is in no rate, and isn't taken for jumps, outliers or wobble. Uncertainties include
-  the errors of its size and pace.
-- A rate that neither other reason withholds is `tangled_with_creep` if fitting creep multiplies its
-  variance by over 25.
+- A request to mark creep needs no body. It makes drafts stale even if the radius stays the same.
+- A creep's pace is judged on each axis by that axis's own scatter, so a noisy height counts for less.
+- Fitted creep isn't taken for jumps, outliers or wobble, and neighbors are compared without it.
+- `unmeasured_creep` ends on the date of the next fitted creep's earthquake.
+- If a pace of over twice the best one fits within two standard deviations, uncertainties are those
+  of the slowest such pace, except a step's. So is the variance that decides `tangled_with_creep`,
+  which is that of the worst axis. A station that shows no creep can therefore lose its rate, if
+  little of its record comes before the earthquake.

@@ -1,9 +1,9 @@
 # How Survey Stations Move
 
 An HTTP service that turns daily positions of fixed survey stations into ground movement rates. It
-removes the daily wobble that the network shares, and fits each station's steady motion, seasons and
-steps. Staff review a draft solution and publish it. Surveyors then ask it for a station's position
-on any date, with its uncertainty.
+removes the daily wobble that the network shares, and fits each station's steady motion, seasons,
+steps and creep after earthquakes. Staff review a draft solution and publish it. Surveyors then ask
+it for a station's position on any date, with its uncertainty.
 
 ## Running it
 Build it with `stet build`. Each kind of caller has a list of `name:token` pairs, separated by
@@ -30,9 +30,9 @@ In another terminal:
     as staff /solutions/$id/publish -X POST
     curl -s '127.0.0.1:8080/solutions/current/stations/ZIMM/position?date=2026-03-03'
 
-The last reply has two positions. `ground` moves only with steady motion, the seasons and recorded
-earthquakes, so its height is still 906.551. `measured` is what that day's equipment would report,
-906.592. Each has `sigma_mm`, one standard deviation.
+The last reply has two positions. `ground` moves only with steady motion, the seasons, recorded
+earthquakes and their creep, so its height is still 906.551. `measured` is what that day's equipment
+would report, 906.592. Each has `sigma_mm`, one standard deviation.
 
 ## Routes
 Bodies are JSON. Positions are in meters, on whichever grid a station's centers share, and dates are
@@ -57,7 +57,7 @@ in UTC. Every length in a reply but a raw position has its unit in its name.
 | `DELETE /solutions/:id` | staff | Any that isn't published |
 | `GET /solutions`, `GET /solutions/:id` | anyone | Only staff see those that aren't published |
 | `GET /solutions/:id/rates` | anyone | Each station's yearly rate, or null |
-| `GET /solutions/:id/stations/:code` | anyone | Its rate, seasons and steps, and the days used and left out |
+| `GET /solutions/:id/stations/:code` | anyone | Its rate, seasons, steps and any creep, and the days used and left out |
 | `GET /solutions/:id/stations/:code/position?date=` | anyone | |
 | `GET /healthz` | anyone | |
 
@@ -71,6 +71,33 @@ again, use the id in the reply. A position's `warnings` can be:
 | `during_step` | The station may have been on either side of a step, whose size is added to the uncertainty |
 | `after_doubtful_step` | An earlier step may have been the ground's. It's left out of `ground`, and added to its uncertainty |
 | `unmeasured_earthquake`, `unmeasured_equipment_change` | One lies between the record and the date. The uncertainty doesn't cover it |
+| `unmeasured_creep` | The latest creep to have begun had too few days to be fitted. The uncertainty doesn't cover it |
+
+## Creep
+After a large earthquake the ground keeps sliding for years, ever more slowly. To allow for that,
+mark the earthquake:
+
+    as technician /earthquakes/$quake_id/creep -X PUT --json '{"radius_km": 100}'
+
+The event then shows `creep_radius_km`. At most 20 are marked at once, and marking or unmarking one
+makes drafts stale. Published solutions stay as they are.
+
+At each station within that radius, creep adds size × ln(1 + t / pace), where t is the days since
+the earthquake. A solution finds the size for each axis, and the one pace from 1 to 1,000 days, that
+fit the station best, even if its record begins after the earthquake. Several earthquakes' creeps
+add up, and those of one date count as one. The station's reply lists them in `creep`, each with its
+`date`, `event_ids`, `pace_days`, `size_mm` and that size's `sigma_mm`.
+
+- A creep is fitted only if 30 of the record's days, used or not, lie after its date and before the
+  next creep's. Otherwise positions warn `unmeasured_creep` from its date until a fitted one begins.
+  So marking an aftershock within a month leaves the main earthquake's creep unfitted.
+- Creep counts in both `ground` and `measured`. It runs on through equipment changes, handovers and
+  outages, and counts even if the earthquake's own step is `equipment_and_earthquake`.
+- Outside the record it follows the same curve, unless the station has no rate and so is held.
+- A rate is the steady motion without creep. If fitting creep multiplies its variance by over 25, it's
+  withheld as `tangled_with_creep`, as it usually is where a record begins long after the earthquake.
+  `record_too_short` and `tangled_with_seasons` come first.
+- Uncertainties include the errors of both size and pace.
 
 ## Several centers
 Each center has a bias of its own. A station's coordinates follow its *reference*, whose own bias
@@ -109,8 +136,12 @@ the record. It's left out as an outlier, however good it looks.
   withdrawn so that another begins first. The next solution's coordinates then shift, with no
   warning.
 - A jump that's too small to find biases the rate, with no warning.
-- Creep after an earthquake isn't modeled, so it biases the rate. If most stations creep, some of it
-  is taken for wobble, and reaches the others.
+- Creep that isn't marked, or is too new to fit, still biases the rate and can make false jumps. If
+  most stations have it, some is taken for wobble, and reaches the others.
+- Only that one curve is fitted to creep. Whatever the ground does besides stays in the record, where
+  it can bias the rate or be taken for jumps, with no warning of its own.
+- Where creeps begin within a few months of each other, and mostly with three or more, the search
+  can stop short of the best paces. It then shares out their sizes wrongly, with no warning.
 - Positions must be given to a millimeter or better. Coarser ones aren't refused, but make steady
   motion look like a row of jumps, and give a wrong rate.
 - A published solution doesn't warn of events that were recorded later, so that its replies never
@@ -122,6 +153,12 @@ All data is kept in memory. 1,000 stations with 30 years each took 350 MB on dis
 of them took 19 to 24 seconds and 2.7 GB of memory at its peak. 5,000 stations with six years each
 took 25 to 39 seconds and 2.9 GB. Those are four runs of each on one machine with four cores, and
 `slow/national.sh` repeats them. Each solution that's kept adds some kilobytes for each station.
+
+With one marked earthquake that reaches every station, those two solutions took 34 and 38 seconds,
+and about as much memory. `slow/national.sh 1` repeats them. That's one run of each, on a day when
+they took 14 and 15 seconds with nothing marked. If 20 creeps reach a station, it takes about 1.4
+seconds for 30 years and 0.2 for six, so either network would take about 20 minutes. A solution
+fails after an hour.
 
 ## What's proved
 **Antenna changes**
@@ -149,8 +186,17 @@ took 25 to 39 seconds and 2.9 GB. Those are four runs of each on one machine wit
 **Rates**
 - No rate is given unless the days used count for 913, where the time from one used day to the next
   counts for at most 30. So two short visits get none, however far apart they are.
-- A record that's long enough gets a rate unless fitting the seasons more than doubles its variance.
-  Working out that variance is only tested.
+- A record that's long enough gets a rate unless fitting the seasons more than doubles its variance,
+  or fitting creep multiplies it by over 25. Creep is the reason only if the others don't apply.
+  Working out those variances is only tested.
+
+**Creep**
+- Of the creeps that reach a station, just those with 30 days of their own are chosen to be fitted.
+  Which ones reach it, and that its model then has the chosen ones, are only tested.
+- Both positions have each of the model's creeps after its earthquake's date, and none of it on or
+  before that date. That leaves out dates beyond the record of a station with no rate, which is held
+  at the nearer end. The curve's formula is only tested, and so is that no equipment change's step
+  reaches a creep's size or pace.
 
 **Published solutions**
 - No request or job changes, adds to or removes a published solution's stored results.
@@ -186,14 +232,15 @@ The proofs assume that the store's library works as it says.
   step, and an equipment change that's put down to an earthquake.
 
 ## What's only tested
-All of the numerical work: the fit, the wobble, outliers, jumps, neighbors and uncertainties. It's
-tested on made-up records whose true motion is known, and hasn't been tried on real ones. Over
+All of the numerical work: the fit, creep, the wobble, outliers, jumps, neighbors and uncertainties.
+It's tested on made-up records whose true motion is known, and hasn't been tried on real ones. Over
 hundreds of evenly noisy records, the typical error is 0.75 to 1.25 times the stated uncertainty.
-The limits above are where it's known to be larger.
+It's smaller where a record leaves a creep's pace open. The limits above are where it's known to be
+larger.
 
 A published position is worked out afresh on each request, so two sets of tests pin it:
-- src/geodesy/model.tests has models with and without a rate, with a step of each cause, and numbers
-  for all three axes that were worked out apart from this program. A handover's step has to give
-  the same numbers as an equipment change's.
+- src/geodesy/model.tests has models with and without a rate, with a step of each cause or with
+  creep, and numbers for all three axes that were worked out apart from this program. A handover's
+  step has to give the same numbers as an equipment change's.
 - src/golden.tests starts the server on a data folder that an earlier build saved, and compares its
   replies with that build's, to the byte. Never record those files again to make it pass.
