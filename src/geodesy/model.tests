@@ -1,4 +1,3 @@
-import arrays
 import ./locate { Location, locate }
 import ./synthetic { is_near, mm }
 
@@ -242,6 +241,16 @@ test "a saved model with no rate gives the same coordinates, inside its record a
   })
 }
 
+fn creep_spread(term: Int) -> Spread {
+  var with_curve: Curve = [enu.zero; 5], with_creep = List.filled(4, covariance(0.1))
+  for i in 0..5 {
+    with_curve[i] = covariance(0.001 * F64(term + 1) - 0.0005 * F64(i))
+  }
+
+  with_creep[term] = covariance(F64(term + 1))
+  Spread { variance: with_creep[term], with_curve, with_creep }
+}
+
 // A saved model with no steps and two creeps, of which the first began before its record.
 fn creeping_model(has_rate: Bool) -> Model {
   creeps: List<Creep> = [
@@ -261,14 +270,7 @@ fn creeping_model(has_rate: Bool) -> Model {
     level_spreads: [Spreads { ground: level, measured: level }],
     creeps,
     slowest_creeps: [Creep { ..creeps[0], pace: 100.0 }, creeps[1]],
-    creep_spreads: List.filled_by(4, j => Spread {
-      variance: covariance(F64(j + 1)),
-      with_curve: arrays.map(
-        [0.0, 1.0, 2.0, 3.0, 4.0],
-        i => covariance(0.001 * F64(j + 1) - 0.0005 * i),
-      ),
-      with_creep: List.filled_by(4, i => covariance(if i == j { F64(j + 1) } else { 0.1 })),
-    }),
+    creep_spreads: List.filled_by(4, term => creep_spread(term)),
   }
 }
 
