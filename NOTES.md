@@ -1,10 +1,11 @@
 # Notes
 
 ## Open questions about the spec
-- **Does rule 8 apply to a station that's held?** One with no rate is held at the nearer end of its
-  record. If that record begins after an earthquake, a date before the earthquake gets the first
-  day's position, which has the creep up to then in it. It warns `no_rate` and `outside_record`, and
-  that creep is added to its uncertainty. Taking it off would use a size that's often barely known.
+- **Should a confirmation do anything to an equipment change's or a handover's step in its dates?**
+  The ticket takes all movement in those dates to be the ground's, but rules 1, 7 and 9 forbid that
+  for such a step, so it stays just as it was. Whatever the ground did at it is then missing from
+  `ground`. Nothing warns of that unless an earthquake shares the step, since a confirmation makes
+  no warning of its own.
 
 ## Rules that must always hold
 1. A step at a recorded antenna change never counts as ground movement.
@@ -17,23 +18,27 @@
    creep, and only staff publish.
 7. A handover's step never counts as ground movement, in a position or in a rate.
 8. Creep adds nothing to any position on or before its earthquake's date. A station that's held
-   at an end of its record has that day's position, as the question above says.
+   at an end of its record has that day's position, creep included.
 9. However large an equipment change's step is, none of it becomes creep or ground movement.
 10. A published solution gives the same replies, to the byte, whatever is marked or unmarked later.
+11. Confirming ground movement changes no rate, no `measured` position and no list of days.
+12. However many confirmations cover a step, it counts in `ground` once at most.
 
 ## Other rules
 - Positions and events are dated from 1980-01-06 to today. A batch can't have a station's day twice.
 - Published solutions, stations and events are open to anyone, so surveyors don't sign in.
-- There may be 5,000 stations, 100,000 events and 10,000 solutions.
+- There may be 5,000 stations, 100,000 events and 10,000 solutions. Confirmations count as events.
 - Every kind of equipment change is treated as an antenna change is.
 - An earthquake gives a step to each station within 10^(magnitude / 2 − 0.79) km, unless it has a
   radius of its own.
-- The position on an event's own day isn't used.
+- The position on an equipment change's or an earthquake's own day isn't used.
 - An antenna change and an earthquake with no used day between them share a step. None of it counts
   as ground movement, and later positions carry a warning.
 - An antenna change that's recorded after a solution was published leaves that solution as it is.
   It shows the step as an unexplained jump, or misses it if it's small. The next one takes it in.
-- An unexplained jump isn't ground movement until an earthquake that explains it is recorded.
+- An unexplained jump isn't ground movement until an earthquake that explains it is recorded, or
+  a confirmation covers its date. Only a step that would be `unexplained` becomes `confirmed`, and
+  no other lists a confirmation in its `events`.
 - Two centers are linked by 10 days that they both have. Five shared with each of two others link
   nothing. A group's name, for a tie, is that of the center that began it.
 - A group's centers are shifted to agree with the one that would be its reference if it were alone,

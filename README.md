@@ -142,6 +142,9 @@ the record. It's left out as an outlier, however good it looks.
   it can bias the rate or be taken for jumps, with no warning of its own.
 - Where creeps begin within a few months of each other, and mostly with three or more, the search
   can stop short of the best paces. It then shares out their sizes wrongly, with no warning.
+- A station that's held has its nearer end's position, creep included. So if its record begins after
+  an earthquake, a date before the earthquake gets the creep up to that first day. It warns `no_rate`
+  and `outside_record`, and that creep is added to its uncertainty.
 - Positions must be given to a millimeter or better. Coarser ones aren't refused, but make steady
   motion look like a row of jumps, and give a wrong rate.
 - A published solution doesn't warn of events that were recorded later, so that its replies never
