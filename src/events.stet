@@ -1,4 +1,4 @@
-// The routes for equipment changes and earthquakes.
+// The routes for equipment changes, earthquakes and confirmations of ground movement.
 import error
 import json { Json }
 import time { Date }
@@ -6,7 +6,9 @@ import server/http { Anyone, Request, Response }
 import server/verbs { Verbs }
 import ./access { Technician }
 import ./dates
-import ./geodesy/event { Earthquake, Equipment, EquipmentChange, Event, Magnitude, Radius }
+import ./geodesy/event {
+  Earthquake, Equipment, EquipmentChange, Event, GroundMovement, Magnitude, Radius,
+}
 import ./geodesy/place { Latitude, Longitude, Place }
 import ./state { Code, State, database }
 
@@ -17,6 +19,7 @@ pub fn add_routes(edit router: http.Router<Text>) {
   router.read("GET /events", list)
   router.write("POST /equipment-changes", add_equipment_change)
   router.write("POST /earthquakes", add_earthquake)
+  router.write("POST /ground-movements", add_ground_movement)
   router.write("PUT /earthquakes/:id/creep", mark)
   router.write("DELETE /earthquakes/:id/creep", unmark)
   router.write("DELETE /events/:id", withdraw)
@@ -54,11 +57,34 @@ fn add_earthquake(technician: Technician, request: Request, new: NewEarthquake) 
   add(technician, request, Event { date: new.date, kind: :earthquake(quake), note: new.note })
 }
 
+data NewMovement is Json { station: Code, date: Date, through: Date? = none, note: Note = "" }
+
+fn add_ground_movement(technician: Technician, request: Request, new: NewMovement) -> Response {
+  movement = GroundMovement { station: new.station, through: new.through else new.date }
+  add(technician, request, Event {
+    date: new.date,
+    kind: :ground_movement(movement),
+    note: new.note,
+  })
+}
+
 fn add(technician: Technician, request: Request, new: Event) -> Response {
   database.write(request, technician.caller, (state, tx) => {
     dates.require_possible(new.date, tx.now, "date")
-    if new.kind is :equipment_change(change) and not state.stations.has(change.station) {
-      fail error.with_field(error.bad_request(code: "unknown_station"), "station")
+    match new.kind {
+      :equipment_change(change) => require_station(state, change.station)
+      :earthquake(_) => {}
+      :ground_movement(movement) => {
+        dates.require_possible(movement.through, tx.now, "through")
+        if movement.through < new.date {
+          fail error.with_field(
+            error.bad_request("can't be before `date`", code: "bad_date"),
+            "through",
+          )
+        }
+
+        require_station(state, movement.station)
+      }
     }
 
     if state.events.size() >= max_events { fail error.conflict(code: "too_many_events") }
@@ -66,6 +92,12 @@ fn add(technician: Technician, request: Request, new: Event) -> Response {
     state.events.insert(id, new)
     http.json_of(201, event_reply(id, new))
   })
+}
+
+fn require_station(state: State, code: Str) {
+  if not state.stations.has(code) {
+    fail error.with_field(error.bad_request(code: "unknown_station"), "station")
+  }
 }
 
 fn withdraw(technician: Technician, request: Request, id: Str) -> Response {
@@ -142,6 +174,7 @@ data EventReply is Json {
   id: Text,
   kind: Text,
   date: Date,
+  through: Date? = none,
   station: Text? = none,
   equipment: Equipment? = none,
   latitude: F64? = none,
@@ -177,6 +210,14 @@ fn event_reply(id: Str, recorded: Event) -> EventReply {
       magnitude,
       radius_km,
       creep_radius_km,
+      note,
+    }
+    :ground_movement(GroundMovement { station, through }) => EventReply {
+      id,
+      kind: "ground_movement",
+      date,
+      through,
+      station,
       note,
     }
   }

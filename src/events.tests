@@ -1,6 +1,8 @@
 import tasks
 import server/scenarios { anonymous, kill }
-import ./scenes { add_station, center, mark_creep, staff, technician, unmark_creep, with_server }
+import ./scenes {
+  add_station, center, confirm, mark_creep, staff, technician, unmark_creep, with_server,
+}
 
 with scenarios
 
@@ -48,6 +50,53 @@ test "an event needs a known station, a past date and a technician" {
   })
 }
 
+const slide = `{"station":"ZIMM","date":"2024-05-06","through":"2024-07-01","note":"Landslide"}`
+
+test "a confirmation belongs to one station, and outlasts a restart, until it's withdrawn" {
+  with_server(() => {
+    for code in ["ZIMM", "WAB2"] { add_station(code) }
+    recorded = scenes.client(each("tess", "sam")).post("/ground-movements", slide)
+    id = recorded.text_at("id")
+    expect recorded.status() == 201
+    expect recorded.body
+      == "\{\"id\":\"{id}\","
+        + `"kind":"ground_movement","date":"2024-05-06","through":"2024-07-01",`
+        + `"station":"ZIMM","note":"Landslide"}`
+
+    kill()
+    scenarios.start([])
+    expect anonymous().get("/events?station=ZIMM").json_at("events.0") == recorded.body
+    expect count_at("ZIMM") == 1 and count_at("WAB2") == 0
+    expect center().delete("/events/{id}").status() == 403
+    expect technician().delete("/events/{id}").status() == 204
+    expect count_at("ZIMM") == 0
+  })
+}
+
+// The scene's today is 2027-03-01.
+test "a confirmation needs a known station, past dates in order and a technician" {
+  with_server(() => {
+    add_station("ZIMM")
+    expect anonymous().post("/ground-movements", slide).status() == 401
+    expect center().post("/ground-movements", slide).status() == 403
+    for (good, bad, code, field) in [
+      ("ZIMM", "WAB2", "unknown_station", "station"),
+      ("2024-07-01", "2024-05-05", "bad_date", "through"),
+      ("2024-07-01", "2027-03-02", "bad_date", "through"),
+      ("2024-05-06", "1980-01-05", "bad_date", "date"),
+      ("2024-05-06", "2027-03-02", "bad_date", "date"),
+    ] {
+      refused = technician().post("/ground-movements", slide.replace(good, bad))
+      expect refused.status() == 400
+      expect refused.text_at("error") == code and refused.text_at("field") == field
+    }
+
+    expect count_at("ZIMM") == 0
+    _ = (confirm("ZIMM", "1980-01-06", "2027-03-01"), confirm("ZIMM", "2024-05-06"))
+    expect anonymous().get("/events").text_at("events.1.through") == "2024-05-06"
+  })
+}
+
 // Returns the id of a new earthquake, whose radius is 200 km.
 fn new_quake() -> Text {
   technician().post("/earthquakes", quake.replace("}", `,"radius_km":200}`)).text_at("id")
@@ -87,7 +136,8 @@ test "an earthquake is marked as creeping, within its own radius, until it's unm
 test "only an earthquake can be marked or unmarked" {
   with_server(() => {
     add_station("ZIMM")
-    for id in [technician().post("/equipment-changes", new_antenna).text_at("id"), "unknown"] {
+    antenna = technician().post("/equipment-changes", new_antenna).text_at("id")
+    for id in [antenna, confirm("ZIMM", "2024-05-06"), "unknown"] {
       expect mark_creep(id).status() == 404 and unmark_creep(id).status() == 404
     }
   })

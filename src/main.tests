@@ -3,8 +3,8 @@ import server/request_search
 import server/scenarios
 import ./geodesy/synthetic { exact, start }
 import ./scenes {
-  add_station, center, change_antenna, draft, mark_creep, post_record, published, staff, technician,
-  with_server,
+  add_station, center, change_antenna, confirm, draft, mark_creep, post_record, published, staff,
+  technician, with_server,
 }
 
 with scenarios
@@ -18,6 +18,7 @@ fn set_up(name: Str) -> Customer {
   quake = technician()
     .post("/earthquakes", `{"date":"2020-01-04","latitude":46,"longitude":8,"magnitude":6}`)
   _ = mark_creep(quake.text_at("id"))
+  _ = confirm(code, "2020-01-02", "2020-01-05")
   _ = (published(), draft())
   Customer { people: [staff(), technician(), center()] }
 }
@@ -37,7 +38,7 @@ test "each route refuses the roles that it isn't for" {
       refused: [
         (
           technician(),
-          "POST PUT DELETE /* except /equipment-changes /earthquakes /earthquakes/:id/creep /events/*",
+          "POST PUT DELETE /* except /equipment-changes /earthquakes /earthquakes/:id/creep /ground-movements /events/*",
         ),
         (center(), "POST PUT DELETE /* except /positions /stations/:code/positions"),
         (staff(), "POST DELETE /positions /stations/:code/positions"),

@@ -55,6 +55,13 @@ pub fn change_antenna(code: Str, day: Int) -> Text {
   technician().post("/equipment-changes", body.finish()).text_at("id")
 }
 
+// Confirms that the ground moved, and returns the event's id.
+pub fn confirm(code: Str, date: Str, through: Str? = none) -> Text {
+  var body = json.object().put("station", code).put("date", date)
+  if through is some(last) { body = body.put("through", last) }
+  technician().post("/ground-movements", body.finish()).text_at("id")
+}
+
 pub fn mark_creep(id: Str, body: Str = `{}`) -> Reply {
   technician().put("/earthquakes/{id}/creep", body)
 }

@@ -3,8 +3,8 @@ import tasks
 import server/scenarios { Reply, anonymous, becomes_true }
 import ./geodesy/synthetic { exact, start }
 import ./scenes {
-  add_station, center, change_antenna, draft, mark_creep, unmark_creep, post_record, published,
-  staff, status_of, technician, with_server,
+  add_station, center, change_antenna, confirm, draft, mark_creep, unmark_creep, post_record,
+  published, staff, status_of, technician, with_server,
 }
 
 with scenarios
@@ -118,6 +118,18 @@ test "a draft goes stale when an earthquake is marked, marked again or unmarked"
     last = draft()
     expect unmark_creep(id).status() == 404 and mark_creep(id, `{"radius_km":999}`).status() == 400
     expect try_to_publish(last).status() == 200
+  })
+}
+
+test "a draft goes stale when ground movement is confirmed, or that's withdrawn" {
+  with_one_station(() => {
+    first = draft()
+    event_id = confirm("ZIMM", "2020-01-10")
+    expect try_to_publish(first).text_at("error") == "stale_draft"
+
+    second = draft()
+    expect technician().delete("/events/{event_id}").status() == 204
+    expect try_to_publish(second).text_at("error") == "stale_draft"
   })
 }
 

@@ -15,7 +15,14 @@ pub data Earthquake {
   creep_radius_km: Radius? = none,  // None unless it's marked as creeping.
 }
 
-pub type Kind = equipment_change(EquipmentChange) | earthquake(Earthquake)
+// A confirmation that the ground really moved, from the event's date through this one.
+pub data GroundMovement { station: Text, through: Date }
+
+pub type Kind =
+  | equipment_change(EquipmentChange)
+  | earthquake(Earthquake)
+  | ground_movement(GroundMovement)
+
 pub data Event { date: Date, kind: Kind, note: Text }
 
 // How far away an earthquake may move a station, by the Nevada Geodetic Laboratory's rule.
@@ -31,5 +38,6 @@ pub fn Event.affects(self, code: Str, place: Place) -> Bool {
   match @kind {
     :equipment_change(change) => change.station == code
     :earthquake(quake) => quake.epicenter.km_to(place) <= quake.radius_km
+    :ground_movement(movement) => movement.station == code
   }
 }

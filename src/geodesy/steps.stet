@@ -4,7 +4,7 @@ import ./event { Event }
 import ./place { Place }
 import ./series { Day }
 
-// A recorded event, as it bears on one station.
+// An equipment change or an earthquake, as it bears on one station.
 pub data Mark {
   id: Text,
   day: Day,
@@ -15,6 +15,7 @@ pub data Mark {
 pub spec fn is_mark_of(mark: Mark, id: Str, recorded: Event) -> Bool {
   mark.id == id
     and mark.day == recorded.date.day_number()
+    and recorded.kind is not :ground_movement(_)
     and mark.is_equipment == (recorded.kind is :equipment_change(_))
 }
 
@@ -45,7 +46,8 @@ pub fn marks_for(events: [(Text, Event)], code: Str, place: Place) -> List<Mark>
 
   var marks = List<Mark>()
   for (id, recorded) in events {
-    if recorded.affects(code, place) {
+    // A mark makes a step and costs a day, which a confirmation mustn't.
+    if recorded.kind is not :ground_movement(_) and recorded.affects(code, place) {
       marks.push(Mark {
         id,
         day: recorded.date.day_number(),
