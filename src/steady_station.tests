@@ -1,0 +1,77 @@
+// Helpers for the scenes of a station that's posted from 2014 through 2024, and moves 20 mm a year
+// east, with 1 mm of daily noise.
+import random
+import time { Date }
+import server/scenarios { Reply, anonymous }
+import ./geodesy/enu { Enu }
+import ./geodesy/series { Day, Sample }
+import ./geodesy/synthetic { mm, truth }
+import ./scenes { add_station, is_about, position_on, post_record, published, staff, technician }
+
+pub fn day_of(date: Str) -> Day { (Date.parse(date) else panic("it's a date")).day_number() }
+
+// It runs on for a year after the last day that's posted.
+pub fn steady() -> List<Sample> {
+  first = day_of("2014-01-01")
+  List.filled_by(4_383, i => Sample { day: first + i, position: truth(first + i, mm(20.0)) })
+}
+
+pub fn post(
+  real: [Sample],
+  from: Str = "2014-01-01",
+  through: Str = "2024-12-31",
+  code: Str = "ZIMM",
+  latitude: F64 = 46.0,
+  seed: Int = 1,
+) {
+  add_station(code, latitude)
+  var rng = random.new(seed), posted = List<Sample>()
+  days = (day_of(from), day_of(through))
+  for it in real {
+    noise = mm(rng.normal(), rng.normal(), rng.normal())
+    if days.0 <= it.day <= days.1 {
+      posted.push(Sample { ..it, position: it.position.plus(noise) })
+    }
+  }
+
+  post_record(code, posted)
+}
+
+// Returns the event's id.
+pub fn earthquake(date: Str = "2020-01-01") -> Text {
+  body = "\{\"date\":\"{date}\",\"latitude\":46,\"longitude\":8,\"magnitude\":7.5}"
+  technician().post("/earthquakes", body).text_at("id")
+}
+
+pub fn station(code: Str = "ZIMM") -> Reply {
+  anonymous().get("/solutions/current/stations/{code}")
+}
+
+// Publishes a solution, and returns the station's part of it.
+pub fn solved() -> Reply {
+  _ = published()
+  station()
+}
+
+pub fn is_near(reply: Reply, path: Str, expected: Enu, tolerance: F64) -> Bool {
+  is_about(reply, "{path}.east", expected.east, tolerance)
+    and is_about(reply, "{path}.north", expected.north, tolerance)
+    and is_about(reply, "{path}.height", expected.height, tolerance)
+}
+
+pub fn has_true_rate(found: Reply) -> Bool { is_near(found, "rate.mm_per_year", mm(20.0), 0.3) }
+
+pub fn has_step(found: Reply, k: Int, cause: Str, size: Enu) -> Bool {
+  found.text_at("steps.{k}.cause") == cause and is_near(found, "steps.{k}.size_mm", size, 2.0)
+}
+
+pub fn is_true(date: Str, real: [Sample], kind: Str = "ground") -> Bool {
+  expected = real[day_of(date) - real[0].day].position.times(0.001)
+  is_near(position_on(date), "{kind}.position_m", expected, 0.002)
+}
+
+pub fn warnings_on(date: Str) -> Text { position_on(date).json_at("warnings") }
+
+pub fn has_no_jump() -> Bool {
+  staff().get("/solutions/current/review").int_at("unexplained_jumps.size") == 0
+}
