@@ -30,7 +30,7 @@ pub data StepReply is Json {
 }
 
 pub fn step_reply(step: Step) -> StepReply {
-  claim result.is_ground_movement == (step.cause is :earthquake)
+  claim result.is_ground_movement == (step.cause is :earthquake | :confirmed)
   claim result.last_day_before.day_number() == step.before
   claim result.first_day_after.day_number() == step.after
 
@@ -39,7 +39,7 @@ pub fn step_reply(step: Step) -> StepReply {
     last_day_before: date_of(step.before),
     first_day_after: date_of(step.after),
     cause: step.cause,
-    is_ground_movement: step.cause is :earthquake,
+    is_ground_movement: step.is_ground_movement(),
     events: step.event_ids,
     size_mm: millimeters(step.size),
     sigma_mm: millimeters(step.sigma),

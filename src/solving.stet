@@ -7,6 +7,7 @@ import server/jobs
 import server/rules
 import server/saved_state { Tx }
 import ./geodesy/centers { CenterRecord, Combined }
+import ./geodesy/confirmations
 import ./geodesy/enu { Enu }
 import ./geodesy/network { Record }
 import ./geodesy/series { Sample }
@@ -110,7 +111,7 @@ fn compute() -> Computed? {
 fn gather(state: State) -> Inputs {
   claim identical(result.source, state)
 
-  events = state.events.all().to_list()
+  events = state.events.all().to_list()  // Their ids sort in the order that they were recorded.
   var inputs = Inputs {
     source: proof_only(state),
     events_version: state.events_version,
@@ -133,7 +134,8 @@ fn gather(state: State) -> Inputs {
     )
 
     inputs.centers.push(by_center.keys())
-    inputs.records.push(Record { code, place: station.place, samples, marks, handovers })
+    confirmed = confirmations.for_station(events, code)
+    inputs.records.push(Record { code, place: station.place, samples, marks, handovers, confirmed })
   }
 
   inputs

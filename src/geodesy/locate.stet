@@ -26,7 +26,7 @@ pub type Warning =
   | unmeasured_creep  // The last creep to begin had too few days to be fitted.
 
 pub data Location {
-  ground: Enu,  // Moved only by steady motion, the seasons, earthquakes and their creep.
+  ground: Enu,  // Moved only by steady motion, the seasons, earthquakes, creep and confirmed steps.
   ground_sigma: Enu,
   measured: Enu,  // What the station's equipment would report on that day, with every step.
   measured_sigma: Enu,
@@ -40,17 +40,17 @@ fn ground_steps(model: Model, day: Day) -> List<Step> {
     not steps.has_equipment_change(model.marks, step.before, step.after)
   }
 
-  // Nor does a handover's, or any other that isn't an earthquake's alone.
-  claim every step in result { step.cause is :earthquake }
+  // Nor does a handover's, or any other that isn't confirmed or an earthquake's alone.
+  claim every step in result { step.cause is :earthquake | :confirmed }
 
-  // Every step that's an earthquake's alone does count, from its day on.
+  // Every step that's confirmed or an earthquake's alone does count, from its day on.
   claim every step in model.steps {
-    if step.cause is :earthquake and step.day <= day {
+    if step.cause is :earthquake | :confirmed and step.day <= day {
       any counted in result { identical(counted, step) }
     }
   }
 
-  model.steps.filter(step => step.cause is :earthquake and step.day <= day)
+  model.steps.filter(step => step.is_ground_movement() and step.day <= day)
 }
 
 // The day at which the curve is read. Following it past the record would give out a rate by the
@@ -94,12 +94,13 @@ pub fn locate(model: Model, day: Day) -> Location {
   claim result.warnings.has(:outside_record) == not (model.first_day <= day <= model.last_day)
   claim every step in model.steps {
     (if step.unsure_from <= day <= step.unsure_through { result.warnings.has(:during_step) })
-      and if step.day <= day and step.cause is not :earthquake | :equipment | :handover {
-        result.warnings.has(:after_doubtful_step)
-      }
+      and if step.day <= day
+          and step.cause is not :earthquake | :equipment | :handover | :confirmed {
+            result.warnings.has(:after_doubtful_step)
+          }
   }
 
-  // A handover alone casts no doubt.
+  // A handover alone casts no doubt, and nor does a confirmed step.
   claim if result.warnings.has(:after_doubtful_step) {
     any step in model.steps {
       step.day <= day and step.cause is :equipment_and_earthquake | :unexplained

@@ -2,6 +2,7 @@
 // any date, so that nothing posted later can change an answer.
 import server/store
 import ./analysis { Analysis }
+import ./confirmations { Confirmation }
 import ./creep { Creep }
 import ./days { Run }
 import ./enu { Enu }
@@ -30,7 +31,7 @@ pub type Model {
   pub readonly first_day: Day,
   pub readonly last_day: Day,
   pub readonly used: List<Run>,
-  // Every event that bears on the station, even outside its record.
+  // Every equipment change and earthquake that bears on the station, even outside its record.
   pub readonly marks: List<Mark>,
   pub readonly first_level: Enu,
   pub readonly curve: Curve,
@@ -50,12 +51,12 @@ pub type Model {
   // Nor does one come from a few short visits, however far apart they are.
   claim if @rate is not none { days.counts_for_rate(@used) }
 
-  // No step at an equipment change is put down to an earthquake.
+  // No step at an equipment change is put down to an earthquake, or confirmed.
   // allow(slow-guard): only the store reads a Model, and a station has tens of steps and events.
   claim every step in @steps {
     every mark in @marks {
       if mark.is_equipment and step.before < mark.day <= step.after {
-        step.cause is not :earthquake
+        step.cause is not :earthquake | :confirmed
       }
     }
   }
@@ -85,7 +86,13 @@ spec fn creep_inflation(found: Analysis, noise: Noise) -> F64 {
     .creep_inflation()
 }
 
-pub fn Model.new(found: Analysis, marks: [Mark], handovers: [Day], noise: Noise) -> Model {
+pub fn Model.new(
+  found: Analysis,
+  marks: [Mark],
+  handovers: [Day],
+  confirmed: [Confirmation],
+  noise: Noise,
+) -> Model {
   require not found.segments.is_empty()
   proved require series.are_in_order(found.segments)
 
@@ -122,7 +129,7 @@ pub fn Model.new(found: Analysis, marks: [Mark], handovers: [Day], noise: Noise)
 
   // A step's error is smallest with slow creep, so it's worked out for the best fit.
   at_best = Propagation(found.segments, found.fit, noise)
-  all_steps = measure_steps(found, marks, handovers, at_best)
+  all_steps = measure_steps(found, marks, handovers, confirmed, at_best)
   errors = at_best.at_slowest(found.segments, found.fit)
   curve_spreads = errors.curve_spreads()
   no_rate_reason = why_no_rate(used, found.fit.rate_inflation(), errors.creep_inflation())
@@ -155,10 +162,13 @@ fn measure_steps(
   found: Analysis,
   marks: [Mark],
   handovers: [Day],
+  confirmed: [Confirmation],
   errors: Propagation,
 ) -> List<Step> {
   claim every step in result {
-    if steps.has_equipment_change(marks, step.before, step.after) { step.cause is not :earthquake }
+    if steps.has_equipment_change(marks, step.before, step.after) {
+      step.cause is not :earthquake | :confirmed
+    }
   }
 
   claim every step in result { step.allows_for(handovers) }
@@ -177,7 +187,8 @@ fn measure_steps(
     size = found.fit.levels[k].minus(found.fit.levels[k - 1])
     sigma = errors.spread(step_weights(errors, k)).variance.each(it => it.sqrt())
     (before, after) = (earlier[earlier.size - 1].day, found.segments[k][0].day)
-    measured.push(steps.between(marks, handovers, before, after, size, sigma))
+    step = steps.between(marks, handovers, before, after, size, sigma)
+    measured.push(confirmations.apply(confirmed, step))
   }
 
   measured
@@ -190,7 +201,7 @@ fn step_weights(errors: Propagation, into_segment: Int) -> uncertainty.Weights {
 fn level_spreads(all_steps: [Step], errors: Propagation) -> List<Spreads> {
   var ground = errors.level_weights(0), spreads = List<Spreads>()
   for k in 0..=all_steps.size {
-    if k > 0 and all_steps[k - 1].cause is :earthquake {
+    if k > 0 and all_steps[k - 1].is_ground_movement() {
       ground = uncertainty.add(ground, step_weights(errors, k), 1.0)
     }
 

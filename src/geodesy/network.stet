@@ -1,5 +1,6 @@
 // Solves the whole network: fits each station, removes the shared wobble, and fits each again.
 import ./analysis { Analysis }
+import ./confirmations { Confirmation }
 import ./creep
 import ./days { Run }
 import ./enu { Enu }
@@ -17,6 +18,7 @@ pub data Record {
   samples: List<Sample>,
   marks: List<Mark>,
   handovers: List<Day>,  // The first day after each handover between centers.
+  confirmed: List<Confirmation> = [],
 }
 
 // Each of the record's days is in just one of the model's `used`, `event_days` and `outliers`.
@@ -137,7 +139,7 @@ fn solve_station(record: Record, unfiltered: Analysis, filtered: [Sample]) -> So
     model: if found.segments.is_empty() {
       none
     } else {
-      Model(found, record.marks, record.handovers, worst)
+      Model(found, record.marks, record.handovers, record.confirmed, worst)
     },
     event_days,
     outliers,

@@ -61,7 +61,13 @@ pub fn marks_for(events: [(Text, Event)], code: Str, place: Place) -> List<Mark>
 }
 
 // A handover between centers that shares its step with an event counts as an equipment change.
-pub type Cause = earthquake | equipment | equipment_and_earthquake | unexplained | handover
+pub type Cause =
+  | earthquake
+  | equipment
+  | equipment_and_earthquake
+  | unexplained
+  | handover
+  | confirmed
 
 pub data Step {
   before: Day,       // The last day that was used before it.
@@ -74,6 +80,8 @@ pub data Step {
   size: Enu,
   sigma: Enu,
 }
+
+pub fn Step.is_ground_movement(self) -> Bool { @cause is :earthquake | :confirmed }
 
 pub fn Step.is_unsure_on(self, day: Day) -> Bool { @unsure_from <= day <= @unsure_through }
 

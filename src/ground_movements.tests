@@ -1,0 +1,181 @@
+// Follows a station that slides with no earthquake, from its days and confirmations to what a
+// surveyor is told. It's posted from 2014 through 2024, and moves 20 mm a year east, with 1 mm of
+// daily noise.
+import json
+import server/scenarios { Reply, anonymous, kill }
+import ./geodesy/series { Sample }
+import ./geodesy/synthetic { mm, shifted, start }
+import ./scenes { confirm, is_about, position_on, published, staff, technician, with_server }
+import ./steady_station {
+  day_of, earthquake, has_no_jump, has_step, is_true, post, solved, station, steady, warnings_on,
+}
+
+with scenarios
+
+// It slides `east` millimeters on each of `dates`.
+fn sliding(east: F64, dates: [Str] = ["2020-01-01"]) -> List<Sample> {
+  var real = steady()
+  for date in dates { real = shifted(real, mm(east), day_of(date) - start) }
+  real
+}
+
+fn causes(found: Reply) -> List<Text> {
+  List.filled_by(found.int_at("steps.size"), k => found.text_at("steps.{k}.cause"))
+}
+
+fn is_confirmed_by(found: Reply, ids: List<Text>) -> Bool {
+  causes(found) == ["confirmed"]
+    and found.json_at("steps.0.is_ground_movement") == "true"
+    and found.json_at("steps.0.events") == json.encode(ids)
+}
+
+fn has_east_sigma(date: Str, sigma: F64, tolerance: F64) -> Bool {
+  is_about(position_on(date), "ground.sigma_mm.east", sigma, tolerance)
+}
+
+fn expect_true_ground(date: Str, real: [Sample]) {
+  expect is_true(date, real) and warnings_on(date) == "[]"
+}
+
+const around_slide: [Str] = ["2019-12-31", "2020-01-01", "2024-12-31"]
+
+fn positions(kind: Str) -> List<Text> { around_slide.map(date => position_on(date).json_at(kind)) }
+
+test "a confirmed slide counts in the ground, and changes nothing that was fitted" {
+  with_server(() => {
+    post(sliding(300.0))
+    (before, measured) = (solved(), positions("measured"))
+    id = confirm("ZIMM", "2020-01-01")
+    found = solved()
+    expect is_confirmed_by(found, [id]) and has_step(found, 0, "confirmed", mm(300.0))
+    expect has_no_jump()
+    for date in around_slide {
+      expect_true_ground(date, sliding(300.0))
+      expect has_east_sigma(date, 0.5, 0.49)
+    }
+
+    expect found.json_at("days.used") == `[{"from":"2014-01-01","through":"2024-12-31"}]`
+    for path in ["rate", "days"] { expect found.json_at(path) == before.json_at(path) }
+    expect positions("measured") == measured
+  })
+}
+
+test "a slow slide's jumps add up to all of it" {
+  with_server(() => {
+    var real = steady()
+    for offset in 1..=60 { real = shifted(real, mm(1.0), offset) }
+    post(real)
+    _ = confirm("ZIMM", "2019-12-20", "2020-03-15")
+    found = causes(solved())
+    expect found.size > 1 and found.all(cause => cause == "confirmed") and has_no_jump()
+    expect_true_ground("2024-12-31", real)
+  })
+}
+
+test "a confirmation covers the steps on both of its ends, and none beyond" {
+  with_server(() => {
+    dates = ["2020-01-01", "2020-01-21", "2020-02-10"]
+    post(sliding(50.0, dates))
+    id = confirm("ZIMM", "2020-01-01", "2020-01-21")
+    expect causes(solved()) == ["confirmed", "confirmed", "unexplained"]
+    review = staff().get("/solutions/current/review")
+    expect review.int_at("unexplained_jumps.size") == 1
+      and review.text_at("unexplained_jumps.0.step.date") == "2020-02-10"
+    expect_true_ground("2020-02-01", sliding(50.0, dates))
+    expect is_true("2024-12-31", sliding(50.0, dates[..2]))
+    expect warnings_on("2024-12-31") == `["after_doubtful_step"]`
+    expect has_east_sigma("2024-12-31", 50.0, 2.0)
+
+    withdraw(id)
+    _ = confirm("ZIMM", "2020-01-02", "2020-01-20")
+    expect causes(solved()) == ["unexplained", "unexplained", "unexplained"]
+  })
+}
+
+fn withdraw(id: Str) { expect technician().delete("/events/{id}").status() == 204 }
+
+// The station's reply, and its positions before, around and after 2020, without the solution's id.
+fn replies_of(id: Str) -> List<Text> {
+  dates = ["2009-06-01", "2019-12-31", "2020-01-01", "2020-01-05", "2024-12-31", "2030-01-01"]
+  paths: List<Text> = [""] + dates.map(date => "/position?date={date}")
+  paths.map(path => {
+    reply = anonymous().get("/solutions/{id}/stations/ZIMM{path}")
+    expect reply.status() == 200
+    reply.body.replace(id, "")
+  })
+}
+
+test "a step in an outage is confirmed by its own date, and the outage stays unsure" {
+  with_server(() => {
+    real = sliding(300.0)
+    post(real.filter(it => not (day_of("2019-12-22") <= it.day <= day_of("2020-01-10"))))
+    unconfirmed = replies_of(published())
+    _ = confirm("ZIMM", "2020-01-01")
+    expect replies_of(published()) == unconfirmed
+
+    id = confirm("ZIMM", "2020-01-01", "2020-01-11")
+    found = solved()
+    expect is_confirmed_by(found, [id]) and found.text_at("steps.0.date") == "2020-01-11"
+    expect warnings_on("2020-01-05") == `["during_step"]`
+    expect has_east_sigma("2020-01-05", 300.0, 2.0)
+    expect_true_ground("2020-01-11", real)
+  })
+}
+
+test "overlapping confirmations count a step once, at their own station, until they're withdrawn" {
+  with_server(() => {
+    for code in ["ZIMM", "WAB2"] { post(sliding(300.0), code: code) }
+    first = confirm("ZIMM", "2020-01-01")
+    expect is_confirmed_by(solved(), [first]) and causes(station("WAB2")) == ["unexplained"]
+    ground = positions("ground")
+
+    second = confirm("ZIMM", "2020-01-01", "2020-12-31")
+    expect is_confirmed_by(solved(), [first, second]) and causes(station("WAB2")) == ["unexplained"]
+    expect positions("ground") == ground
+
+    withdraw(first)
+    expect is_confirmed_by(solved(), [second]) and causes(station("WAB2")) == ["unexplained"]
+
+    withdraw(second)
+    expect causes(solved()) == ["unexplained"] and causes(station("WAB2")) == ["unexplained"]
+    expect station().int_at("steps.0.events.size") == 0
+  })
+}
+
+test "a step lists its confirmations as they were recorded, whatever their dates" {
+  with_server(() => {
+    post(sliding(300.0))
+    ids = ["2019-07-01", "2020-01-01", "2014-01-01", "2019-07-01"].map(
+      date => confirm("ZIMM", date, "2020-01-01")
+    )
+    expect is_confirmed_by(solved(), ids)
+  })
+}
+
+test "confirming changes nothing at an earthquake's step, or outside the record" {
+  with_server(() => {
+    post(sliding(500.0))
+    _ = earthquake()
+    unconfirmed = replies_of(published())
+    _ = (confirm("ZIMM", "2020-01-01", "2020-12-31"), confirm("ZIMM", "2010-01-01", "2010-12-31"))
+    expect replies_of(published()) == unconfirmed and causes(station()) == ["earthquake"]
+    expect warnings_on("2009-06-01") == `["outside_record"]`
+  })
+}
+
+test "a published solution's replies outlast confirming, withdrawing and a restart" {
+  with_server(() => {
+    post(sliding(300.0))
+    before = published()
+    unconfirmed = replies_of(before)
+    id = confirm("ZIMM", "2020-01-01")
+    after = published()
+    confirmed = replies_of(after)
+    expect confirmed != unconfirmed and replies_of(before) == unconfirmed
+
+    withdraw(id)
+    kill()
+    scenarios.start([])
+    expect replies_of(before) == unconfirmed and replies_of(after) == confirmed
+  })
+}
