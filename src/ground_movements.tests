@@ -5,7 +5,10 @@ import json
 import server/scenarios { Reply, anonymous, kill }
 import ./geodesy/series { Sample }
 import ./geodesy/synthetic { mm, shifted, start }
-import ./scenes { confirm, is_about, position_on, published, staff, technician, with_server }
+import ./scenes {
+  change_antenna, confirm, is_about, position_on, post_record, published, staff, technician,
+  with_server,
+}
 import ./steady_station {
   day_of, earthquake, has_no_jump, has_step, is_true, post, solved, station, steady, warnings_on,
 }
@@ -160,6 +163,25 @@ test "confirming changes nothing at an earthquake's step, or outside the record"
     _ = (confirm("ZIMM", "2020-01-01", "2020-12-31"), confirm("ZIMM", "2010-01-01", "2010-12-31"))
     expect replies_of(published()) == unconfirmed and causes(station()) == ["earthquake"]
     expect warnings_on("2009-06-01") == `["outside_record"]`
+  })
+}
+
+test "confirming changes nothing at a step that has an antenna change or a handover in it" {
+  cause = each("equipment", "equipment_and_earthquake", "handover")
+  with_server(() => {
+    if cause == "handover" {
+      post(steady(), through: "2019-12-31")
+      post_record("ZIMM", sliding(40.0).filter(it => it.day >= start), from: "graz")
+    } else {
+      post(sliding(40.0))
+      _ = change_antenna("ZIMM", start)
+    }
+
+    if cause == "equipment_and_earthquake" { _ = earthquake() }
+    unconfirmed = replies_of(published())
+    _ = confirm("ZIMM", "2019-12-01", "2020-12-31")
+    expect replies_of(published()) == unconfirmed and causes(station()) == [cause]
+    expect is_true("2024-12-31", steady())
   })
 }
 

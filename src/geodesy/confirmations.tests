@@ -1,0 +1,101 @@
+import ./locate { locate }
+import ./model { Model }
+import ./network { Record, Solved }
+import ./solving { antenna, creeping, quake, record }
+import ./synthetic { crept, exact, is_near, mm, noisy, shifted, start, truth }
+import ./enu
+
+// The offsets count from the start of a made-up record.
+fn covering(from: Int, through: Int) -> Confirmation {
+  Confirmation { id: "{from} to {through}", from: start + from, through: start + through }
+}
+
+fn model_with(confirmed: [Confirmation], plain: Record) -> Model {
+  network.solve([Record { ..plain, confirmed }])[0].model else panic("the record has a usable day")
+}
+
+type Offset = Int where 0 <= it < 1_200
+
+test "with every day confirmed, an antenna's step or a handover's still never moves the ground" (
+  at: Offset,
+  slide_at: Offset,
+  size: i16,
+  is_handover: Bool,
+) {
+  samples = shifted(noisy(exact(1_200), 1), mm(0.0, 300.0), slide_at)
+  plain = if is_handover { record(samples, [], [at]) } else { record(samples, [antenna(at)]) }
+  step = mm(F64(size), 0.0, F64(size))
+  moved = model_with([covering(0, 1_199)], Record { ..plain, samples: shifted(samples, step, at) })
+  expected = model_with([covering(0, 1_199)], plain)
+
+  // The ground is tied to the record's first day.
+  datum = if moved.first_day >= start + at { step } else { enu.zero }
+  for day in [start, start + at, start + 1_199] {
+    expect is_near(locate(moved, day).ground, locate(expected, day).ground.plus(datum), 1e-3)
+  }
+}
+
+test "a confirmed step's sigma is an earthquake's" {
+  samples = shifted(noisy(exact(1_200), 1), mm(300.0), 600).filter(it => it.day != start + 600)
+  slid = locate(model_with([covering(601, 601)], record(samples)), start + 1_199)
+  shaken = locate(model_with([], record(samples, [quake(600)])), start + 1_199)
+  expect slid == shaken
+}
+
+type Tens = Int where 0 <= it < 110
+
+// Four stations share a wobble. The first has all of these, often on the same day.
+test "whatever is confirmed, nothing fitted changes, and the ground gains each covered jump once" (
+  jumps: [(Tens, i8); 3],
+  events: [Tens; 3],
+  periods: [(Tens, Tens); 3],
+) {
+  var samples = crept(noisy(exact(1_100), 0), mm(30.0), 30.0, 10 * events[0])
+  for (at, size) in jumps { samples = shifted(samples, mm(F64(size)), 10 * at) }
+  first = record(samples, [creeping(10 * events[0]), antenna(10 * events[1])], [10 * events[2]])
+  others = List.filled_by(3, s => Record { ..record(noisy(exact(1_100), s + 1)), code: "S{s}" })
+  confirmed = periods.map(((a, b)) => covering(10 * min(a, b), 10 * max(a, b)))
+  before = network.solve([first] + others)
+  after = network.solve([Record { ..first, confirmed }] + others)
+  expect after[1..] == before[1..]
+  expect Solved { ..after[0], model: none } == Solved { ..before[0], model: none }
+
+  (some(was), some(now)) = (before[0].model, after[0].model) else panic("it has a usable day")
+  expect now.rate == was.rate and now.used == was.used and now.steps.size == was.steps.size
+  var gained = enu.zero
+  for day in start - 5..start + 1_105 {
+    for k, step in was.steps {
+      if step.day != day { continue }
+      if step.cause is :unexplained and confirmed.any(it => it.from <= day <= it.through) {
+        gained = gained.plus(step.size)
+      } else {
+        expect now.steps[k] == step
+      }
+    }
+
+    (at, plain) = (locate(now, day), locate(was, day))
+    expect at.measured == plain.measured and at.measured_sigma == plain.measured_sigma
+    expect is_near(at.ground, plain.ground.plus(gained), 1e-5)
+    expect at.warnings.all(it => plain.warnings.has(it))
+    expect plain.warnings.all(it => it is :after_doubtful_step or at.warnings.has(it))
+  }
+}
+
+// An error divided by its stated uncertainty should be about 1.
+test "after a confirmed jump or a slow slide, the ground's errors are near their sigmas" {
+  set_time_limit(120s)
+  days = each(1, 60)
+  var squares = enu.zero
+  for seed in 0..100 {
+    var samples = noisy(exact(2_400), seed)
+    for offset in 0..days {
+      samples = shifted(samples, mm(60.0 / F64(days)), 1_200 + offset)
+    }
+
+    at = locate(model_with([covering(1_190, 1_275)], record(samples)), start + 2_399)
+    miss = at.ground.minus(truth(start + 2_399).plus(mm(60.0)))
+    squares = squares.plus(miss.pair(at.ground_sigma, (a, b) => (a / b).powi(2) / 100.0))
+  }
+
+  expect is_near(squares.each(it => it.sqrt()), mm(1.0, 1.0, 1.0), 0.25)
+}
