@@ -1,6 +1,7 @@
 // Parts that several replies share. They're rounded well below anything that can be measured.
 import json { Json }
 import time { Date }
+import ./geodesy/confirmations { Confirmation }
 import ./geodesy/enu { Enu }
 import ./geodesy/series { Day }
 import ./geodesy/steps { Cause, Step }
@@ -29,7 +30,7 @@ pub data StepReply is Json {
   sigma_mm: Triple,
 }
 
-pub fn step_reply(step: Step) -> StepReply {
+pub fn step_reply(step: Step, confirmed: [Confirmation]) -> StepReply {
   claim result.is_ground_movement == (step.cause is :earthquake | :confirmed)
   claim result.last_day_before.day_number() == step.before
   claim result.first_day_after.day_number() == step.after
@@ -40,7 +41,7 @@ pub fn step_reply(step: Step) -> StepReply {
     first_day_after: date_of(step.after),
     cause: step.cause,
     is_ground_movement: step.is_ground_movement(),
-    events: step.event_ids,
+    events: confirmations.event_ids(confirmed, step),
     size_mm: millimeters(step.size),
     sigma_mm: millimeters(step.sigma),
   }

@@ -180,7 +180,11 @@ fn station_reply(solution: Str, code: Str, station: StationResult) -> StationRep
     seasons: solved.model?.amplitudes().map(((yearly, half_yearly)) => {
       SeasonsReply { yearly_mm: millimeters(yearly), half_yearly_mm: millimeters(half_yearly) }
     }),
-    steps: (solved.model?.steps else []).map(step => replies.step_reply(step)),
+    steps: if solved.model is some(model) {
+      model.steps.map(step => replies.step_reply(step, model.confirmed))
+    } else {
+      []
+    },
     creep: if solved.model is some(model) and not model.creeps.is_empty() {
       some(some(creep_replies(model)))
     } else {

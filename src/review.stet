@@ -35,7 +35,10 @@ fn review(caller: Staff<Text>, request: Request, id: Str) -> Review {
       (station, solved) = (row.key().1, row.value().solved)
       for step in solved.model?.steps else [] {
         if step.cause is :unexplained {
-          found.unexplained_jumps.push(Jump { station, step: replies.step_reply(step) })
+          found.unexplained_jumps.push(Jump {
+            station,
+            step: replies.step_reply(step, confirmed: []),
+          })
         }
       }
 

@@ -5,6 +5,7 @@ Usage: PROGRAM=... PORT=... network.py [STATIONS YEARS [CREEPS]]
 
 CREEPS is the number of marked earthquakes, each of which reaches every station.
 """
+import contextlib
 import datetime
 import http.client
 import json
@@ -37,15 +38,22 @@ def start_server():
     return server
 
 
+def connect():
+    return http.client.HTTPConnection("127.0.0.1", int(os.environ["PORT"]), timeout=60)
+
+
 def call(role, method, path, body=None):
+    with contextlib.closing(connect()) as connection:
+        return call_on(connection, role, method, path, body)
+
+
+def call_on(connection, role, method, path, body):
     headers = {"content-type": "application/json"}
     if role:
         headers["authorization"] = f"Bearer {TOKENS[role]}"
-    connection = http.client.HTTPConnection("127.0.0.1", int(os.environ["PORT"]), timeout=60)
     connection.request(method, path, None if body is None else json.dumps(body), headers)
     response = connection.getresponse()
     text = response.read()
-    connection.close()
     assert response.status < 300, (method, path, response.status, text)
     return json.loads(text)
 

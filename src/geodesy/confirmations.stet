@@ -7,6 +7,8 @@ import ./steps { Step }
 // Both days are included.
 pub data Confirmation { id: Text, from: Day, through: Day }
 
+fn Confirmation.covers(self, step: Step) -> Bool { @from <= step.day <= @through }
+
 // They keep the order of `events`.
 pub fn for_station(events: [(Text, Event)], code: Str) -> List<Confirmation> {
   var found = List<Confirmation>()
@@ -26,7 +28,13 @@ pub fn for_station(events: [(Text, Event)], code: Str) -> List<Confirmation> {
 // Only an unexplained step can be confirmed. An earthquake's already counts, and one with an
 // equipment change or a handover in it never may.
 pub fn apply(confirmations: [Confirmation], step: Step) -> Step {
-  if step.cause is not :unexplained { return step }
-  event_ids = confirmations.filter(it => it.from <= step.day <= it.through).map(it => it.id)
-  if event_ids.is_empty() { step } else { Step { ..step, cause: :confirmed, event_ids } }
+  is_confirmed = step.cause is :unexplained and confirmations.any(it => it.covers(step))
+  if is_confirmed { Step { ..step, cause: :confirmed } } else { step }
+}
+
+// The ids of the events behind a step. A step doesn't store those of its confirmations, since many
+// steps that each had many would be too large to save.
+pub fn event_ids(confirmations: [Confirmation], step: Step) -> List<Text> {
+  if step.cause is not :confirmed { return step.event_ids }
+  confirmations.filter(it => it.covers(step)).map(it => it.id)
 }

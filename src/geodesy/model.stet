@@ -43,7 +43,8 @@ pub type Model {
   pub readonly creeps: List<Creep> = [],      // Those that were fitted, in order.
   // The same, at the paces that the spreads are for.
   pub readonly slowest_creeps: List<Creep> = [],
-  pub readonly creep_spreads: List<Spread> = [],  // For each size, and then each pace.
+  pub readonly creep_spreads: List<Spread> = [],    // For each size, and then each pace.
+  pub readonly confirmed: List<Confirmation> = [],  // In the order that they were recorded.
 }
   // No rate comes from a record of under two and a half years.
   claim if @rate is not none { @last_day - @first_day + 1 >= 913 }
@@ -149,6 +150,7 @@ pub fn Model.new(
     creeps: found.fit.creeps,
     slowest_creeps: errors.creeps(),
     creep_spreads: errors.creep_spreads(),
+    confirmed,
   }
 }
 

@@ -76,7 +76,7 @@ pub data Step {
   unsure_from: Day,  // On these days, the station may have been on either side of it.
   unsure_through: Day,
   cause: Cause,
-  event_ids: List<Text>,
+  event_ids: List<Text>,  // Those of its marks.
   size: Enu,
   sigma: Enu,
 }
