@@ -39,6 +39,7 @@ type Inputs {
   claim @events_version == @source.events_version
   claim every record in @records {
     steps.are_marks_of(record.marks, @source.events.entries(), record.code)
+      and confirmations.are_all_of(record.confirmed, @source.events.entries(), record.code)
   }
 
   claim every record in @records { series.is_in_order(record.samples) }
@@ -52,6 +53,7 @@ type Computed {
   claim every (code, station) in @results {
     if station.solved.model is some(model) {
       steps.are_marks_of(model.marks, @source.events.entries(), code)
+        and confirmations.are_all_of(model.confirmed, @source.events.entries(), code)
     }
   }
 

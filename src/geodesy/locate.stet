@@ -50,6 +50,11 @@ fn ground_steps(model: Model, day: Day) -> List<Step> {
     }
   }
 
+  // No step counts more often than the model has it, however many confirmations cover it.
+  claim every before: Day {
+    result.count(step => step.before == before) <= model.steps.count(step => step.before == before)
+  }
+
   model.steps.filter(step => step.is_ground_movement() and step.day <= day)
 }
 

@@ -81,6 +81,14 @@ pub spec fn Model.allows_for(self, handovers: [Day]) -> Bool {
   }
 }
 
+// Just the jumps that are dated within one of its confirmations are confirmed.
+pub spec fn Model.confirms_its_jumps(self, handovers: [Day]) -> Bool {
+  every step in @steps {
+    (step.cause is :confirmed)
+      == (step.is_jump(@marks, handovers) and confirmations.has_day(@confirmed, step.day))
+  }
+}
+
 spec fn creep_inflation(found: Analysis, noise: Noise) -> F64 {
   Propagation(found.segments, found.fit, noise)
     .at_slowest(found.segments, found.fit)
@@ -106,6 +114,7 @@ pub fn Model.new(
   claim if result.rate is some(rate) { identical(rate.value, found.fit.curve[0]) }
   claim result.marks == marks
   claim result.allows_for(handovers)
+  claim result.confirmed == confirmed and result.confirms_its_jumps(handovers)
 
   // It lists the days of the samples that were fitted, and no others.
   claim every day: Day { days.lists(result.used, day) == found.days().has(day) }
@@ -174,6 +183,10 @@ fn measure_steps(
   }
 
   claim every step in result { step.allows_for(handovers) }
+  claim every step in result {
+    (step.cause is :confirmed)
+      == (step.is_jump(marks, handovers) and confirmations.has_day(confirmed, step.day))
+  }
 
   // There's one from each segment to the next, whose size is the difference of their levels.
   claim result.size == max(found.segments.size - 1, 0)

@@ -58,7 +58,10 @@ pub fn solve(records: [Record]) -> List<Solved> {
   claim every s, solved in result { solved.accounts_for(records[s]) }
   claim every s, solved in result {
     if solved.model is some(model) {
-      model.marks == records[s].marks and model.allows_for(records[s].handovers)
+      model.marks == records[s].marks
+        and model.allows_for(records[s].handovers)
+        and model.confirmed == records[s].confirmed
+        and model.confirms_its_jumps(records[s].handovers)
     }
   }
 
@@ -115,7 +118,10 @@ fn solve_station(record: Record, unfiltered: Analysis, filtered: [Sample]) -> So
 
   claim result.accounts_for(record)
   claim if result.model is some(model) {
-    model.marks == record.marks and model.allows_for(record.handovers)
+    model.marks == record.marks
+      and model.allows_for(record.handovers)
+      and model.confirmed == record.confirmed
+      and model.confirms_its_jumps(record.handovers)
   }
 
   found = analysis.analyze(filtered, known_cuts(record), creep_days(record))

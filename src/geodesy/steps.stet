@@ -111,6 +111,12 @@ pub spec fn Step.allows_for(self, handovers: [Day]) -> Bool {
   }
 }
 
+// Whether no event and no handover lies in it.
+pub spec fn Step.is_jump(self, marks: [Mark], handovers: [Day]) -> Bool {
+  not has_handover(handovers, @before, @after)
+    and not any mark in marks { @before < mark.day <= @after }
+}
+
 // Describes the step between two days that were used, with all that falls between them.
 pub fn between(
   marks: [Mark],
@@ -136,6 +142,7 @@ pub fn between(
   claim (result.cause is :unexplained | :handover)
     == not any mark in marks { before < mark.day <= after }
   claim result.allows_for(handovers)
+  claim result.cause is not :confirmed
 
   // A handover alone is dated on the first day used after it, and leaves no day unsure.
   claim if result.cause is :handover {
