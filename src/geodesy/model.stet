@@ -116,6 +116,10 @@ pub fn Model.new(
   claim result.allows_for(handovers)
   claim result.confirmed == confirmed and result.confirms_its_jumps(handovers)
 
+  // It has one step from each segment to the next, however many confirmations there are.
+  claim result.steps.size == found.segments.size - 1
+  claim every k, step in result.steps { step.before == found.segments[k].last()?.day }
+
   // It lists the days of the samples that were fitted, and no others.
   claim every day: Day { days.lists(result.used, day) == found.days().has(day) }
   claim found.days().has(result.first_day) and found.days().has(result.last_day)
