@@ -78,8 +78,8 @@ fn step_on(day: Day, cause: steps.Cause, size: Enu) -> Step {
   }
 }
 
-// A saved model with a step of each cause but a handover, and an event beyond each end of its
-// record.
+// A saved model with a step of each cause but `handover` and `confirmed`, and an event beyond each
+// end of its record.
 fn eventful_model(has_rate: Bool) -> Model {
   events = [
     (18_000, true),
@@ -210,6 +210,15 @@ test "a saved model gives the same coordinates after a handover as after an equi
   saved.steps[0] = steps.between([], [18_500], 18_499, 18_501, saved.steps[0].size, enu.zero)
   expect saved.steps[0].cause == :handover
   for day in [18_499, 18_501, 25_000] {
+    expect is_at(saved, day, locate(eventful_model(has_rate: true), day))
+  }
+}
+
+test "a saved model gives the same coordinates after a confirmed step as after an earthquake's" {
+  var saved = eventful_model(has_rate: true)
+  saved.marks.retain(mark => mark.day != 18_700)
+  saved.steps[1].cause = :confirmed
+  for day in [18_699, 18_700, 18_701, 25_000] {
     expect is_at(saved, day, locate(eventful_model(has_rate: true), day))
   }
 }
