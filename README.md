@@ -31,8 +31,8 @@ In another terminal:
     curl -s '127.0.0.1:8080/solutions/current/stations/ZIMM/position?date=2026-03-03'
 
 The last reply has two positions. `ground` moves only with steady motion, the seasons, recorded
-earthquakes and their creep, so its height is still 906.551. `measured` is what that day's equipment
-would report, 906.592. Each has `sigma_mm`, one standard deviation.
+earthquakes, their creep and confirmed steps, so its height is still 906.551. `measured` is what that
+day's equipment would report, 906.592. Each has `sigma_mm`, one standard deviation.
 
 ## Routes
 Bodies are JSON. Positions are in meters, on whichever grid a station's centers share, and dates are
@@ -49,7 +49,8 @@ in UTC. Every length in a reply but a raw position has its unit in its name.
 | `POST /earthquakes` | technician, staff | `date`, `latitude`, `longitude`, `magnitude`, and optionally `radius_km` and `note` |
 | `PUT /earthquakes/:id/creep` | technician, staff | Marks it as creeping. Optionally `radius_km`, which defaults to its own and can't exceed it |
 | `DELETE /earthquakes/:id/creep` | technician, staff | Unmarks it |
-| `GET /events?station=&cursor=` | anyone | Both kinds, in pages. Pass `next` as the `cursor` |
+| `POST /ground-movements` | technician, staff | Confirms that the ground moved: `station`, `date`, and optionally `through` and `note` |
+| `GET /events?station=&cursor=` | anyone | All three kinds, in pages. Pass `next` as the `cursor` |
 | `DELETE /events/:id` | technician, staff | Withdraws one |
 | `POST /solutions` | staff | `title`. Its `status` goes from `computing` to `draft`, or `failed` |
 | `GET /solutions/:id/review` | staff | Unexplained jumps, and stations that move unlike their neighbors |
@@ -99,6 +100,30 @@ add up, and those of one date count as one. The station's reply lists them in `c
   `record_too_short` and `tangled_with_seasons` come first.
 - Uncertainties include the errors of both size and pace.
 
+## Confirming that the ground moved
+Ground also moves without earthquakes. Such a slide shows as unexplained jumps, which are left out of
+`ground`. If the review shows ten at a station that really slid in January and February, say so:
+
+    as technician /ground-movements --json '{"station": "ZIMM", "date": "2019-12-20",
+      "through": "2020-03-15", "note": "Landslide"}'
+
+That records an event of kind `ground_movement`, and makes drafts stale. `through` defaults to `date`,
+and can't be before it. In the next solution, each of that station's jumps whose `date` is in those
+dates, both ends included:
+- has the cause `confirmed`, is ground movement, and lists in `events` the confirmations that cover
+  it, in the order they were recorded
+- counts in `ground`, once, with only its fitted error in the uncertainty
+- no longer gives `after_doubtful_step`, though `during_step` is as before
+- leaves the review.
+
+Take the dates from the review. A jump is dated on the first day used after it, so one in an outage
+is dated at the outage's end, and confirming just the day of the slide does nothing.
+
+Every other step stays as it is, so one with an equipment change or a handover in it still isn't
+ground movement. A confirmation makes no step or warning, costs no day, and changes no rate or
+`measured` position. Confirmations may overlap. `DELETE /events/:id` withdraws one, and published
+solutions stay as they are.
+
 ## Several centers
 Each center has a bias of its own. A station's coordinates follow its *reference*, whose own bias
 isn't in the uncertainty. That's the center whose record there begins first, among those with at
@@ -115,8 +140,8 @@ which counts in `measured` and never in `ground`. With no used day between it an
 they share one step: `equipment`, or `equipment_and_earthquake` if there's an earthquake.
 
 ## Lone days
-Nothing can check a day that's alone between two events or handovers, or between one and an end of
-the record. It's left out as an outlier, however good it looks.
+Nothing can check a day that's alone between two equipment changes, earthquakes or handovers, or
+between one and an end of the record. It's left out as an outlier, however good it looks.
 
 ## Limits
 - If leaving out its lone days would leave a station no day, they're all kept, as in the example
@@ -136,6 +161,15 @@ the record. It's left out as an outlier, however good it looks.
   withdrawn so that another begins first. The next solution's coordinates then shift, with no
   warning.
 - A jump that's too small to find biases the rate, with no warning.
+- A confirmation only renames the jumps that were found. Movement that's too slow to make jumps, is
+  taken for noise or wobble, or lies outside the record is treated as before, with no new warning.
+- During a slow slide, positions follow it in stairs, and the uncertainty doesn't cover that. In a
+  made-up slide of 1 mm a day, `ground` was up to 3 mm off with a sigma under 1 mm, and true after.
+- What the ground does at an equipment change's or a handover's step is missing from `ground` even if
+  it's confirmed, with no warning. An antenna change amid that slide left it 7 mm short for good, and
+  one amid a sudden slide takes all of it.
+- A confirmation takes every jump in its dates on trust, even one from a center's bias or from an
+  equipment change that nobody recorded. So confirm no more dates than you need.
 - Creep that isn't marked, or is too new to fit, still biases the rate and can make false jumps. If
   most stations have it, some is taken for wobble, and reaches the others.
 - Only that one curve is fitted to creep. Whatever the ground does besides stays in the record, where
@@ -162,6 +196,10 @@ and about as much memory. `slow/national.sh 1` repeats them. That's one run of e
 they took 14 and 15 seconds with nothing marked. If 20 creeps reach a station, it takes about 1.4
 seconds for 30 years and 0.2 for six, so either network would take about 20 minutes. A solution
 fails after an hour.
+
+With 100,000 confirmations that each cover all of a station's 30 jumps, its solution takes under a
+second, and its rate and positions are served as usual. But its own reply lists every confirmation at
+every step. A million ids in all took half a second, and with three million that reply fails with 500.
 
 ## What's proved
 **Antenna changes**
@@ -201,6 +239,14 @@ fails after an hour.
   at the nearer end. The curve's formula is only tested, and so is that no equipment change's step
   reaches a creep's size or pace.
 
+**Confirmations**
+- Each station's model has all of that station's confirmations in the saved state, and no others.
+- A step is `confirmed` just if one of them covers its date, and it has no equipment change,
+  earthquake or handover in it.
+- Such a step is labeled as ground movement, is added to the ground's position once from its date
+  on, and never gives `after_doubtful_step`. Its uncertainty, its `events` and that the review leaves
+  it out are only tested. So is that confirming changes no rate, `measured` position or list of days.
+
 **Published solutions**
 - No request or job changes, adds to or removes a published solution's stored results.
 - A position that's asked for by a published solution's id depends only on the station's stored
@@ -231,8 +277,8 @@ The proofs assume that the store's library works as it says.
 ## What's checked at run time
 - Each change is refused unless its caller may make it: a center its own positions, technicians and
   staff events, and staff stations and publishing.
-- Each model that the store reads is checked again for a rate from too few days, an event with no
-  step, and an equipment change that's put down to an earthquake.
+- Each model that the store reads is checked again for a rate from too few days, an equipment change
+  or earthquake with no step, and an equipment change that's confirmed or put down to an earthquake.
 
 ## What's only tested
 All of the numerical work: the fit, creep, the wobble, outliers, jumps, neighbors and uncertainties.
@@ -244,6 +290,6 @@ larger.
 A published position is worked out afresh on each request, so two sets of tests pin it:
 - src/geodesy/model.tests has models with and without a rate, with a step of each cause or with
   creep, and numbers for all three axes that were worked out apart from this program. A handover's
-  step has to give the same numbers as an equipment change's.
+  step has to give the same numbers as an equipment change's, and a confirmed one as an earthquake's.
 - src/golden.tests starts the server on a data folder that an earlier build saved, and compares its
   replies with that build's, to the byte. Never record those files again to make it pass.

@@ -62,7 +62,7 @@ pub type Model {
     }
   }
 
-  // Every event with used days on both sides has a step.
+  // Every mark with used days on both sides has a step.
   // allow(slow-guard): as above.
   claim every mark in @marks {
     if @first_day < mark.day <= @last_day {
