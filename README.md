@@ -202,77 +202,77 @@ second, and its rate and positions are served as usual. But its own reply lists 
 every step. A million ids in all took half a second, and with three million that reply fails with 500.
 
 ## What's proved
+A station's *model* is what a solution stores for it: its motion, steps, creep and events. The proofs
+are about how models are made, kept and read. They don't say that a model matches the ground, or that
+a jump is found. These gaps apply to all of the rules below:
+- Which stations an earthquake or its creep reaches is only tested. So is combining the centers'
+  positions into one record, with its reference and its handovers.
+- It's proved which steps count in `ground`. The arithmetic is only tested: the level that `ground`
+  starts from, adding the steps up, and keeping a step's size out of the rate and the creep.
+- Copying a position and its warnings into a reply is only tested. So is a step's `date`, `cause`,
+  size and `events` there, and which steps the review lists.
+- The proofs say nothing of a call that panics, and assume that the store's library works as it says.
+
 **Antenna changes**
-- No level is fitted across a recorded equipment change, and each change with used days on both
-  sides has a step. That the step's size then stays out of the rate, even where centers disagree
-  about it, is only tested.
-- A step with a recorded equipment change in it is never added to the ground's position, or labeled
-  as ground movement.
-- Every change to an event, and every correction of a station, raises a count that never falls. A
-  draft is published only at the count that it's stamped with, and its stamp and results can't be
-  changed.
-- A computation's stamp and its events come from the same saved state. Each station's model has all
-  of that station's equipment changes, and no event that the state lacks. Which stations an
-  earthquake reaches is only tested. So is the hand-over from the computation to the change that
-  stamps the draft, which goes through the task and job libraries.
+- A station's model has all of its equipment changes that were recorded when the computation began,
+  and no event that wasn't.
+- The days before and after a change are never fitted as one level. If there are used days on both
+  sides, it has a step.
+- Such a step never counts in `ground`, and is never labeled as ground movement.
 
 **Handovers**
-- No level is fitted across a handover that was found, and each with used days on both sides has a
-  step. Choosing the reference, grouping the centers, finding the handovers and passing them to the
-  fit are only tested. So is that a step's size then stays out of the rate.
-- Such a step is never added to the ground's position or labeled as ground movement, and its cause
-  is never `unexplained`. One whose cause is `handover` never gives `after_doubtful_step`. Its date
-  in a reply, and that the review leaves it out, are only tested.
+- The same goes for each handover that the fit is given: it has a step if there are used days on both
+  sides, and that step never counts in `ground` or is labeled as ground movement.
+- Its cause is never `unexplained`, and a handover alone never gives `after_doubtful_step`.
 
 **Rates**
-- No rate is given unless the days used count for 913, where the time from one used day to the next
-  counts for at most 30. So two short visits get none, however far apart they are.
+- No rate is given unless the days used span 913 days, with each gap counted as 30 at most. So two
+  short visits get none, however far apart they are.
 - A record that's long enough gets a rate unless fitting the seasons more than doubles its variance,
   or fitting creep multiplies it by over 25. Creep is the reason only if the others don't apply.
   Working out those variances is only tested.
 
 **Creep**
-- Of the creeps that reach a station, just those with 30 days of their own are chosen to be fitted.
-  Which ones reach it, and that its model then has the chosen ones, are only tested.
-- Both positions have each of the model's creeps after its earthquake's date, and none of it on or
-  before that date. That leaves out dates beyond the record of a station with no rate, which is held
-  at the nearer end. The curve's formula is only tested, and so is that no equipment change's step
-  reaches a creep's size or pace.
+- A creep is chosen to be fitted just if 30 of the record's days lie after it and before the next.
+  That the model then has the chosen ones is only tested.
+- `ground` and `measured` have each of the model's creeps after its earthquake's date, and none of it
+  on or before that date. The exception is a station with no rate, which is held at the nearer end
+  outside its record. The curve's formula is only tested.
 
 **Confirmations**
-- Each station's model has all of that station's confirmations in the saved state, and no others.
+- A station's model has just its confirmations that were recorded when the computation began.
 - A step is `confirmed` just if one of them covers its date, and it has no equipment change,
-  earthquake or handover in it.
-- Such a step is labeled as ground movement, is added to the ground's position once from its date
-  on, and never gives `after_doubtful_step`. Its uncertainty, its `events` and that the review leaves
-  it out are only tested. So is that confirming changes no rate, `measured` position or list of days.
+  earthquake or handover in it. That a jump is dated on the first day used after it is only tested.
+- Such a step is labeled as ground movement, counts once in `ground` on and after its date, and never
+  gives `after_doubtful_step`. That a step doesn't count before its date is only tested. So is that
+  confirming changes no rate, `measured` position or list of days.
+
+**Days**
+- A solution lists as used exactly the days of the station's final fit.
+- Each day of a station's record is listed as just one of used, an event's day or an outlier, and no
+  other day is listed. Which days are outliers is only tested.
+- No lone day is used, unless the station has no other kind. That such a station then keeps them is
+  proved only of the code that leaves lone days out, and tested beyond it.
+
+**Warnings**
+- A position always has the warnings that the table above calls for, going by the events and steps in
+  the station's model. But which days around a step get `during_step` is only tested, and so is the
+  size of every uncertainty.
+
+**Drafts**
+- Each change to an event, and each correction of a station, is counted. A draft can be published
+  only while that count is what it was when its computation began. Passing the count from the
+  background computation to the saved draft is only tested.
+- A draft's results, and the count that it was saved with, never change.
+- Anyone but staff who looks up a solution that isn't published gets the same refusal as if it didn't
+  exist, and their list has only published ones. That each route passes its caller's real role, and
+  that no other reply gives a draft away, are only tested.
 
 **Published solutions**
 - No request or job changes, adds to or removes a published solution's stored results.
 - A position that's asked for by a published solution's id depends only on the station's stored
   model and the date, and isn't refused if the station has a model. That a later build, or a
   restart, gives the same numbers is only tested.
-
-**Days**
-- A solution's list of used days is exactly the days of the station's final fit, and the reply has
-  those dates.
-- Each day of a station's record is listed as just one of used, an event's day or an outlier, and no
-  other day is listed. Making that record from what the centers posted is only tested, and so is
-  which days are outliers.
-- No level of a station's fit rests on a single day, unless all of them do. That a station of only
-  lone days keeps them is proved of the function that leaves them out, and tested beyond it.
-
-**Warnings**
-- A position has each warning in the table above whenever the station's model calls for it. The size
-  of its uncertainty is only tested.
-
-**Drafts**
-- Looking up a solution that isn't published gives anyone but staff the same refusal as if it didn't
-  exist, and their list has only published ones. That each route passes its caller's real role, and
-  that no other reply gives a draft away, are only tested.
-
-A proof about a reply stops at the function that builds it, and says nothing of a call that panics.
-The proofs assume that the store's library works as it says.
 
 ## What's checked at run time
 - Each change is refused unless its caller may make it: a center its own positions, technicians and
@@ -284,8 +284,8 @@ The proofs assume that the store's library works as it says.
 All of the numerical work: the fit, creep, the wobble, outliers, jumps, neighbors and uncertainties.
 It's tested on made-up records whose true motion is known, and hasn't been tried on real ones. Over
 hundreds of evenly noisy records, the typical error is 0.75 to 1.25 times the stated uncertainty.
-It's smaller where a record leaves a creep's pace open. The limits above are where it's known to be
-larger.
+It's smaller where a record leaves a creep's pace open. The limits above, and the bugs in REVIEWS.md,
+are where it's known to be larger.
 
 A published position is worked out afresh on each request, so two sets of tests pin it:
 - src/geodesy/model.tests has models with and without a rate, with a step of each cause or with
