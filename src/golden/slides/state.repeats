@@ -1,0 +1,1 @@
+îÇ}éàÚ×-Ðÿ.†‘Ìè¶N*‘i$P¼‚Î›ù­GÃ
