@@ -10,7 +10,7 @@ import ./scenes {
   with_server,
 }
 import ./steady_station {
-  day_of, earthquake, has_no_jump, has_step, is_true, post, solved, station, steady, warnings_on,
+  day_of, earthquake, expect_true_ground, has_no_jump, has_step, is_true, post, solved, station, steady, warnings_on,
 }
 
 with scenarios
@@ -34,10 +34,6 @@ fn is_confirmed_by(found: Reply, ids: List<Text>) -> Bool {
 
 fn has_east_sigma(date: Str, sigma: F64, tolerance: F64) -> Bool {
   is_about(position_on(date), "ground.sigma_mm.east", sigma, tolerance)
-}
-
-fn expect_true_ground(date: Str, real: [Sample]) {
-  expect is_true(date, real) and warnings_on(date) == "[]"
 }
 
 const around_slide: [Str] = ["2019-12-31", "2020-01-01", "2024-12-31"]

@@ -75,3 +75,7 @@ pub fn warnings_on(date: Str) -> Text { position_on(date).json_at("warnings") }
 pub fn has_no_jump() -> Bool {
   staff().get("/solutions/current/review").int_at("unexplained_jumps.size") == 0
 }
+
+pub fn expect_true_ground(date: Str, real: [Sample]) {
+  expect is_true(date, real) and warnings_on(date) == "[]"
+}
