@@ -276,3 +276,79 @@ test "any odd records with creep get finite answers and uncertainties" (
     }
   }
 }
+
+type Fault = zeros | east | west
+type Posted = good | missing | bad(Fault)
+type Distance = Int where 20 <= it <= 2_000
+type Setting = alone | first_month | last_month | between_changes | amid_creep
+
+// Returns a record with `month` in it, and the bad days.
+fn with_month(month: [Posted], distance: Distance, setting: Setting) -> (Record, List<Day>) {
+  from = match setting {
+    :first_month => 0
+    :last_month => 1_827 - month.size
+    else => 1_247
+  }
+
+  var samples = noisy(exact(1_827), 1, flicker: 0.0), marks = List<Mark>(), bad = List<Day>()
+  if setting is :between_changes { marks = [antenna(from - 6), antenna(from + 36)] }
+  if setting is :amid_creep {
+    marks = [creeping(from - 60)]
+    samples = crept(samples, mm(100.0), 30.0, from - 60)
+  }
+
+  for i, posted in month {
+    :bad(fault) = posted else continue
+    bad.push(start + from + i)
+    edit position = samples[from + i].position
+    match fault {
+      :zeros => position = enu.zero
+      :east => position.east += F64(distance)
+      :west => position.east -= F64(distance)
+    }
+  }
+
+  samples.retain(it => month.get(it.day - start - from) != :missing)
+  (record(samples, marks), bad)
+}
+
+fn has_true_ground(found: Model, offset: Int) -> Bool {
+  at = locate(found, start + offset)
+  is_near(at.ground, truth(start + offset), 2.0) and at.warnings.is_empty()
+}
+
+type Few = Int where 1 <= it <= 3
+
+// Each run has some bad days and then some good ones. If there's an `only` fault, all have that.
+test "bad days that never run to four are all outliers, and make no step" (
+  runs: [(Fault, Few, Few); 16],
+  only: Fault?,
+  distance: Distance,
+) {
+  month = runs.flat_map(((fault, bad_count, good_count)) => {
+    List.filled(bad_count, Posted.bad(only else fault)) + List.filled(good_count, Posted.good)
+  })
+
+  for setting in Setting.all {
+    (spoiled, bad) = with_month(month[..31], distance, setting)
+    solved = solve([spoiled])[0]
+    expect bad.all(day => listed(solved.outliers).has(day - start))
+    expect is_near(rate_of(solved), true_rate, 0.5)
+    expect solved.model is some(found)
+      and found.steps.size == spoiled.marks.size
+      and has_true_ground(found, 100)
+  }
+}
+
+test "however bad days fall in a month, the rate and earlier positions stay true" (
+  drawn: [Posted; 31],
+  only: Fault?,
+  distance: Distance,
+) {
+  month = drawn.map(it => if it is :bad(fault) { Posted.bad(only else fault) } else { it })
+  for setting in Setting.all {
+    solved = solve([with_month(month, distance, setting).0])[0]
+    expect is_near(rate_of(solved), true_rate, 0.5)
+    expect setting is :first_month or (solved.model is some(found) and has_true_ground(found, 100))
+  }
+}
