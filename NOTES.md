@@ -54,6 +54,11 @@
   a jump may still leave some, mostly in records of under two years.
 - A day is an outlier if it's five standard deviations from the median of the seven around it, or from
   every one of the others. So two days that disagree, alone between events, are both left out.
+- Where four or more days pass with no four in a row that agree, and some are eight standard
+  deviations off, a day is also an outlier unless it's within five of the agreeing days before or
+  after. Over seven days between two steps, with no four that agree, are all outliers. A visit of
+  under four days, between outages of over 30, is exempt. A noisy spell counts as one here only if it
+  lasts over two months.
 - A day also counts as alone if all the others between its two steps are outliers.
 - A jump takes five standard deviations and four days on each side, so a new one shows as outliers
   for its first three days. It's fitted as a step.

@@ -139,6 +139,11 @@ stretch. A handover gets a step with the cause `handover`, dated on the first da
 which counts in `measured` and never in `ground`. With no used day between it and a recorded event,
 they share one step: `equipment`, or `equipment_and_earthquake` if there's an earthquake.
 
+## Bad days
+However bad days are mixed with good ones within a month, they spoil neither the rate nor earlier
+positions. If they never run to four in a row, they're all outliers and make no step. Good days among
+them may be left out too. Four or more in a row that agree are taken for a jump, and a jump back.
+
 ## Lone days
 Nothing can check a day that's alone between two equipment changes, earthquakes or handovers, or
 between one and an end of the record. It's left out as an outlier, however good it looks.
@@ -146,6 +151,9 @@ between one and an end of the record. It's left out as an outlier, however good 
 ## Limits
 - If leaving out its lone days would leave a station no day, they're all kept, as in the example
   above. Their errors then stay in its positions, with no warning.
+- Bad days that are under about ten times the daily noise can pass for noise or make small jumps. So
+  can larger ones that spoil half of a short record, or go on for two months. Where a week or less lies
+  between two events, or an event and an end of the record, the majority is believed.
 - A stretch of under 30 days from another group gets no handover. Its bias stays in the record,
   unless it's large enough to be taken for jumps or outliers.
 - Centers aren't grouped afresh after an equipment change. If they see it 3 mm apart, and one later

@@ -10,7 +10,8 @@ import ./scenes {
   with_server,
 }
 import ./steady_station {
-  day_of, earthquake, expect_true_ground, has_no_jump, has_step, is_true, post, solved, station, steady, warnings_on,
+  day_of, earthquake, expect_true_ground, has_no_jump, has_step, is_true, post, solved, station,
+  steady, warnings_on,
 }
 
 with scenarios

@@ -40,6 +40,11 @@ pub fn weighted_sum(values: [Enu], weights: [F64]) -> Enu {
   total
 }
 
+// From each value to the next.
+pub fn changes(values: [Enu]) -> List<Enu> {
+  List.filled_by(max(values.size - 1, 0), i => values[i + 1].minus(values[i]))
+}
+
 pub fn mean(values: [Enu]) -> Enu {
   require not values.is_empty()
 

@@ -4,7 +4,7 @@ import ./noise { RunningSums }
 import ./series { Day, Segment }
 
 // A shorter run of shifted days is a run of outliers.
-const min_days = 4
+pub const min_days = 4
 
 // The long window finds small steps, and the short one finds both ends of a brief excursion.
 const windows = [min_days, noise.window]

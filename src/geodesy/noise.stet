@@ -25,6 +25,9 @@ const min_daily_differences = 20
 const min_window_differences = 120
 const block_size = 120
 
+// A month of bad days spoils under half of this many days' differences.
+const min_lasting_days = 70
+
 // A few months' variance can seem this many times the record's by chance.
 const chance_factor = 4.0
 
@@ -58,12 +61,38 @@ pub fn daily_variance(segments: [Segment]) -> Enu {
 // For each sample, how many times `overall` the daily variance is around it, and at least 1. Early
 // years, and days with no wobble to remove, are often much noisier than the rest of a record.
 pub fn local_factors(segment: Segment, overall: Enu) -> List<Enu> {
+  factors_by(segment, overall, block => {
+    differences = daily_differences(block)
+    if differences.size < min_daily_differences { overall } else { variance_of(differences) }
+  })
+}
+
+// The most that those factors may be in a spell that's truly noisy, and 1 elsewhere. Neither a
+// month of bad days nor a slide can pass for such a spell.
+pub fn lasting_factors(segment: Segment, overall: Enu) -> List<Enu> {
+  factors = factors_by(segment, overall, block => {
+    if block.size < min_lasting_days { return overall }
+    differences = daily_differences(block)
+
+    // A steady slide is in every difference, but not in their changes. Noise gives those three
+    // times the variance, so half of theirs is a safe bound.
+    bound = variance_of(enu.changes(differences)).times(1.0 / 2.0)
+    variance_of(differences).pair(bound, (a, b) => min(a, b))
+  })
+
+  factors.map(factor => {
+    if factor.largest() > chance_factor {
+      factor.times(chance_factor)
+    } else {
+      factor.each(_ => 1.0)
+    }
+  })
+}
+
+fn factors_by(segment: Segment, overall: Enu, variance_in: fn([Sample]) -> Enu) -> List<Enu> {
   block_count = max(segment.size / block_size, 1)
   blocks = List.filled_by(block_count, b => {
-    differences = daily_differences(
-      segment[segment.size * b / block_count..segment.size * (b + 1) / block_count]
-    )
-    if differences.size < min_daily_differences { overall } else { variance_of(differences) }
+    variance_in(segment[segment.size * b / block_count..segment.size * (b + 1) / block_count])
   })
 
   // A noisy spell that begins late in one block only shows in the next one.

@@ -2,14 +2,15 @@
 import ./enu { Enu }
 import ./noise
 import ./series { Day, Sample, Segment }
+import ./strays
 import ./trajectory
 
 // The median of seven days follows a step, and ignores up to three bad days in a row.
-const neighborhood = 7
-const limit_in_sigmas = 5.0
+pub const neighborhood = 7
+pub const limit_in_sigmas = 5.0
 
 // That of the fastest plates, in millimeters a day.
-const fastest_speed = 100.0 / trajectory.days_per_year
+pub const fastest_speed = 100.0 / trajectory.days_per_year
 
 // Returns the segments without their outliers, and without any segment that had nothing else.
 // `flat` has the same days as `segments`, and its positions are the ones that are judged.
@@ -31,21 +32,29 @@ pub fn remove(segments: [Segment], flat: [Segment]) -> List<Segment> {
       any j in 0..k { series.is_part_of(part, segments[j]) }
     }
 
-    factors = noise.local_factors(flat[k], variance)
-    var kept = List<Sample>()
-    for i, sample in segment {
-      invariant series.is_part_of(kept, segment[..i])
-      invariant if series.is_in_order(segment) { series.is_in_order(kept) }
-
-      limit =
-        variance.pair(factors[i], (usual, factor) => limit_in_sigmas * (usual * factor).sqrt())
-      if not is_outlier(flat[k], i, limit) { kept.push(sample) }
-    }
-
+    bad = bad_days(flat[k], variance)
+    kept = segment.filter(it => not bad.has(it.day))
     if not kept.is_empty() { cleaned.push(kept) }
   }
 
   cleaned
+}
+
+// Strays go first, since they could outvote good days. What's left among them may be too little to
+// stand, so it's judged again.
+fn bad_days(flat: Segment, variance: Enu) -> Set<Day> {
+  var bad = Set<Day>()
+  loop {
+    found = strays.find(flat.filter(it => not bad.has(it.day)), variance)
+    bad.extend(found)
+    rest = flat.filter(it => not bad.has(it.day))
+    for i, factor in noise.local_factors(rest, variance) {
+      limit = variance.pair(factor, (usual, times) => limit_in_sigmas * (usual * times).sqrt())
+      if is_outlier(rest, i, limit) { bad.add(rest[i].day) }
+    }
+
+    if found.is_empty() { return bad }
+  }
 }
 
 // A day that's alone in its segment sets that level by itself, and nothing can check it. Such days
