@@ -33,6 +33,14 @@ pub fn shifted(samples: [Sample], size: Enu, from: Int, until: Int = 100_000) ->
   })
 }
 
+// Adds a steady slide of `size`, which takes the `days` after `start + from`.
+pub fn slid(samples: [Sample], size: Enu, from: Int, days: Int) -> List<Sample> {
+  samples.map(it => {
+    share = F64((it.day - start - from).clamp(0, days)) / F64(days)
+    Sample { ..it, position: it.position.plus(size.times(share)) }
+  })
+}
+
 // Adds creep from `start + from` on.
 pub fn crept(samples: [Sample], size: Enu, pace: F64, from: Int) -> List<Sample> {
   samples.map(it => {

@@ -1,0 +1,44 @@
+// Follows a station that slides for months, from its days to what a surveyor is told.
+import server/scenarios
+import ./geodesy/series { Sample }
+import ./geodesy/synthetic { mm, shifted, slid, start }
+import ./scenes { confirm, with_server }
+import ./steady_station {
+  day_of, expect_true_ground, has_no_jump, has_true_rate, post, solved, steady, warnings_on,
+}
+
+with scenarios
+
+test "a slide of 120 days is jumps that can be confirmed, and spoils nothing before it" {
+  real = slid(steady(), mm(120.0), day_of("2022-07-01") - start, 120)
+  with_server(() => {
+    post(real, from: "2020-01-01", seed: each(1..4))
+    expect has_true_rate(solved()) and not has_no_jump()
+    for date in ["2020-01-01", "2022-06-30"] { expect_true_ground(date, real) }
+    expect warnings_on("2024-12-31") == `["after_doubtful_step"]`
+
+    _ = confirm("ZIMM", "2022-06-19", "2022-11-12")
+    expect has_true_rate(solved()) and has_no_jump()
+    expect_true_ground("2024-12-31", real)
+  })
+}
+
+fn expect_true_once_confirmed(real: [Sample]) {
+  with_server(() => {
+    post(real)
+    _ = confirm("ZIMM", "2019-12-20", "2022-01-15")
+    expect has_true_rate(solved())
+    for date in ["2019-09-23", "2024-12-31"] { expect_true_ground(date, real) }
+  })
+}
+
+test "a slide of one year or two leaves the rate and the ground true" {
+  (size, days) = each((365.0, 365), (1_000.0, 730))
+  expect_true_once_confirmed(slid(steady(), mm(size), 0, days))
+}
+
+test "so do thirty jumps the same way, 20 days apart" {
+  var real = steady()
+  for k in 0..30 { real = shifted(real, mm(50.0), 20 * k) }
+  expect_true_once_confirmed(real)
+}
