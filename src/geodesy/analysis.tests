@@ -1,5 +1,5 @@
 import ./enu { Enu }
-import ./synthetic { crept, exact, is_near, mm, noisy, shifted, start, true_rate }
+import ./synthetic { crept, exact, is_near, mm, noisy, shifted, start, true_rate, truth }
 
 // The first day of each segment but the first, counted from the record's start.
 fn steps_in(samples: [Sample], event_days: [Day] = []) -> List<Int> {
@@ -122,4 +122,23 @@ test "a large jump in creep's first month is one jump" {
   at = each(1_005, 1_008, 1_020)
   expect with_creep(shifted(creeping(2_000, mm(100.0), 30.0), mm(4_000.0), at)).jump_days
     == [start + at]
+}
+
+// The limits are what noise alone gives the plain search for jumps. Looking for slides adds none.
+test "steady records of any length get few false jumps, even with strong seasons and flicker" {
+  set_time_limit(120s)
+  counts = [60, 160, 400, 600, 1_100].map(length => {
+    List
+      .filled_by(200, seed => {
+        samples = noisy(exact(length), seed, flicker: 3.0).map(it => Sample {
+          ..it,
+          position: it.position.plus(truth(it.day, enu.zero).times(3.0)),
+        })
+
+        steps_in(samples).size + steps_in(samples.filter(it => it.day % 7 == 0)).size
+      })
+      .sum()
+  })
+
+  for i, most in [9, 5, 1, 1, 2] { expect counts[i] <= most }
 }
