@@ -62,6 +62,9 @@
 - A day also counts as alone if all the others between its two steps are outliers.
 - A jump takes five standard deviations and four days on each side, so a new one shows as outliers
   for its first three days. It's fitted as a step.
+- A jump or a slide that bends the fit enough to hide itself is sought again, against a fit of the
+  record's calm parts. That takes about 16 months of days, and one jump of eight standard deviations.
+- A slide of over about four standard deviations a day is outliers, and one jump where it ends.
 - A rate takes two and a half years, the usual limit in geodesy (Blewitt and Lavallée, 2002). Toward
   those 913 days, an outage counts for at most 30.
 - A rate is also withheld if fitting the seasons more than doubles its variance, as when steps cut a

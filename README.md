@@ -124,6 +124,9 @@ ground movement. A confirmation makes no step or warning, costs no day, and chan
 `measured` position. Confirmations may overlap. `DELETE /events/:id` withdraws one, and published
 solutions stay as they are.
 
+A slide that takes months or years is followed by a row of jumps, and spoils neither the rate nor the
+positions before it. The limits below say when it's too slow or too long for that.
+
 ## Several centers
 Each center has a bias of its own. A station's coordinates follow its *reference*, whose own bias
 isn't in the uncertainty. That's the center whose record there begins first, among those with at
@@ -171,8 +174,14 @@ between one and an end of the record. It's left out as an outlier, however good 
 - A jump that's too small to find biases the rate, with no warning.
 - A confirmation only renames the jumps that were found. Movement that's too slow to make jumps, is
   taken for noise or wobble, or lies outside the record is treated as before, with no new warning.
+- A slide can't be told from steady motion if it's too slow or fills too much of a record. It then
+  biases the rate and every position, with no warning. With 1 mm of daily noise, it has to move about
+  0.5 mm a day, and 1 mm if the noise also wanders. It may fill a quarter of a three-year record, or a
+  third of one of five years or more, and less if the seasons move the station nearly as fast. In a
+  record that's too short for a rate, it can be taken for the seasons, and missed or given false jumps.
 - During a slow slide, positions follow it in stairs, and the uncertainty doesn't cover that. In a
   made-up slide of 1 mm a day, `ground` was up to 3 mm off with a sigma under 1 mm, and true after.
+  The first stair can begin a day or two early. That's rare at 1 mm a day, and one time in ten at 4.
 - What the ground does at an equipment change's or a handover's step is missing from `ground` even if
   it's confirmed, with no warning. An antenna change amid that slide left it 7 mm short for good, and
   one amid a sudden slide takes all of it.

@@ -14,8 +14,7 @@ from network import DATES, call, call_on, connect, solve, start_server
 
 MAX_EVENTS = 100_000
 TECHNICIANS = 20
-# Meters east, by day. Thirty jumps the same way would be taken for noise, and not found.
-JUMPS = {2_000 + 20 * k: (0.06, -0.05)[k % 2] for k in range(30)}
+JUMPS = {2_000 + 20 * k: 0.05 for k in range(30)}  # Meters east, by day.
 
 
 def post_station():
@@ -50,7 +49,7 @@ def main():
             list(pool.map(confirm, [MAX_EVENTS // TECHNICIANS] * TECHNICIANS))
         solve()
         at = call(None, "GET", f"/solutions/current/stations/S0/position?date={DATES[-1]}")
-        assert abs(at["ground"]["position_m"]["east"] - 0.15) < 0.002 and not at["warnings"], at
+        assert abs(at["ground"]["position_m"]["east"] - 1.5) < 0.002 and not at["warnings"], at
         assert call("STAFF", "GET", "/solutions/current/review")["unexplained_jumps"] == []
     finally:
         server.kill()

@@ -2,6 +2,7 @@
 import ./jumps
 import ./outliers
 import ./series { Day, Sample, Segment }
+import ./slides
 import ./trajectory { Fit }
 
 const max_creep_fits = 4
@@ -39,25 +40,44 @@ pub fn analyze(samples: [Sample], known_cuts: [Day], creep_days: [Day] = []) -> 
     outliers.remove(raw, without_creep(raw, creep_days))
   }
 
-  screened = plausible.flat_map(segment => segment)
+  var searched = Set.of(days_of(plausible))
+  loop {
+    rough = cut_at_jumps(samples.filter(it => searched.has(it.day)), edit cuts, creep_days)
 
-  // A large jump bends the curve too, so it's fitted before a smaller one is looked for.
-  var segments = series.split(screened, cuts), rough = trajectory.fit(segments, creep_days)
-  while jumps.clearest(rough.flatten(segments)) is some(day) {
-    cuts.push(day)
+    // Now that motion can't be mistaken for noise, every day is judged afresh.
+    all = series.split(samples, cuts)
+    kept = outliers.remove_lone_days(outliers.remove(all, rough.flatten(all)))
+
+    // Days that only pass now weren't searched, and may be enough to hold a jump.
+    used = days_of(kept)
+    if used.split_where(day => searched.has(day)).all(run => run.size < jumps.min_days) {
+      return Analysis {
+        cuts,
+        jump_days: copy cuts[known_cuts.size..],
+        creep_days,
+        fit: trajectory.fit(kept, creep_days),
+        segments: kept,
+      }
+    }
+
+    searched.extend(used)
+  }
+}
+
+// Adds a cut at each jump, and returns the fit that has them all.
+fn cut_at_jumps(screened: [Sample], edit cuts: List<Day>, creep_days: [Day]) -> Fit {
+  loop {
     segments = series.split(screened, cuts)
     rough = trajectory.fit(segments, creep_days)
-  }
 
-  // Now that motion can't be mistaken for noise, every day is judged afresh.
-  all = series.split(samples, cuts)
-  kept = outliers.remove_lone_days(outliers.remove(all, rough.flatten(all)))
-  Analysis {
-    cuts,
-    jump_days: copy cuts[known_cuts.size..],
-    creep_days,
-    fit: trajectory.fit(kept, creep_days),
-    segments: kept,
+    // A large jump bends the curve too, so it's fitted before a smaller one is looked for.
+    if jumps.clearest(rough.flatten(segments)) is some(day) {
+      cuts.push(day)
+    } else {
+      hidden = slides.hidden_jumps(segments, rough, creep_days)
+      if hidden.is_empty() { return rough }
+      cuts += hidden
+    }
   }
 }
 
@@ -78,4 +98,8 @@ fn without_creep(raw: [Segment], creep_days: [Day]) -> List<Segment> {
   flat
 }
 
-pub fn Analysis.days(self) -> List<Day> { @segments.flat_map(segment => segment).map(it => it.day) }
+pub fn Analysis.days(self) -> List<Day> { days_of(@segments) }
+
+fn days_of(segments: [Segment]) -> List<Day> {
+  segments.flat_map(segment => segment).map(it => it.day)
+}

@@ -12,10 +12,10 @@ const limit_in_sigmas = 5.0
 
 // Returns the first day after the clearest jump inside any segment, or none if there's only noise.
 // The segments have had their curve taken off.
-pub fn clearest(flat: [Segment]) -> Day? {
+pub fn clearest(flat: [Segment], least_sigmas: F64 = limit_in_sigmas) -> Day? {
   measured = noise.measure(flat)
   daily = noise.daily_variance(flat)
-  var best: Day? = none, best_score = limit_in_sigmas * limit_in_sigmas
+  var best: Day? = none, best_score = least_sigmas * least_sigmas
   for segment in flat {
     sums = RunningSums(segment)
     factors = noise.local_factors(segment, daily)
@@ -37,6 +37,17 @@ pub fn clearest(flat: [Segment]) -> Day? {
   }
 
   best
+}
+
+// Returns the first day after every jump, for segments whose curve doesn't depend on those jumps.
+pub fn all(take flat: List<Segment>) -> List<Day> {
+  var found = List<Day>()
+  while clearest(flat) is some(day) {
+    found.push(day)
+    flat = flat.flat_map(segment => series.split(segment, [day]))
+  }
+
+  found
 }
 
 // The score peaks only near a jump, as just past an outage, where more noise is allowed for. This

@@ -41,19 +41,20 @@ pub fn remove(segments: [Segment], flat: [Segment]) -> List<Segment> {
 }
 
 // Strays go first, since they could outvote good days. What's left among them may be too little to
-// stand, so it's judged again.
+// stand, so it's judged again until nothing more goes.
 fn bad_days(flat: Segment, variance: Enu) -> Set<Day> {
   var bad = Set<Day>()
   loop {
-    found = strays.find(flat.filter(it => not bad.has(it.day)), variance)
-    bad.extend(found)
+    count = bad.size
+    bad.extend(strays.find(flat.filter(it => not bad.has(it.day)), variance))
+    has_strays = not bad.is_empty()
     rest = flat.filter(it => not bad.has(it.day))
     for i, factor in noise.local_factors(rest, variance) {
       limit = variance.pair(factor, (usual, times) => limit_in_sigmas * (usual * times).sqrt())
       if is_outlier(rest, i, limit) { bad.add(rest[i].day) }
     }
 
-    if found.is_empty() { return bad }
+    if not has_strays or bad.size == count { return bad }
   }
 }
 
