@@ -16,6 +16,7 @@ pub fn steady() -> List<Sample> {
   List.filled_by(4_383, i => Sample { day: first + i, position: truth(first + i, mm(20.0)) })
 }
 
+// bern posts first, so the station is added then.
 pub fn post(
   real: [Sample],
   from: Str = "2014-01-01",
@@ -23,18 +24,20 @@ pub fn post(
   code: Str = "ZIMM",
   latitude: F64 = 46.0,
   seed: Int = 1,
+  center: Str = "bern",
 ) {
-  add_station(code, latitude)
-  var rng = random.new(seed), posted = List<Sample>()
+  if center == "bern" { add_station(code, latitude) }
   days = (day_of(from), day_of(through))
-  for it in real {
-    noise = mm(rng.normal(), rng.normal(), rng.normal())
-    if days.0 <= it.day <= days.1 {
-      posted.push(Sample { ..it, position: it.position.plus(noise) })
-    }
+  post_record(code, with_noise(real, seed).filter(it => days.0 <= it.day <= days.1), center)
+}
+
+fn with_noise(take samples: List<Sample>, seed: Int) -> List<Sample> {
+  var rng = random.new(seed)
+  for edit it in samples {
+    it.position = it.position.plus(mm(rng.normal(), rng.normal(), rng.normal()))
   }
 
-  post_record(code, posted)
+  samples
 }
 
 // Returns the event's id.
