@@ -156,3 +156,30 @@ test "groups, precedence and handovers are as the plain rules have them" {
 
   expect with_handovers > 400
 }
+
+type Forties = Int where 0 <= it < 12
+type Into = Int where 4 <= it <= 36
+type Shift = Int where 10 <= it <= 2_000
+type Count = Int where 2 <= it <= 4
+
+// Centers begin and end, and antennas are changed, on multiples of 40 days. Any center may shift.
+test "a center's shift changes no day before it" (
+  periods: [(Forties, Forties, i8); 4],
+  count: Count,
+  changes: [Forties?; 2],
+  when: (Forties, Into),
+  size: Shift,
+) {
+  records = List.filled_by(count, c => {
+    (a, b, bias) = periods[c]
+    from("{c}", exact(480)[40 * min(a, b)..40 * max(a, b) + 40], mm(F64(bias)))
+  })
+
+  (at, days) = (40 * when.0 + when.1, changes.filter_map(it => start + 40 * try it))
+  expected = samples_of(records, days).filter(it => it.day < start + at)
+  for c in 0..count {
+    var moved = copy records
+    moved[c].samples = shifted(moved[c].samples, mm(F64(size), 0.0, -F64(size)), at)
+    expect is_same(samples_of(moved, days).filter(it => it.day < start + at), expected)
+  }
+}
