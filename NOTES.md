@@ -44,6 +44,10 @@
 - A group's centers are shifted to agree with the one that would be its reference if it were alone,
   and a day's position is their median. The shifts are measured afresh between equipment changes,
   wherever 10 days are shared.
+- If the difference between a center and those before it jumps, its first stretch sets the shift until
+  its longest stretch begins, which sets it from then on. So an early shift of a center that isn't the
+  reference usually makes no jump, and an early shift of the reference makes one of its full size,
+  however many others disagree.
 - Events' days and outliers count toward those 10 days, a reference's 30 and a stretch's 30.
 - A step that a handover shares with an event has the event's date. A handover alone gives no
   warning, even on the days of an outage that it falls in.

@@ -136,6 +136,10 @@ Centers that share 10 days, directly or through others, form a *group*, and are 
 day that several groups have takes the position of the reference's group, or else of the group that
 began first, with ties by name.
 
+If one center of a group shifts, as after a change of its software, the dates before that still follow
+the reference, whichever center it was. Nobody can tell which is right afterwards, so the shift may be
+an unexplained jump, after which positions warn `after_doubtful_step`.
+
 Where 30 or more of the record's days in a row come from one group that isn't the reference's, each
 end of that stretch is a *handover*, unless the record ends there. Missing days don't break a
 stretch. A handover gets a step with the cause `handover`, dated on the first day used after it,
@@ -163,6 +167,8 @@ between one and an end of the record. It's left out as an outlier, however good 
   takes over with no overlap, there's no handover. In a made-up record of five years, that made a
   rate of 20 mm a year 21.0 ± 0.1, with no warning. To cure it, record an `other` equipment change
   on the day that the center takes over.
+- If a center shifts by too little to make a jump, about three times the daily noise, up to half of
+  that can reach earlier dates. Centers that drift apart are averaged. Neither gives a warning.
 - The error of a center's shift isn't in the uncertainty. Where one takes over with just 10 shared
   days, five-year rates were typically 0.15 mm a year off, or twice the stated sigma.
 - `ground` is tied to the first day that was used. If that day is another group's, coordinates

@@ -1,4 +1,5 @@
 // Makes one record of the records that several processing centers have for a station.
+import ./bias { Bias }
 import ./enu { Enu }
 import ./series { Day, Sample }
 
@@ -87,10 +88,13 @@ fn by_precedence(take groups: List<Group>) -> List<Group> {
 
 // The group's centers are shifted to agree with its first, and a day's position is their median.
 fn merge(group: Group, equipment_changes: [Day]) -> List<Sample> {
-  // Centers model equipment differently, so each change gives them new biases.
+  // Centers model equipment differently, so each change gives them new biases. Until a period's own
+  // are measured, if they can be, all of it has the bias of its beginning.
+  changes = equipment_changes.sorted()
+  roughly = align(group, day => changes.last_where(it => it <= day) else Int.min_value())
   var by_day = Map<Day, List<Enu>>()
-  for period in split_at(align(group), equipment_changes.sorted()) {
-    for record in align(period) { add_to(edit by_day, record) }
+  for period in split_at(roughly, changes) {
+    for record in align(period, day => day) { add_to(edit by_day, record) }
   }
 
   by_day.map((day, positions) => Sample { day, position: enu.median(positions) })
@@ -108,8 +112,9 @@ fn handovers_in(record: [Taken]) -> List<Day> {
   handovers
 }
 
-// Shifts each record to agree with those before it, unless it shares too few days with them.
-fn align(take waiting: List<CenterRecord>) -> List<CenterRecord> {
+// Shifts each record to agree with those before it, unless it shares too few days with them. A
+// day takes the bias of the day that `bias_day` gives for it.
+fn align(take waiting: List<CenterRecord>, bias_day: fn(Day) -> Day) -> List<CenterRecord> {
   var aligned = List<CenterRecord>(), by_day = Map<Day, List<Enu>>()
   while not waiting.is_empty() {
     // One that overlaps goes next, since it may be the only link to the rest.
@@ -118,10 +123,12 @@ fn align(take waiting: List<CenterRecord>) -> List<CenterRecord> {
     )
     var record = waiting.remove(linked else 0)
     if linked is not none {
-      bias = enu.median(
-        record.samples.filter_map(it => it.position.minus(enu.median(try by_day.get(it.day))))
-      )
-      for edit sample in record.samples { sample.position = sample.position.minus(bias) }
+      differences = record.samples.filter_map(it => {
+        Sample { ..it, position: it.position.minus(enu.median(try by_day.get(it.day))) }
+      })
+
+      off = Bias(differences.sorted_by(it => it.day))
+      for edit it in record.samples { it.position = it.position.minus(off.on(bias_day(it.day))) }
     }
 
     add_to(edit by_day, record)

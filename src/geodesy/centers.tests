@@ -183,3 +183,22 @@ test "a center's shift changes no day before it" (
     expect is_same(samples_of(moved, days).filter(it => it.day < start + at), expected)
   }
 }
+
+test "two centers still outvote a third's bad week, or its late shift, even if it's the reference" {
+  all = exact(300)
+  wrong = each(shifted(all, mm(1e4), 20, 27), shifted(all, mm(30.0), 200))
+  expect is_same(samples_of([from("a", wrong), from("b", all), from("c", all)], []), all)
+}
+
+test "a second center's bad first week doesn't set its bias for good" {
+  all = exact(300)
+  records = [from("a", all[..200]), from("b", shifted(all[100..], mm(1e4), 100, 107), mm(6.0))]
+  expect is_same(samples_of(records, []), all)
+}
+
+test "a bias that an antenna changed while the reference was away holds from that change" {
+  all = exact(400)
+  away = all.filter(it => not (50 <= it.day - start < 200))
+  records = [from("a", away), from("b", shifted(all, mm(8.0), 100))]
+  expect is_same(samples_of(records, [start + 100]), all)
+}
