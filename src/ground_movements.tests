@@ -198,3 +198,57 @@ test "a published solution's replies outlast confirming, withdrawing and a resta
     expect replies_of(before) == unconfirmed and replies_of(after) == confirmed
   })
 }
+
+// It slides 300 mm on 2020-01-01, and a new antenna adds 40 mm on `date`.
+fn post_with_change(date: Str) {
+  post(shifted(sliding(300.0), mm(40.0), day_of(date) - start))
+  _ = change_antenna("ZIMM", day_of(date))
+}
+
+fn expect_doubt(real: [Sample], sigma: F64) {
+  expect is_true("2024-12-31", real) and warnings_on("2024-12-31") == `["after_doubtful_step"]`
+  expect has_east_sigma("2024-12-31", sigma, 2.0)
+}
+
+test "a confirmed slide in an antenna change's step is left out, and the position says so" {
+  with_server(() => {
+    post_with_change(each("2020-01-04", "2020-01-01", "2019-12-28"))
+    (before, measured) = (solved(), positions("measured"))
+    expect causes(before) == ["equipment"] and has_step(before, 0, "equipment", mm(340.0))
+    expect before.json_at("steps.0.is_ground_movement") == "false"
+    expect warnings_on("2024-12-31") == "[]"
+
+    for through in ["2020-01-01", "2020-12-31"] {
+      _ = confirm("ZIMM", "2020-01-01", through)
+      expect solved().json_at("steps") == before.json_at("steps") and has_no_jump()
+      expect positions("measured") == measured
+      expect_doubt(steady(), 340.0)
+      expect_true_ground("2019-12-31", steady())
+    }
+  })
+}
+
+test "an antenna change after a slide is doubtful only if it's confirmed too" {
+  with_server(() => {
+    post_with_change("2020-04-10")
+    _ = confirm("ZIMM", "2020-01-01")
+    expect causes(solved()) == ["confirmed", "equipment"]
+    expect_true_ground("2024-12-31", sliding(300.0))
+    ground = position_on("2024-12-31").json_at("ground.position_m")
+
+    _ = confirm("ZIMM", "2020-01-01", "2020-12-31")
+    expect causes(solved()) == ["confirmed", "equipment"]
+    expect position_on("2024-12-31").json_at("ground.position_m") == ground
+    expect_doubt(sliding(300.0), 40.0)
+  })
+}
+
+test "a confirmed slide in a handover's step is left out, and the position says so" {
+  with_server(() => {
+    post(steady(), through: "2019-12-31")
+    post(sliding(308.0), from: "2020-01-01", seed: 2, center: "graz")
+    _ = confirm("ZIMM", "2020-01-01")
+    expect causes(solved()) == ["handover"]
+    expect_doubt(steady(), 308.0)
+  })
+}
