@@ -156,3 +156,29 @@ test "no part of a fast slide is fitted as the level before it" {
     }
   }
 }
+
+type Beside = Int where -8 <= it <= 8
+type Outage = Int where 0 <= it <= 6
+
+// The slide is on day 600, and an outage may lie around it.
+test "from a confirmed slide's day on, the ground is true or warns, and its sigma covers its error" (
+  beside: Beside,
+  is_handover: Bool,
+  outage: (Outage, Outage),
+) {
+  real = shifted(exact(1_200), mm(300.0), 600)
+  samples = shifted(noisy(real, 1), mm(0.0, 40.0), 600 + beside)
+    .filter(it => not (600 - outage.0 <= it.day - start < 600 + outage.1))
+  plain = if is_handover {
+    record(samples, [], [600 + beside])
+  } else {
+    record(samples, [antenna(600 + beside)])
+  }
+
+  found = model_with([covering(600, 600 + outage.1)], plain)
+  for offset in 600..1_200 {
+    at = locate(found, start + offset)
+    miss = (at.ground.east - real[offset].position.east).abs()
+    expect miss < 5.0 or (not at.warnings.is_empty() and miss < 2.0 * at.ground_sigma.east)
+  }
+}

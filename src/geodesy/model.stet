@@ -89,6 +89,18 @@ pub spec fn Model.confirms_its_jumps(self, handovers: [Day]) -> Bool {
   }
 }
 
+// What the ground did on a confirmed date is never dropped in silence. If a step holds that date,
+// it's counted or doubted from its first used day on.
+pub spec fn Model.drops_nothing_confirmed(self) -> Bool {
+  every step in @steps {
+    every day: Day {
+      if step.before < day <= step.after and confirmations.has_day(@confirmed, day) {
+        step.is_ground_movement() or step.casts_doubt_on(step.after)
+      }
+    }
+  }
+}
+
 spec fn creep_inflation(found: Analysis, noise: Noise) -> F64 {
   Propagation(found.segments, found.fit, noise)
     .at_slowest(found.segments, found.fit)
@@ -115,6 +127,7 @@ pub fn Model.new(
   claim result.marks == marks
   claim result.allows_for(handovers)
   claim result.confirmed == confirmed and result.confirms_its_jumps(handovers)
+  claim result.drops_nothing_confirmed()
 
   // It has one step from each segment to the next, however many confirmations there are.
   claim result.steps.size == found.segments.size - 1
