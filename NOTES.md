@@ -1,14 +1,14 @@
 # Notes
 
 ## Open questions about the spec
-- **Should a confirmation do anything to an equipment change's or a handover's step in its dates?**
-  The ticket takes all movement in those dates to be the ground's, but rules 1, 7 and 9 forbid that
-  for such a step, so it stays just as it was. Whatever the ground did at it is then missing from
-  `ground`. Nothing warns of that unless an earthquake shares the step, since a confirmation makes
-  no warning of its own.
+- **From which date does a doubtful `equipment` or `handover` step warn?** The ticket says that it
+  does so as an `equipment_and_earthquake` step does, which is from the step's date. But its case 5
+  wants no warning on 2019-12-31 after a change on 2019-12-28, and rule 5 wants one on the days between
+  a confirmed slide and a later change. So it warns from the first confirmed date that the step holds,
+  which can be before or after the step's own date.
 
 ## Rules that must always hold
-1. A step at a recorded antenna change never counts as ground movement.
+1. A step at a recorded antenna change never counts as ground movement, even if it's doubtful.
 2. No yearly rate is given for a record too short to separate it from the seasons.
 3. A published solution always returns the same coordinates.
 4. A solution lists exactly which days it used.
@@ -16,7 +16,8 @@
    exceptions are the limits that README.md gives.
 6. Only a center changes its own positions, only technicians and staff record events or mark
    creep, and only staff publish.
-7. A handover's step never counts as ground movement, in a position or in a rate.
+7. A handover's step never counts as ground movement, in a position or in a rate, even if it's
+   doubtful.
 8. Creep adds nothing to any position on or before its earthquake's date. A station that's held
    at an end of its record has that day's position, creep included.
 9. However large an equipment change's step is, none of it becomes creep or ground movement.
@@ -50,7 +51,7 @@
   however many others disagree.
 - Events' days and outliers count toward those 10 days, a reference's 30 and a stretch's 30.
 - A step that a handover shares with an event has the event's date. A handover alone gives no
-  warning, even on the days of an outage that it falls in.
+  warning, even on the days of an outage that it falls in, unless a confirmation makes it doubtful.
 - A station's wobble is the median of the other stations' residuals that day, across the whole
   network. It takes three others.
 - A shift that most stations share, and that comes back within 30 days, is wobble too. If it lasts

@@ -119,8 +119,13 @@ dates, both ends included:
 Take the dates from the review. A jump is dated on the first day used after it, so one in an outage
 is dated at the outage's end, and confirming just the day of the slide does nothing.
 
-Every other step stays as it is, so one with an equipment change or a handover in it still isn't
-ground movement. A confirmation makes no step or warning, costs no day, and changes no rate or
+A step with an equipment change or a handover in it still isn't ground movement, since the two can't
+be separated. An `equipment` or `handover` step is *doubtful* if a confirmation covers any date after
+its `last_day_before`, up to and including its `first_day_after`. It stays out of `ground`, but from
+the first such date on it gives `after_doubtful_step`, and adds its size to `ground`'s uncertainty,
+once. The step's own fields and the review stay as they are.
+
+Otherwise a confirmation makes no warning. It makes no step, costs no day, and changes no rate or
 `measured` position. Confirmations may overlap. `DELETE /events/:id` withdraws one, and published
 solutions stay as they are.
 
@@ -178,7 +183,7 @@ between one and an end of the record. It's left out as an outlier, however good 
   withdrawn so that another begins first. The next solution's coordinates then shift, with no
   warning.
 - A jump that's too small to find biases the rate, with no warning.
-- A confirmation only renames the jumps that were found. Movement that's too slow to make jumps, is
+- A confirmation only renames or doubts the steps that were found. Movement that's too slow to make jumps, is
   taken for noise or wobble, or lies outside the record is treated as before, with no new warning.
 - A slide can't be told from steady motion if it's too slow or fills too much of a record. It then
   biases the rate and every position, with no warning. With 1 mm of daily noise, it has to move about
@@ -189,8 +194,8 @@ between one and an end of the record. It's left out as an outlier, however good 
   made-up slide of 1 mm a day, `ground` was up to 3 mm off with a sigma under 1 mm, and true after.
   The first stair can begin a day or two early. That's rare at 1 mm a day, and one time in ten at 4.
 - What the ground does at an equipment change's or a handover's step is missing from `ground` even if
-  it's confirmed, with no warning. An antenna change amid that slide left it 7 mm short for good, and
-  one amid a sudden slide takes all of it.
+  it's confirmed, though positions then warn. An antenna change amid that slide left it 7 mm short for
+  good, and one within about four days of a sudden slide takes all of it. Unconfirmed, nothing warns.
 - A confirmation takes every jump in its dates on trust, even one from a center's bias or from an
   equipment change that nobody recorded. So confirm no more dates than you need.
 - Creep that isn't marked, or is too new to fit, still biases the rate and can make false jumps. If
@@ -246,7 +251,8 @@ a jump is found. These gaps apply to all of the rules below:
 **Handovers**
 - The same goes for each handover that the fit is given: it has a step if there are used days on both
   sides, and that step never counts in `ground` or is labeled as ground movement.
-- Its cause is never `unexplained`, and a handover alone never gives `after_doubtful_step`.
+- Its cause is never `unexplained`, and a handover alone gives `after_doubtful_step` only if it's
+  doubtful.
 
 **Rates**
 - No rate is given unless the days used span 913 days, with each gap counted as 30 at most. So two
@@ -269,6 +275,9 @@ a jump is found. These gaps apply to all of the rules below:
 - Such a step is labeled as ground movement, counts once in `ground` on and after its date, and never
   gives `after_doubtful_step`. That a step doesn't count before its date is only tested. So is that
   confirming changes no rate, `measured` position or list of days.
+- An `equipment` or `handover` step is doubtful just if it holds a confirmed date, and gives
+  `after_doubtful_step` from the first such date on. So every step that holds a confirmed date is
+  counted in `ground` or warned of. Adding its size to the uncertainty is only tested.
 
 **Days**
 - A solution lists as used exactly the days of the station's final fit.

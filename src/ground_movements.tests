@@ -163,7 +163,7 @@ test "confirming changes nothing at an earthquake's step, or outside the record"
   })
 }
 
-test "confirming changes nothing at a step that has an antenna change or a handover in it" {
+test "confirming only casts doubt on a step that has an antenna change or a handover in it" {
   cause = each("equipment", "equipment_and_earthquake", "handover")
   with_server(() => {
     if cause == "handover" {
@@ -177,8 +177,10 @@ test "confirming changes nothing at a step that has an antenna change or a hando
     if cause == "equipment_and_earthquake" { _ = earthquake() }
     unconfirmed = replies_of(published())
     _ = confirm("ZIMM", "2019-12-01", "2020-12-31")
-    expect replies_of(published()) == unconfirmed and causes(station()) == [cause]
-    expect is_true("2024-12-31", steady())
+    confirmed = replies_of(published())
+    expect confirmed[..3] == unconfirmed[..3] and causes(station()) == [cause]
+    if cause == "equipment_and_earthquake" { expect confirmed == unconfirmed }
+    expect_doubt(steady(), 40.0)
   })
 }
 

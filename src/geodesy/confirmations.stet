@@ -1,5 +1,5 @@
-// Confirmations that the ground really moved. They only rename steps, after the fit, so they can't
-// change what's fitted.
+// Confirmations that the ground really moved. They only rename or doubt steps, after the fit, so
+// they can't change what's fitted.
 import ./event { Event }
 import ./series { Day }
 import ./steps { Step }
@@ -33,6 +33,23 @@ pub spec fn has_day(confirmations: [Confirmation], day: Day) -> Bool {
   any it in confirmations { it.from <= day <= it.through }
 }
 
+// An equipment change's or a handover's step is doubted from the first confirmed day that it holds,
+// and no other step is.
+pub spec fn doubt_as_they_should(confirmations: [Confirmation], step: Step) -> Bool {
+  (if step.doubted_from is some(from) {
+    step.cause is :equipment | :handover
+      and step.before < from <= step.after
+      and has_day(confirmations, from)
+  })
+    and every day: Day {
+      if step.cause is :equipment | :handover
+          and step.before < day <= step.after
+          and has_day(confirmations, day) {
+        step.doubted_from is some(from) and from <= day
+      }
+    }
+}
+
 // They keep the order of `events`.
 pub fn for_station(events: [(Text, Event)], code: Str) -> List<Confirmation> {
   claim are_all_of(result, events, code)
@@ -52,9 +69,10 @@ pub fn for_station(events: [(Text, Event)], code: Str) -> List<Confirmation> {
 }
 
 // Only an unexplained step can be confirmed. An earthquake's already counts, and one with an
-// equipment change or a handover in it never may.
+// equipment change or a handover in it never may, so it's doubted instead.
 pub fn apply(confirmations: [Confirmation], step: Step) -> Step {
-  claim identical(result, Step { ..step, cause: result.cause })
+  claim identical(result, Step { ..step, cause: result.cause, doubted_from: result.doubted_from })
+  claim doubt_as_they_should(confirmations, result)
   claim result.cause
     == if step.cause is :unexplained and has_day(confirmations, step.day) {
       :confirmed
@@ -63,7 +81,36 @@ pub fn apply(confirmations: [Confirmation], step: Step) -> Step {
     }
 
   is_confirmed = step.cause is :unexplained and confirmations.any(it => it.covers(step))
-  if is_confirmed { Step { ..step, cause: :confirmed } } else { step }
+  Step {
+    ..step,
+    cause: if is_confirmed { :confirmed } else { step.cause },
+    doubted_from: if step.cause is :equipment | :handover {
+      first_day_in(confirmations, step)
+    } else {
+      none
+    },
+  }
+}
+
+// The first confirmed day after the step's last used day before it, through its first one after.
+fn first_day_in(confirmations: [Confirmation], step: Step) -> Day? {
+  claim if result is some(first) {
+    step.before < first <= step.after and has_day(confirmations, first)
+  }
+
+  claim every day: Day {
+    if step.before < day <= step.after and has_day(confirmations, day) {
+      result is some(first) and first <= day
+    }
+  }
+
+  var first: Day? = none
+  for it in confirmations {
+    from = max(it.from, step.before + 1)
+    if from <= min(it.through, step.after) { first = min(first else from, from) }
+  }
+
+  first
 }
 
 // The ids of the events behind a step. A step doesn't store those of its confirmations, since many

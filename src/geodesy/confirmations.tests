@@ -62,21 +62,29 @@ test "whatever is confirmed, nothing fitted changes, and the ground gains each c
 
   (some(was), some(now)) = (before[0].model, after[0].model) else panic("it has a usable day")
   expect now.rate == was.rate and now.used == was.used and now.steps.size == was.steps.size
-  var gained = enu.zero
+  var gained = enu.zero, is_doubted = false
   for day in start - 5..start + 1_105 {
+    is_confirmed = confirmed.any(it => it.from <= day <= it.through)
     for k, step in was.steps {
+      if is_confirmed and step.cause is :equipment | :handover and step.before < day <= step.after {
+        is_doubted = true
+      }
+
       if step.day != day { continue }
-      if step.cause is :unexplained and confirmed.any(it => it.from <= day <= it.through) {
+      if step.cause is :unexplained and is_confirmed {
         gained = gained.plus(step.size)
       } else {
-        expect now.steps[k] == step
+        expect Step { ..now.steps[k], doubted_from: none } == step
       }
     }
 
     (at, plain) = (locate(now, day), locate(was, day))
     expect at.measured == plain.measured and at.measured_sigma == plain.measured_sigma
     expect is_near(at.ground, plain.ground.plus(gained), 1e-5)
-    expect at.warnings.all(it => plain.warnings.has(it))
+    expect at.warnings.all(
+      it => plain.warnings.has(it) or (is_doubted and it is :after_doubtful_step)
+    )
+    expect at.warnings.has(:after_doubtful_step) or not is_doubted
     expect plain.warnings.all(it => it is :after_doubtful_step or at.warnings.has(it))
   }
 }
@@ -181,4 +189,12 @@ test "from a confirmed slide's day on, the ground is true or warns, and its sigm
     miss = (at.ground.east - real[offset].position.east).abs()
     expect miss < 5.0 or (not at.warnings.is_empty() and miss < 2.0 * at.ground_sigma.east)
   }
+}
+
+test "a step holds the days after its last used one, through the next, and is doubted from the first" {
+  step = steps.between([antenna(15)], [], start + 10, start + 20, enu.zero, enu.zero)
+  expect apply([covering(0, 10), covering(21, 30)], step).doubted_from is none
+  expect apply([covering(0, 11), covering(21, 30)], step).doubted_from == start + 11
+  expect apply([covering(0, 10), covering(20, 30)], step).doubted_from == start + 20
+  expect apply([covering(17, 30), covering(13, 13)], step).doubted_from == start + 13
 }

@@ -105,10 +105,15 @@ pub fn locate(model: Model, day: Day) -> Location {
           }
   }
 
-  // A handover alone casts no doubt, and nor does a confirmed step.
+  claim every step in model.steps {
+    if step.doubted_from is some(from) and from <= day { result.warnings.has(:after_doubtful_step) }
+  }
+
+  // Any other step casts doubt only if it holds a confirmed day.
   claim if result.warnings.has(:after_doubtful_step) {
     any step in model.steps {
-      step.day <= day and step.cause is :equipment_and_earthquake | :unexplained
+      (step.day <= day and step.cause is :equipment_and_earthquake | :unexplained)
+        or (step.doubted_from is some(from) and from <= day)
     }
   }
 

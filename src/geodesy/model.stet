@@ -89,6 +89,10 @@ pub spec fn Model.confirms_its_jumps(self, handovers: [Day]) -> Bool {
   }
 }
 
+pub spec fn Model.doubts_its_steps(self) -> Bool {
+  every step in @steps { confirmations.doubt_as_they_should(@confirmed, step) }
+}
+
 // What the ground did on a confirmed date is never dropped in silence. If a step holds that date,
 // it's counted or doubted from its first used day on.
 pub spec fn Model.drops_nothing_confirmed(self) -> Bool {
@@ -127,7 +131,7 @@ pub fn Model.new(
   claim result.marks == marks
   claim result.allows_for(handovers)
   claim result.confirmed == confirmed and result.confirms_its_jumps(handovers)
-  claim result.drops_nothing_confirmed()
+  claim result.doubts_its_steps() and result.drops_nothing_confirmed()
 
   // It has one step from each segment to the next, however many confirmations there are.
   claim result.steps.size == found.segments.size - 1
@@ -200,6 +204,10 @@ fn measure_steps(
   }
 
   claim every step in result { step.allows_for(handovers) }
+  claim every step in result {
+    step.day <= step.after and confirmations.doubt_as_they_should(confirmed, step)
+  }
+
   claim every step in result {
     (step.cause is :confirmed)
       == (step.is_jump(marks, handovers) and confirmations.has_day(confirmed, step.day))

@@ -62,6 +62,8 @@ pub fn solve(records: [Record]) -> List<Solved> {
         and model.allows_for(records[s].handovers)
         and model.confirmed == records[s].confirmed
         and model.confirms_its_jumps(records[s].handovers)
+        and model.doubts_its_steps()
+        and model.drops_nothing_confirmed()
     }
   }
 
@@ -122,6 +124,8 @@ fn solve_station(record: Record, unfiltered: Analysis, filtered: [Sample]) -> So
       and model.allows_for(record.handovers)
       and model.confirmed == record.confirmed
       and model.confirms_its_jumps(record.handovers)
+      and model.doubts_its_steps()
+      and model.drops_nothing_confirmed()
   }
 
   found = analysis.analyze(filtered, known_cuts(record), creep_days(record))

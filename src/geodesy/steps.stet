@@ -79,6 +79,9 @@ pub data Step {
   event_ids: List<Text>,  // Those of its marks.
   size: Enu,
   sigma: Enu,
+  // For an equipment change's or a handover's, the first confirmed day after `before`, if that's no
+  // later than `after`. It's stored, since a step that an older build saved must have none.
+  doubted_from: Day? = none,
 }
 
 pub fn Step.is_ground_movement(self) -> Bool { @cause is :earthquake | :confirmed }
@@ -87,7 +90,8 @@ pub fn Step.is_unsure_on(self, day: Day) -> Bool { @unsure_from <= day <= @unsur
 
 // Whether it may have moved the ground by `day`, though nobody can say by how much.
 pub fn Step.casts_doubt_on(self, day: Day) -> Bool {
-  @day <= day and @cause is :equipment_and_earthquake | :unexplained
+  (@day <= day and @cause is :equipment_and_earthquake | :unexplained)
+    or (@doubted_from is some(from) and from <= day)
 }
 
 pub spec fn has_equipment_change(marks: [Mark], before: Day, after: Day) -> Bool {
@@ -143,6 +147,7 @@ pub fn between(
     == not any mark in marks { before < mark.day <= after }
   claim result.allows_for(handovers)
   claim result.cause is not :confirmed
+  claim result.day <= after
 
   // A handover alone is dated on the first day used after it, and leaves no day unsure.
   claim if result.cause is :handover {
