@@ -2,7 +2,7 @@
 import server/scenarios
 import ./geodesy/series { Sample }
 import ./geodesy/synthetic { mm, shifted, slid, start }
-import ./scenes { confirm, with_server }
+import ./scenes { confirm, published, staff, with_server }
 import ./steady_station {
   day_of, expect_true_ground, has_no_jump, has_true_rate, post, solved, steady, warnings_on,
 }
@@ -41,4 +41,45 @@ test "so do thirty jumps the same way, 20 days apart" {
   var real = steady()
   for k in 0..30 { real = shifted(real, mm(50.0), 20 * k) }
   expect_true_once_confirmed(real)
+}
+
+// ZIMM is `east` millimeters further on each day from `date` on, beside seven steady stations.
+fn post_ongoing(east: F64, date: Str) -> List<Sample> {
+  real = slid(steady(), mm(1_000.0 * east), day_of(date) - 1 - start, 1_000)
+  post(real)
+  for s in 0..7 { post(steady(), code: "S{s}", seed: 10 + s) }
+  real
+}
+
+fn ends_in_outliers() -> Text {
+  _ = published()
+  staff().get("/solutions/current/review").json_at("ends_in_outliers")
+}
+
+test "staff and surveyors are told of a fast slide that's still going on, even if it's confirmed" {
+  with_server(() => {
+    real = post_ongoing(10.0, "2024-11-02")
+    for is_confirmed in [false, true] {
+      if is_confirmed { _ = confirm("ZIMM", "2024-11-02", "2024-12-31") }
+      expect ends_in_outliers() == `[{"station":"ZIMM","from":"2024-11-02","outliers":60}]`
+      expect_true_ground("2024-11-01", real)
+      for date in ["2024-11-02", "2025-06-01"] {
+        expect warnings_on(date) == `["outside_record","ends_in_outliers"]`
+      }
+    }
+  })
+}
+
+test "it takes four outliers to be listed" {
+  with_server(() => {
+    _ = post_ongoing(100.0, "2024-12-28")
+    expect ends_in_outliers() == `[{"station":"ZIMM","from":"2024-12-28","outliers":4}]`
+  })
+}
+
+test "three outliers aren't listed or warned of" {
+  with_server(() => {
+    _ = post_ongoing(100.0, "2024-12-29")
+    expect ends_in_outliers() == "[]" and warnings_on("2024-12-31") == `["outside_record"]`
+  })
 }
