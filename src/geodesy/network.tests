@@ -1,6 +1,6 @@
 import ./locate { locate }
 import ./solving { antenna, creeping, model_of, quake, record }
-import ./synthetic { crept, exact, is_near, mm, noisy, shifted, start, true_rate, truth }
+import ./synthetic { crept, exact, is_near, mm, noisy, shifted, slid, start, true_rate, truth }
 
 fn rate_of(solved: Solved) -> Enu { solved.model?.rate?.value else panic("it has a rate") }
 
@@ -351,4 +351,20 @@ test "however bad days fall in a month, the rate and earlier positions stay true
     expect is_near(rate_of(solved), true_rate, 0.5)
     expect setting is :first_month or (solved.model is some(found) and has_true_ground(found, 100))
   }
+}
+
+type SlidingDays = Int where 4 <= it <= 200
+type Speed = Int where 1 <= it <= 100
+
+// `outside_record` doesn't count, since every date after the last day has that.
+test "at any speed, a slide that's still going on leaves the latest position true or warned of" (
+  days: SlidingDays,
+  speed: Speed,
+) {
+  real = slid(exact(1_827), mm(F64(days * speed)), 1_826 - days, days)
+  at = locate(model_of(noisy(real, 1, flicker: 0.0)), start + 1_826)
+
+  // Up to three days may be outliers unannounced, and a fourth of under 8 mm may pass for noise.
+  expect is_near(at.ground, real[1_826].position, 4.0 * 8.0)
+    or at.warnings.any(it => it is not :outside_record)
 }
