@@ -85,6 +85,7 @@
   them if it differs from their median by three standard deviations, and by over 1 mm a year.
 - A draft can't be published if it has no stations, or if an event was added, withdrawn, marked or
   unmarked, or a station was corrected, after it was computed. New positions don't stop it.
+- A station with no usable day is listed in `ends_in_outliers` too, if it has four outliers.
 - A station with no positions isn't in a solution.
 - A request to mark creep needs no body. It makes drafts stale even if the radius stays the same.
 - A creep's pace is judged on each axis by that axis's own scatter, so a noisy height counts for less.

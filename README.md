@@ -53,7 +53,7 @@ in UTC. Every length in a reply but a raw position has its unit in its name.
 | `GET /events?station=&cursor=` | anyone | All three kinds, in pages. Pass `next` as the `cursor` |
 | `DELETE /events/:id` | technician, staff | Withdraws one |
 | `POST /solutions` | staff | `title`. Its `status` goes from `computing` to `draft`, or `failed` |
-| `GET /solutions/:id/review` | staff | Unexplained jumps, and stations that move unlike their neighbors |
+| `GET /solutions/:id/review` | staff | Unexplained jumps, stations that move unlike their neighbors, and records that end in outliers |
 | `POST /solutions/:id/publish` | staff | Makes a draft public and final |
 | `DELETE /solutions/:id` | staff | Any that isn't published |
 | `GET /solutions`, `GET /solutions/:id` | anyone | Only staff see those that aren't published |
@@ -73,6 +73,7 @@ again, use the id in the reply. A position's `warnings` can be:
 | `after_doubtful_step` | An earlier step may have been the ground's. It's left out of `ground`, and added to its uncertainty |
 | `unmeasured_earthquake`, `unmeasured_equipment_change` | One lies between the record and the date. The uncertainty doesn't cover it |
 | `unmeasured_creep` | The latest creep to have begun had too few days to be fitted. The uncertainty doesn't cover it |
+| `ends_in_outliers` | The record ends in four or more outliers, from this date or before. The uncertainty doesn't cover any movement in them |
 
 ## Creep
 After a large earthquake the ground keeps sliding for years, ever more slowly. To allow for that,
@@ -156,6 +157,11 @@ However bad days are mixed with good ones within a month, they spoil neither the
 positions. If they never run to four in a row, they're all outliers and make no step. Good days among
 them may be left out too. Four or more in a row that agree are taken for a jump, and a jump back.
 
+A fast slide's days are outliers too. So if a record ends in four or more outliers in a row, the review
+lists it in `ends_in_outliers`, in order of station code, with `station`, `from` (the first one's date)
+and `outliers` (how many). Missing days and events' days neither count nor break the run. Positions on
+and after `from` warn `ends_in_outliers`, last among their warnings, even if those dates are confirmed.
+
 ## Lone days
 Nothing can check a day that's alone between two equipment changes, earthquakes or handovers, or
 between one and an end of the record. It's left out as an outlier, however good it looks.
@@ -211,6 +217,8 @@ between one and an end of the record. It's left out as an outlier, however good 
   motion look like a row of jumps, and give a wrong rate.
 - A published solution doesn't warn of events that were recorded later, so that its replies never
   change.
+- A solution that was stored before there were doubtful steps and `ends_in_outliers` has neither, and
+  its review has no such list. Compute a new one to get them.
 - An outlier is left out of its own station's fit, but counts toward other stations' wobble.
 
 ## Size
@@ -285,6 +293,8 @@ a jump is found. These gaps apply to all of the rules below:
   other day is listed. Which days are outliers is only tested.
 - No lone day is used, unless the station has no other kind. That such a station then keeps them is
   proved only of the code that leaves lone days out, and tested beyond it.
+- The outliers that a record ends in are counted and dated as above, and the model has that date. That
+  the review lists them is only tested.
 
 **Warnings**
 - A position always has the warnings that the table above calls for, going by the events and steps in
@@ -323,5 +333,5 @@ A published position is worked out afresh on each request, so two sets of tests 
 - src/geodesy/model.tests has models with and without a rate, with a step of each cause or with
   creep, and numbers for all three axes that were worked out apart from this program. A handover's
   step has to give the same numbers as an equipment change's, and a confirmed one as an earthquake's.
-- src/golden.tests starts the server on a data folder that an earlier build saved, and compares its
-  replies with that build's, to the byte. Never record those files again to make it pass.
+- src/golden.tests starts the server on data folders that earlier builds saved, and compares its
+  replies with theirs, to the byte. Never record those files again to make it pass.

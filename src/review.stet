@@ -1,8 +1,10 @@
-// What staff should look into in a solution: unexplained jumps, and stations that move oddly.
+// What staff should look into in a solution: unexplained jumps, stations that move oddly, and
+// records that end in outliers.
 import json { Json }
+import time { Date }
 import server/http { Request, Staff }
 import server/verbs { Verbs }
-import ./replies { StepReply, Triple, millimeters }
+import ./replies { StepReply, Triple, date_of, millimeters }
 import ./solutions
 import ./state { database }
 
@@ -20,17 +22,21 @@ data Unlike is Json {
   limit_mm_per_year: Triple,
 }
 
+data Ending is Json { station: Text, from: Date, outliers: Int }
+
 data Review is Json {
   solution: Text,
   unexplained_jumps: List<Jump>,  // Newest first.
   unlike_neighbors: List<Unlike>,
-  not_compared: List<Text>,  // These have no rate, or too few neighbors with one.
+  not_compared: List<Text>,                // These have no rate, or too few neighbors with one.
+  ends_in_outliers: List<Ending>? = none,  // It's left out if an older build computed the solution.
 }
 
 fn review(caller: Staff<Text>, request: Request, id: Str) -> Review {
   database.read(request, state => {
     solution = solutions.find_computed(state, caller.role, id)
     var found = Review { solution, unexplained_jumps: [], unlike_neighbors: [], not_compared: [] }
+    var endings = List<Ending>()
     for row in state.results.all().under(solution) {
       (station, solved) = (row.key().1, row.value().solved)
       for step in solved.model?.steps else [] {
@@ -40,6 +46,10 @@ fn review(caller: Staff<Text>, request: Request, id: Str) -> Review {
             step: replies.step_reply(step, confirmed: []),
           })
         }
+      }
+
+      if solved.final_outliers is some(last) {
+        endings.push(Ending { station, from: date_of(last.from), outliers: last.count })
       }
 
       match solved.comparison {
@@ -57,6 +67,10 @@ fn review(caller: Staff<Text>, request: Request, id: Str) -> Review {
     }
 
     found.unexplained_jumps.sort_by(jump => -jump.step.date.day_number())
+    if state.solutions.get(solution)?.lists_final_outliers == true {
+      found.ends_in_outliers = endings
+    }
+
     found
   })
 }

@@ -1,5 +1,5 @@
 import server/scenarios { anonymous }
-import ./geodesy/synthetic { exact, mm, noisy, shifted, start, still, true_rate }
+import ./geodesy/synthetic { exact, mm, noisy, shifted, slid, start, still, true_rate }
 import ./scenes {
   add_station, change_antenna, draft, post_record, published, staff, technician, with_server,
 }
@@ -43,5 +43,18 @@ test "staff get the jumps and the odd stations, and recording a jump's cause cle
     expect staff().get("/solutions/current/review").int_at("unexplained_jumps.size") == 1
     expect technician().get("/solutions/current/review").status() == 403
     expect anonymous().get("/solutions/current/review").status() == 401
+  })
+}
+
+test "records that end in outliers are listed in order of station code" {
+  with_server(() => {
+    for (code, from) in [("B", 190), ("C", 195), ("A", 193)] {
+      add_station(code)
+      post_record(code, slid(noisy(exact(200), 1), mm(5_000.0), from - 1, 50))
+    }
+
+    found = json.decode<Review>(staff().get("/solutions/{draft()}/review").body)
+    expect (found.ends_in_outliers else []).map(it => "{it.station} {it.outliers}")
+      == ["A 7", "B 10", "C 5"]
   })
 }

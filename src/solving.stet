@@ -198,6 +198,7 @@ fn finish(edit state: State, edit _tx: Tx, id: Text, events_version: Int?) {
     if events_version is some(version) {
       solution.status = :draft
       solution.events_version = version
+      solution.lists_final_outliers = true
     } else {
       solution.status = :failed
     }

@@ -29,6 +29,7 @@ pub data Solution {
   status: Status = :computing,
   events_version: Int = 0,  // The State's, when this was computed.
   published_at: Moment? = none,
+  lists_final_outliers: Bool = false,  // False if the build that computed it didn't look for them.
 }
 
 pub data StationResult { centers: List<Text>, solved: Solved }

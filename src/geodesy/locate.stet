@@ -24,6 +24,7 @@ pub type Warning =
   | unmeasured_earthquake  // One lies between the record and the date, and its size is unknown.
   | unmeasured_equipment_change
   | unmeasured_creep  // The last creep to begin had too few days to be fitted.
+  | ends_in_outliers  // The station may have moved since its last day that was used.
 
 pub data Location {
   ground: Enu,  // Moved only by steady motion, the seasons, earthquakes, creep and confirmed steps.
@@ -133,6 +134,9 @@ pub fn locate(model: Model, day: Day) -> Location {
       and every fitted in model.creeps { fitted.day <= mark.day or day < fitted.day }
   }
 
+  claim result.warnings.has(:ends_in_outliers)
+    == (model.outliers_from is some(from) and from <= day)
+
   passed = model.steps.filter(step => step.day <= day)
   smooth = smooth_position(model, day)
   (ground_variance, measured_variance) = variances(model, day, passed.size)
@@ -185,6 +189,7 @@ fn applies(warning: Warning, model: Model, day: Day) -> Bool {
     :unmeasured_creep => model.marks.any(mark => {
       mark.has_creep and mark.day <= day and not model.creeps.any(it => mark.day <= it.day <= day)
     })
+    :ends_in_outliers => model.outliers_from is some(from) and from <= day
   }
 }
 

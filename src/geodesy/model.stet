@@ -45,6 +45,8 @@ pub type Model {
   pub readonly slowest_creeps: List<Creep> = [],
   pub readonly creep_spreads: List<Spread> = [],    // For each size, and then each pace.
   pub readonly confirmed: List<Confirmation> = [],  // In the order that they were recorded.
+  // The first of the outliers that the record ends in, if there are enough to warn of.
+  pub readonly outliers_from: Day? = none,
 }
   // No rate comes from a record of under two and a half years.
   claim if @rate is not none { @last_day - @first_day + 1 >= 913 }
@@ -117,6 +119,7 @@ pub fn Model.new(
   handovers: [Day],
   confirmed: [Confirmation],
   noise: Noise,
+  outliers_from: Day?,
 ) -> Model {
   require not found.segments.is_empty()
   proved require series.are_in_order(found.segments)
@@ -128,7 +131,7 @@ pub fn Model.new(
 
   claim identical(result.curve, found.fit.curve)
   claim if result.rate is some(rate) { identical(rate.value, found.fit.curve[0]) }
-  claim result.marks == marks
+  claim result.marks == marks and result.outliers_from == outliers_from
   claim result.allows_for(handovers)
   claim result.confirmed == confirmed and result.confirms_its_jumps(handovers)
   claim result.doubts_its_steps() and result.drops_nothing_confirmed()
@@ -181,6 +184,7 @@ pub fn Model.new(
     slowest_creeps: errors.creeps(),
     creep_spreads: errors.creep_spreads(),
     confirmed,
+    outliers_from,
   }
 }
 

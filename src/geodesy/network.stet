@@ -21,6 +21,12 @@ pub data Record {
   confirmed: List<Confirmation> = [],
 }
 
+// As many as a jump takes, so a new jump's first three days aren't reported.
+const min_final_outliers = 4
+
+// The outliers that a record ends in, which may be a slide that's still going on.
+pub data FinalOutliers { from: Day, count: Int }
+
 // Each of the record's days is in just one of the model's `used`, `event_days` and `outliers`.
 pub data Solved {
   model: Model?,  // None if no day could be used.
@@ -28,7 +34,8 @@ pub data Solved {
   outliers: List<Run>,
   raw_scatter: Enu,  // One day's standard deviation, with the wobble and without.
   scatter: Enu,
-  comparison: Comparison? = none,  // None if it has no rate, or too few neighbors with one.
+  comparison: Comparison? = none,         // None if it has no rate, or too few neighbors with one.
+  final_outliers: FinalOutliers? = none,  // None if there are too few.
 }
 
 spec fn is_event_day(record: Record, day: Day) -> Bool {
@@ -126,6 +133,7 @@ fn solve_station(record: Record, unfiltered: Analysis, filtered: [Sample]) -> So
       and model.confirms_its_jumps(record.handovers)
       and model.doubts_its_steps()
       and model.drops_nothing_confirmed()
+      and model.outliers_from == result.final_outliers?.from
   }
 
   found = analysis.analyze(filtered, known_cuts(record), creep_days(record))
@@ -145,17 +153,43 @@ fn solve_station(record: Record, unfiltered: Analysis, filtered: [Sample]) -> So
   }
 
   (event_days, outliers) = left_out(record, used)
+  final_outliers = final_outliers_of(record, used)
   Solved {
     model: if found.segments.is_empty() {
       none
     } else {
-      Model(found, record.marks, record.handovers, record.confirmed, worst)
+      Model(found, record.marks, record.handovers, record.confirmed, worst, final_outliers?.from)
     },
     event_days,
     outliers,
     raw_scatter: scatter_of(raw),
     scatter: scatter_of(own),
+    final_outliers,
   }
+}
+
+spec fn is_final_outlier(record: Record, used: [Day], day: Day) -> Bool {
+  not is_event_day(record, day) and every it in used { it < day }
+}
+
+fn final_outliers_of(record: Record, used: [Day]) -> FinalOutliers? {
+  claim (result is not none)
+    == (record.samples.count(it => is_final_outlier(record, used, it.day)) >= 4)
+  claim if result is some(found) {
+    found.count == record.samples.count(it => is_final_outlier(record, used, it.day))
+      and series.has_day(record.samples, found.from)
+      and is_final_outlier(record, used, found.from)
+      and every it in record.samples {
+        if is_final_outlier(record, used, it.day) { found.from <= it.day }
+      }
+  }
+
+  (last_used, event_days) = (used.max(), Set.of(event_days_of(record)))
+  after = record.samples.filter(
+    it => not event_days.has(it.day) and not (last_used is some(last) and it.day <= last)
+  )
+  if after.size < min_final_outliers { return none }
+  FinalOutliers { from: try after.map(it => it.day).min(), count: after.size }
 }
 
 // Returns the record's days that weren't used: those of events, and then the rest.

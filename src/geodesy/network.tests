@@ -368,3 +368,33 @@ test "at any speed, a slide that's still going on leaves the latest position tru
   expect is_near(at.ground, real[1_826].position, 4.0 * 8.0)
     or at.warnings.any(it => it is not :outside_record)
 }
+
+test "a record's final outliers are counted past gaps and events, and warned of from the first" (
+  kinds: [DayKind; 10],
+) {
+  var samples = noisy(exact(400), 3), marks = List<Mark>()
+  for i, kind in kinds {
+    match kind {
+      :good | :handover_day => {}
+      :wild => samples = shifted(samples, mm(100.0 * F64(i + 1)), 390 + i, 391 + i)
+      :missing => samples.retain(it => it.day != start + 390 + i)
+      :antenna_day => marks.push(antenna(390 + i))
+      :quake_day => marks.push(quake(390 + i))
+    }
+  }
+
+  solved = solve([record(samples, marks)])[0]
+  found = solved.model else panic("the record has a usable day")
+  last = listed(solved.outliers).filter(offset => start + offset > found.last_day)
+  expect solved.final_outliers
+    == if last.size < 4 {
+      none
+    } else {
+      some(FinalOutliers { from: start + last[0], count: last.size })
+    }
+
+  for offset in 385..405 {
+    expect (locate(found, start + offset).warnings.last() == :ends_in_outliers)
+      == (last.size >= 4 and last[0] <= offset)
+  }
+}
