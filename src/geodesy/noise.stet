@@ -73,11 +73,13 @@ pub fn lasting_factors(segment: Segment, overall: Enu) -> List<Enu> {
   factors = factors_by(segment, overall, block => {
     if block.size < min_lasting_days { return overall }
     differences = daily_differences(block)
+    own = variance_of(differences)
+    if own.is_within(overall.times(chance_factor)) { return own }
 
     // A steady slide is in every difference, but not in their changes. Noise gives those three
     // times the variance, so half of theirs is a safe bound.
     bound = variance_of(enu.changes(differences)).times(1.0 / 2.0)
-    variance_of(differences).pair(bound, (a, b) => min(a, b))
+    own.pair(bound, (a, b) => min(a, b))
   })
 
   factors.map(factor => {

@@ -43,18 +43,26 @@ pub fn remove(segments: [Segment], flat: [Segment]) -> List<Segment> {
 // Strays go first, since they could outvote good days. What's left among them may be too little to
 // stand, so it's judged again until nothing more goes.
 fn bad_days(flat: Segment, variance: Enu) -> Set<Day> {
-  var bad = Set<Day>()
+  var bad = Set.of(strays.find(flat, variance))
+  has_strays = not bad.is_empty()
+  var rest = flat.filter(it => not bad.has(it.day))
+  factors = noise.local_factors(rest, variance)
+  var limits = List.filled_by(rest.size, i => {
+    (
+      rest[i].day,
+      variance.pair(factors[i], (usual, times) => limit_in_sigmas * (usual * times).sqrt()),
+    )
+  })
+
   loop {
     count = bad.size
-    bad.extend(strays.find(flat.filter(it => not bad.has(it.day)), variance))
-    has_strays = not bad.is_empty()
-    rest = flat.filter(it => not bad.has(it.day))
-    for i, factor in noise.local_factors(rest, variance) {
-      limit = variance.pair(factor, (usual, times) => limit_in_sigmas * (usual * times).sqrt())
-      if is_outlier(rest, i, limit) { bad.add(rest[i].day) }
+    for i, (day, limit) in limits {
+      if is_outlier(rest, i, limit) { bad.add(day) }
     }
 
-    if not has_strays or bad.size == count { return bad }
+    if bad.size == count or not has_strays { return bad }
+    rest.retain(it => not bad.has(it.day))
+    limits.retain(((day, _)) => not bad.has(day))
   }
 }
 
