@@ -40,17 +40,17 @@ pub fn analyze(samples: [Sample], known_cuts: [Day], creep_days: [Day] = []) -> 
     outliers.remove(raw, without_creep(raw, creep_days))
   }
 
-  var searched = Set.of(days_of(plausible))
+  var screened = plausible.flat_map(segment => segment)
   loop {
-    rough = cut_at_jumps(samples.filter(it => searched.has(it.day)), edit cuts, creep_days)
+    rough = cut_at_jumps(screened, edit cuts, creep_days)
 
     // Now that motion can't be mistaken for noise, every day is judged afresh.
     all = series.split(samples, cuts)
     kept = outliers.remove_lone_days(outliers.remove(all, rough.flatten(all)))
 
     // Days that only pass now weren't searched, and may be enough to hold a jump.
-    used = days_of(kept)
-    if used.split_where(day => searched.has(day)).all(run => run.size < jumps.min_days) {
+    unsearched = runs_beyond(kept, screened)
+    if unsearched.is_empty() {
       return Analysis {
         cuts,
         jump_days: copy cuts[known_cuts.size..],
@@ -60,8 +60,21 @@ pub fn analyze(samples: [Sample], known_cuts: [Day], creep_days: [Day] = []) -> 
       }
     }
 
-    searched.extend(used)
+    screened = (screened + unsearched).sorted_by(it => it.day)
   }
+}
+
+// The samples that `screened` lacks, where enough for a jump come in a row. Both are in order.
+fn runs_beyond(kept: [Segment], screened: [Sample]) -> List<Sample> {
+  var at = 0
+  kept
+    .flat_map(segment => segment)
+    .split_where(it => {
+      while at < screened.size and screened[at].day < it.day { at += 1 }
+      screened.get(at)?.day == it.day
+    })
+    .filter(run => run.size >= jumps.min_days)
+    .flat_map(run => copy run)
 }
 
 // Adds a cut at each jump, and returns the fit that has them all.
@@ -71,10 +84,11 @@ fn cut_at_jumps(screened: [Sample], edit cuts: List<Day>, creep_days: [Day]) -> 
     rough = trajectory.fit(segments, creep_days)
 
     // A large jump bends the curve too, so it's fitted before a smaller one is looked for.
-    if jumps.clearest(rough.flatten(segments)) is some(day) {
+    flat = rough.flatten(segments)
+    if jumps.clearest(flat) is some(day) {
       cuts.push(day)
     } else {
-      hidden = slides.hidden_jumps(segments, rough, creep_days)
+      hidden = slides.hidden_jumps(segments, flat, creep_days)
       if hidden.is_empty() { return rough }
       cuts += hidden
     }
@@ -98,8 +112,4 @@ fn without_creep(raw: [Segment], creep_days: [Day]) -> List<Segment> {
   flat
 }
 
-pub fn Analysis.days(self) -> List<Day> { days_of(@segments) }
-
-fn days_of(segments: [Segment]) -> List<Day> {
-  segments.flat_map(segment => segment).map(it => it.day)
-}
+pub fn Analysis.days(self) -> List<Day> { @segments.flat_map(segment => segment).map(it => it.day) }

@@ -5,7 +5,7 @@ import ./enu { Enu }
 import ./jumps
 import ./noise
 import ./series { Day, Sample, Segment }
-import ./trajectory { Fit }
+import ./trajectory
 
 // A drift is the change from the mean of one block of this many days to the next block's.
 const block_days = 16
@@ -24,10 +24,10 @@ const clear_in_sigmas = 8.0
 
 const max_fits = 8
 
-// `rough` is the fit of `segments`, and shows no jump. Returns the first day after each that it
-// hides.
-pub fn hidden_jumps(segments: [Segment], rough: Fit, creep_days: [Day]) -> List<Day> {
-  drifts = drifts_of(rough.flatten(segments))
+// `bent` is what their own fit leaves of `segments`, and shows no jump. Returns the first day after
+// each that it hides.
+pub fn hidden_jumps(segments: [Segment], bent: [Segment], creep_days: [Day]) -> List<Day> {
+  drifts = drifts_of(bent)
 
   // A bent curve is smooth, so it hardly shows in these. Noise gives them three times the variance.
   changes = drifts.flat_map(own => enu.changes(own))
