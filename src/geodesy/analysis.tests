@@ -82,6 +82,11 @@ test "creep of any size and pace makes no jump and no outlier" (
   expect found.jump_days.is_empty() and left_out(samples, found).is_empty()
 }
 
+test "a month of creep is kept, even if its speed changes by more than the noise on every day" {
+  samples = creeping(1_031, mm(0.0, 0.0, 10_642.0), 1.0)
+  expect left_out(samples, with_creep(samples)).is_empty()
+}
+
 test "the fastest creep's days are kept before an outage, a month apart or between events" {
   all = creeping(2_000, mm(400.0, -300.0), each(1.0, 30.0))
   for samples in [

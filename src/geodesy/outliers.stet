@@ -32,7 +32,7 @@ pub fn remove(segments: [Segment], flat: [Segment]) -> List<Segment> {
       any j in 0..k { series.is_part_of(part, segments[j]) }
     }
 
-    bad = bad_days(flat[k], variance)
+    bad = bad_days(flat[k], variance, strays.find(flat[k], variance))
     kept = segment.filter(it => not bad.has(it.day))
     if not kept.is_empty() { cleaned.push(kept) }
   }
@@ -42,9 +42,8 @@ pub fn remove(segments: [Segment], flat: [Segment]) -> List<Segment> {
 
 // Strays go first, since they could outvote good days. What's left among them may be too little to
 // stand, so it's judged again until nothing more goes.
-fn bad_days(flat: Segment, variance: Enu) -> Set<Day> {
-  var bad = Set.of(strays.find(flat, variance))
-  has_strays = not bad.is_empty()
+fn bad_days(flat: Segment, variance: Enu, stray_days: [Day]) -> Set<Day> {
+  var bad = Set.of(stray_days)
   var rest = flat.filter(it => not bad.has(it.day))
   factors = noise.local_factors(rest, variance)
   var limits = List.filled_by(rest.size, i => {
@@ -60,7 +59,7 @@ fn bad_days(flat: Segment, variance: Enu) -> Set<Day> {
       if is_outlier(rest, i, limit) { bad.add(day) }
     }
 
-    if bad.size == count or not has_strays { return bad }
+    if bad.size == count or stray_days.is_empty() { return bad }
     rest.retain(it => not bad.has(it.day))
     limits.retain(((day, _)) => not bad.has(day))
   }
@@ -100,7 +99,13 @@ pub fn breaks(segments: [Segment]) -> List<Day> {
     }
   }))
 
-  smooth = Set.of(remove(speeds, speeds).flat_map(it => it).map(it => it.day))
+  // Fast creep has no four speeds that agree, so none is taken for a stray.
+  variance = noise.daily_variance(speeds)
+  smooth = Set.of(speeds.flat_map(own => {
+    bad = bad_days(own, variance, stray_days: [])
+    own.map(it => it.day).filter(day => not bad.has(day))
+  }))
+
   segments.flat_map(it => it).map(it => it.day).filter(day => not smooth.has(day))
 }
 
