@@ -196,6 +196,8 @@ between one and an end of the record. It's left out as an outlier, however good 
   0.5 mm a day, and 1 mm if the noise also wanders. It may fill a quarter of a three-year record, or a
   third of one of five years or more, and less if the seasons move the station nearly as fast. In a
   record that's too short for a rate, it can be taken for the seasons, and missed or given false jumps.
+- A slide that comes after a marked earthquake, or runs through one, can be taken in part for its
+  creep. That can put false jumps in the creep, or bias the rate with no warning of its own.
 - During a slow slide, positions follow it in stairs, and the uncertainty doesn't cover that. In a
   made-up slide of 1 mm a day, `ground` was up to 3 mm off with a sigma under 1 mm, and true after.
   The first stair can begin a day or two early. That's rare at 1 mm a day, and one time in ten at 4.

@@ -87,6 +87,14 @@ test "a month of creep is kept, even if its speed changes by more than the noise
   expect left_out(samples, with_creep(samples)).is_empty()
 }
 
+test "marked creep isn't taken for a slide, in any of these draws of the noise" {
+  for (length, size) in [(1_114, mm(0.0, 29.0)), (1_236, mm(0.0, 0.0, 26.0)), (1_100, mm(200.0))] {
+    for seed in 1..=10 {
+      expect with_creep(creeping(length, size, 1.0, seed)).jump_days.is_empty()
+    }
+  }
+}
+
 test "the fastest creep's days are kept before an outage, a month apart or between events" {
   all = creeping(2_000, mm(400.0, -300.0), each(1.0, 30.0))
   for samples in [

@@ -142,6 +142,7 @@ test "a slide is found beside creep, an antenna change or noise that wanders, or
   real = slid(exact(1_827), mm(240.0), 900, 240)
   for plain in [
     record(crept(noisy(real, 1, flicker: 0.0), mm(100.0), 30.0, 500), [creeping(500)]),
+    record(crept(noisy(real, 5, flicker: 0.0), mm(100.0), 30.0, 1_750), [creeping(1_750)]),
     record(shifted(noisy(real, 2, flicker: 0.0), mm(40.0), 300), [antenna(300)]),
     record(noisy(real, 3)),
     record(noisy(real, 4, flicker: 0.0).filter(it => it.day % 7 == 0)),

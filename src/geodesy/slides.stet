@@ -22,30 +22,39 @@ const calm_in_sigmas = 4.0
 // This is a second search of the record, so it takes a clearer jump than the first.
 const clear_in_sigmas = 8.0
 
+// A creep's curve can't be fitted without its first days, so these count as calm however fast it
+// is.
+const fast_creep_days = 60
+
 const max_fits = 8
 
 // `bent` is what their own fit leaves of `segments`, and shows no jump. Returns the first day after
-// each that it hides.
+// each jump that it hides.
 pub fn hidden_jumps(segments: [Segment], bent: [Segment], creep_days: [Day]) -> List<Day> {
-  drifts = drifts_of(bent)
-
   // A bent curve is smooth, so it hardly shows in these. Noise gives them three times the variance.
+  drifts = drifts_of(bent)
   changes = drifts.flat_map(own => enu.changes(own))
   if changes.size < min_drifts { return [] }
   least = 2.0 * noise.least_variance / F64(block_days)
   sigma = enu.robust_sigma(changes).each(it => max(it * it / 3.0, least).sqrt())
-  if enu.robust_sigma(drifts.flat_map(own => own)).is_within(sigma.times(bent_ratio)) { return [] }
+  spread = spread_of(drifts)
+  if spread.is_within(sigma.times(bent_ratio)) { return [] }
 
+  // The calm parts' curve is believed only if it suits the whole record better.
   flat = without_calm_curve(segments, sigma, creep_days)
+  left = spread_of(drifts_of(flat)).pair(sigma, (a, b) => max(a, b))
+  if spread.is_within(left.times(bent_ratio)) { return [] }
   if jumps.clearest(flat, clear_in_sigmas) is none { [] } else { jumps.all(flat) }
 }
+
+fn spread_of(drifts: [List<Enu>]) -> Enu { enu.robust_sigma(drifts.flat_map(own => own)) }
 
 // Takes off the curve that fits the calm parts. Which those are depends on the curve in turn, so it
 // starts with none.
 fn without_calm_curve(segments: [Segment], sigma: Enu, creep_days: [Day]) -> List<Segment> {
   var flat = copy segments, fitted = List<Segment>()
   for _ in 0..max_fits {
-    calm = calm_parts(segments, drifts_of(flat), sigma)
+    calm = calm_parts(segments, drifts_of(flat), sigma, creep_days)
     if calm == fitted { break }
     flat = trajectory.fit(calm, creep_days).flatten(segments)
     fitted = calm
@@ -56,7 +65,12 @@ fn without_calm_curve(segments: [Segment], sigma: Enu, creep_days: [Day]) -> Lis
 
 // The runs of blocks that calm drifts join. The half that are nearest the usual drift are calm,
 // however far off they are.
-fn calm_parts(segments: [Segment], drifts: [List<Enu>], sigma: Enu) -> List<Segment> {
+fn calm_parts(
+  segments: [Segment],
+  drifts: [List<Enu>],
+  sigma: Enu,
+  creep_days: [Day],
+) -> List<Segment> {
   usual = enu.median(drifts.flat_map(own => own))
   scores =
     drifts.map(own => own.map(it => it.minus(usual).pair(sigma, (mm, unit) => mm / unit).largest()))
@@ -65,10 +79,13 @@ fn calm_parts(segments: [Segment], drifts: [List<Enu>], sigma: Enu) -> List<Segm
   var parts = List<Segment>()
   for k, segment in segments {
     blocks = blocks_of(segment)
+    var was_calm = false
     for b, score in scores[k] {
-      if score > limit { continue }
-      if b == 0 or scores[k][b - 1] > limit { parts.push(copy blocks[b]) }
-      parts[parts.size - 1].extend(blocks[b + 1])
+      is_calm =
+        score <= limit or creep_days.any(day => 0 <= blocks[b][0].day - day <= fast_creep_days)
+      if is_calm and not was_calm { parts.push(copy blocks[b]) }
+      if is_calm { parts[parts.size - 1].extend(blocks[b + 1]) }
+      was_calm = is_calm
     }
   }
 
