@@ -1,4 +1,8 @@
 # Reviews
+Each review is as it was written. Since then, these have been mended:
+- From the first, bugs 1 and 3, the weekly record in bug 2, and the silence of a confirmed slide beside
+  an antenna change.
+- From the second, bugs 1 and 3.
 
 ## 2027-01-09, at 0cc8ca2
 All of this went through the built server, with made-up records. Unless a case says otherwise, one
