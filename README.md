@@ -228,6 +228,9 @@ All data is kept in memory. 1,000 stations with 30 years each took 350 MB on dis
 of them took 19 to 24 seconds and 2.7 GB of memory at its peak. 5,000 stations with six years each
 took 25 to 39 seconds and 2.9 GB. Those are four runs of each on one machine with four cores, and
 `slow/national.sh` repeats them. Each solution that's kept adds some kilobytes for each station.
+The times here and below leave out the checks for runs of bad days and for slides, which added about a
+tenth to both networks in one run side by side. A station with a slide of two years takes 0.3 seconds,
+and one that slides for 15 years of 45 takes about five.
 
 With one marked earthquake that reaches every station, those two solutions took 34 and 38 seconds,
 and about as much memory. `slow/national.sh 1` repeats them. That's one run of each, on a day when
@@ -295,8 +298,8 @@ a jump is found. These gaps apply to all of the rules below:
   other day is listed. Which days are outliers is only tested.
 - No lone day is used, unless the station has no other kind. That such a station then keeps them is
   proved only of the code that leaves lone days out, and tested beyond it.
-- The outliers that a record ends in are counted and dated as above, and the model has that date. That
-  the review lists them is only tested.
+- Given the days that were used, the outliers that a record ends in are counted and dated as above.
+  Passing that on to the model and the review is only tested.
 
 **Warnings**
 - A position always has the warnings that the table above calls for, going by the events and steps in
