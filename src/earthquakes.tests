@@ -2,25 +2,28 @@
 // posted from 2014 through 2024, and moves 20 mm a year east, with 1 mm of daily noise. On
 // 2020-01-01 it moves 500 mm east, and then creeps east with a size of 100 mm and a pace of 30
 // days.
-import server/scenarios { Reply, anonymous, kill }
+import server/scenarios { Reply, kill }
 import ./geodesy/enu { Enu }
 import ./geodesy/series { Sample }
 import ./geodesy/synthetic { crept, mm, shifted, start }
 import ./scenes {
-  change_antenna, is_about, mark_creep, position_on, post_record, published, staff, unmark_creep,
-  with_server,
+  change_antenna, is_about, mark_creep, position_on, post_record, published, record_earthquake,
+  replies_of, staff, unmark_creep, with_server,
 }
 import ./steady_station {
-  day_of, earthquake, has_no_jump, has_step, has_true_rate, is_near, is_true, post, solved, station,
-  steady, warnings_on,
+  day_of, has_no_jump, has_step, has_true_rate, is_near, is_true, post, solved, station, steady,
+  warnings_on,
 }
 
 with scenarios
 
 fn creeping() -> List<Sample> { crept(shifted(steady(), mm(500.0), 0), mm(100.0), 30.0, 0) }
 
+// It reaches over 900 km.
+fn large_earthquake(date: Str = "2020-01-01") -> Text { record_earthquake(date, magnitude: 7.5) }
+
 fn marked_earthquake(date: Str = "2020-01-01", body: Str = `{}`) -> Text {
-  id = earthquake(date)
+  id = large_earthquake(date)
   expect mark_creep(id, body).status() == 200
   id
 }
@@ -163,7 +166,7 @@ test "one date's creeps count as one, which names the earthquakes whose creep re
   with_server(() => {
     post(creeping(), latitude: 46.5)
     ids = [marked_earthquake(), marked_earthquake(body: `{"radius_km":56}`)]
-    _ = (earthquake(), marked_earthquake(body: `{"radius_km":55}`))
+    _ = (large_earthquake(), marked_earthquake(body: `{"radius_km":55}`))
     found = solved()
     expect has_true_creep(found)
       and found.json_at("creep.0.event_ids") == "[\"{ids[0]}\",\"{ids[1]}\"]"
@@ -189,20 +192,10 @@ test "creep that most stations share isn't wobble, and doesn't reach those beyon
   })
 }
 
-fn replies_of(id: Str) -> List<Text> {
-  paths = ["rates", "stations/ZIMM"]
-    + ["2019-12-27", "2020-01-06", "2030-01-01"].map(date => "stations/ZIMM/position?date={date}")
-  paths.map(path => {
-    reply = anonymous().get("/solutions/{id}/{path}")
-    expect reply.status() == 200
-    copy reply.body
-  })
-}
-
 test "a published solution's replies outlast marking, unmarking and a restart" {
   with_server(() => {
     post(creeping())
-    quake = earthquake()
+    quake = large_earthquake()
     before = published()
     without_creep = replies_of(before)
     expect mark_creep(quake).status() == 200
@@ -217,7 +210,6 @@ test "a published solution's replies outlast marking, unmarking and a restart" {
     expect with_creep[1].contains(`"creep":`) and not without_creep.any(it => it.contains("creep"))
 
     // Unmarking leaves no trace in the next solution.
-    again = published()
-    expect replies_of(again) == without_creep.map(it => it.replace(before, again))
+    expect replies_of(published()) == without_creep
   })
 }

@@ -1,13 +1,13 @@
 import tasks
 import server/scenarios { anonymous, kill }
 import ./scenes {
-  add_station, center, confirm, mark_creep, staff, technician, unmark_creep, with_server,
+  add_station, center, confirm, earthquake_json, mark_creep, record_earthquake, staff, technician,
+  unmark_creep, with_server,
 }
 
 with scenarios
 
 const new_antenna = `{"station":"ZIMM","date":"2024-05-06","equipment":"antenna","note":"TRM59800"}`
-const quake = `{"date":"2024-06-01","latitude":46,"longitude":8,"magnitude":6}`
 
 fn count_at(code: Str) -> Int {
   anonymous().get("/events?station={code}").int_at("events.size")
@@ -29,9 +29,10 @@ test "a magnitude 6 earthquake reaches 162 km, unless it's given a radius" {
   with_server(() => {
     add_station("NEAR", latitude: 47.45)
     add_station("FAR", latitude: 47.47)
-    expect technician().post("/earthquakes", quake).status() == 201
+    _ = record_earthquake("2024-06-01", magnitude: 6.0)
     expect count_at("NEAR") == 1 and count_at("FAR") == 0
-    expect staff().post("/earthquakes", quake.replace("}", `,"radius_km":170}`)).status() == 201
+    wider = earthquake_json("2024-06-01", magnitude: 6.0, radius_km: 170.0)
+    expect staff().post("/earthquakes", wider).status() == 201
     expect count_at("NEAR") == 2 and count_at("FAR") == 1
   })
 }
@@ -40,10 +41,10 @@ test "an event needs a known station, a past date and a technician" {
   with_server(() => {
     expect technician().post("/equipment-changes", new_antenna).text_at("error")
       == "unknown_station"
-    expect technician().post("/earthquakes", quake.replace("2024", "2042")).text_at("error")
+    expect technician().post("/earthquakes", earthquake_json("2042-06-01")).text_at("error")
       == "bad_date"
-    expect center().post("/earthquakes", quake).status() == 403
-    expect anonymous().post("/earthquakes", quake).status() == 401
+    expect center().post("/earthquakes", earthquake_json("2024-06-01")).status() == 403
+    expect anonymous().post("/earthquakes", earthquake_json("2024-06-01")).status() == 401
     expect technician().put("/stations/ZIMM", `{"name":"Z","latitude":1,"longitude":1}`).status()
       == 403
     expect anonymous().get("/events").int_at("events.size") == 0
@@ -97,10 +98,7 @@ test "a confirmation needs a known station, past dates in order and a technician
   })
 }
 
-// Returns the id of a new earthquake, whose radius is 200 km.
-fn new_quake() -> Text {
-  technician().post("/earthquakes", quake.replace("}", `,"radius_km":200}`)).text_at("id")
-}
+fn new_quake() -> Text { record_earthquake("2024-06-01", radius_km: 200.0) }
 
 fn listed_events() -> Text { copy anonymous().get("/events").body }
 

@@ -2,16 +2,16 @@
 // surveyor is told. It's posted from 2014 through 2024, and moves 20 mm a year east, with 1 mm of
 // daily noise.
 import json
-import server/scenarios { Reply, anonymous, kill }
+import server/scenarios { Reply, kill }
 import ./geodesy/series { Sample }
 import ./geodesy/synthetic { mm, shifted, start }
 import ./scenes {
-  change_antenna, confirm, is_about, position_on, post_record, published, staff, technician,
-  with_server,
+  change_antenna, confirm, is_about, position_on, post_record, published, record_earthquake,
+  replies_of, staff, technician, with_server,
 }
 import ./steady_station {
-  day_of, earthquake, expect_true_ground, has_no_jump, has_step, is_true, post, solved, station,
-  steady, warnings_on,
+  day_of, expect_true_ground, has_no_jump, has_step, is_true, post, solved, station, steady,
+  warnings_on,
 }
 
 with scenarios
@@ -94,17 +94,6 @@ test "a confirmation covers the steps on both of its ends, and none beyond" {
 
 fn withdraw(id: Str) { expect technician().delete("/events/{id}").status() == 204 }
 
-// The station's reply, and its positions before, around and after 2020, without the solution's id.
-fn replies_of(id: Str) -> List<Text> {
-  dates = ["2009-06-01", "2019-12-31", "2020-01-01", "2020-01-05", "2024-12-31", "2030-01-01"]
-  paths: List<Text> = [""] + dates.map(date => "/position?date={date}")
-  paths.map(path => {
-    reply = anonymous().get("/solutions/{id}/stations/ZIMM{path}")
-    expect reply.status() == 200
-    reply.body.replace(id, "")
-  })
-}
-
 test "a step in an outage is confirmed by its own date, and the outage stays unsure" {
   with_server(() => {
     real = sliding(300.0)
@@ -155,7 +144,7 @@ test "a step lists its confirmations as they were recorded, whatever their dates
 test "confirming changes nothing at an earthquake's step, or outside the record" {
   with_server(() => {
     post(sliding(500.0))
-    _ = earthquake()
+    _ = record_earthquake("2020-01-01")
     unconfirmed = replies_of(published())
     _ = (confirm("ZIMM", "2020-01-01", "2020-12-31"), confirm("ZIMM", "2010-01-01", "2010-12-31"))
     expect replies_of(published()) == unconfirmed and causes(station()) == ["earthquake"]
@@ -174,12 +163,17 @@ test "confirming only casts doubt on a step that has an antenna change or a hand
       _ = change_antenna("ZIMM", start)
     }
 
-    if cause == "equipment_and_earthquake" { _ = earthquake() }
-    unconfirmed = replies_of(published())
+    if cause == "equipment_and_earthquake" { _ = record_earthquake("2020-01-01") }
+    unconfirmed = published()
     _ = confirm("ZIMM", "2019-12-01", "2020-12-31")
-    confirmed = replies_of(published())
-    expect confirmed[..3] == unconfirmed[..3] and causes(station()) == [cause]
-    if cause == "equipment_and_earthquake" { expect confirmed == unconfirmed }
+    confirmed = published()
+    before_step: [Str] = ["2009-06-01", "2019-12-31"]
+    expect replies_of(confirmed, before_step) == replies_of(unconfirmed, before_step)
+    expect causes(station()) == [cause]
+    if cause == "equipment_and_earthquake" {
+      expect replies_of(confirmed) == replies_of(unconfirmed)
+    }
+
     expect_doubt(steady(), 40.0)
   })
 }

@@ -3,8 +3,8 @@ import server/request_search
 import server/scenarios
 import ./geodesy/synthetic { exact, start }
 import ./scenes {
-  add_station, center, change_antenna, confirm, draft, mark_creep, post_record, published, staff,
-  technician, with_server,
+  add_station, center, change_antenna, confirm, draft, mark_creep, post_record, published,
+  record_earthquake, staff, technician, with_server,
 }
 
 with scenarios
@@ -15,9 +15,7 @@ fn set_up(name: Str) -> Customer {
   add_station(code)
   post_record(code, exact(5))
   _ = change_antenna(code, start + 2)
-  quake = technician()
-    .post("/earthquakes", `{"date":"2020-01-04","latitude":46,"longitude":8,"magnitude":6}`)
-  _ = mark_creep(quake.text_at("id"))
+  _ = mark_creep(record_earthquake("2020-01-04"))
   _ = confirm(code, "2020-01-02", "2020-01-05")
   _ = (published(), draft())
   Customer { people: [staff(), technician(), center()] }

@@ -6,8 +6,8 @@ import ./geodesy/enu { Enu }
 import ./geodesy/series { Day, Sample }
 import ./geodesy/synthetic { mm, noisy, shifted, start, still, truth }
 import ./scenes {
-  add_station, change_antenna, client, is_about, position_on, post_record, published, staff,
-  technician, with_server,
+  add_station, change_antenna, client, is_about, position_on, post_record, published,
+  record_earthquake, staff, with_server,
 }
 
 with scenarios
@@ -26,11 +26,6 @@ fn five_years(seed: Int) -> List<Sample> {
 fn post(center: Str, from: Str, through: Str, east: F64 = 0.0) {
   all = shifted(five_years(if center == "bern" { 1 } else { 2 }), mm(east), 0)
   post_record("ZIMM", all.filter(it => day_of(from) <= it.day <= day_of(through)), from: center)
-}
-
-fn record_earthquake(date: Str) {
-  body = "\{\"date\":\"{date}\",\"latitude\":46,\"longitude\":8,\"magnitude\":6}"
-  expect technician().post("/earthquakes", body).status() == 201
 }
 
 // Publishes a solution, and returns the station's part of it.
@@ -117,7 +112,7 @@ test "a handover on an earthquake's day isn't counted as ground movement" {
     add_station("ZIMM")
     post("bern", "2020-01-01", "2022-06-30")
     post("graz", "2022-07-01", "2024-12-31", east: 30.0)
-    record_earthquake("2022-07-01")
+    _ = record_earthquake("2022-07-01")
     expect steps_of(solved()) == ["equipment_and_earthquake 2022-07-01"]
     expect is_true("ground", "2024-12-31")
     expect warnings_on("2024-12-31") == `["after_doubtful_step"]`
@@ -156,7 +151,7 @@ test "a day alone between an earthquake and an antenna change is left out, even 
   height = each(500.0, 0.0)
   with_server(() => {
     post_with_bad_day("2022-07-02", height)
-    record_earthquake("2022-07-01")
+    _ = record_earthquake("2022-07-01")
     _ = change_antenna("ZIMM", day_of("2022-07-03"))
     station = solved()
     expect is_true("ground", "2024-12-31")
@@ -180,7 +175,7 @@ test "a first day just before an antenna change is left out" {
 test "a last day just after an earthquake is left out" {
   with_server(() => {
     post_with_bad_day("2024-12-31", 500.0)
-    record_earthquake("2024-12-30")
+    _ = record_earthquake("2024-12-30")
     station = solved()
     expect is_true("ground", "2024-12-31")
     expect warnings_on("2024-12-31") == `["outside_record","unmeasured_earthquake"]`

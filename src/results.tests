@@ -1,8 +1,8 @@
 import server/scenarios { anonymous, power_loss }
 import ./geodesy/synthetic { exact, mm, noisy, shifted, start, truth }
 import ./scenes {
-  add_station, center, change_antenna, draft, is_about, position_on, post_record, published, staff,
-  technician, with_server,
+  add_station, center, change_antenna, draft, is_about, position_on, post_record, published,
+  record_earthquake, replies_of, staff, technician, with_server,
 }
 
 with scenarios
@@ -12,8 +12,7 @@ fn post_eventful_station() {
   add_station("ZIMM")
   post_record("ZIMM", shifted(shifted(exact(1_400), mm(0.0, 0.0, 40.0), 400), mm(-90.0), 700))
   _ = change_antenna("ZIMM", start + 400)
-  quake = `{"date":"2021-12-01","latitude":46.1,"longitude":8,"magnitude":6}`
-  expect technician().post("/earthquakes", quake).status() == 201
+  _ = record_earthquake("2021-12-01", latitude: 46.1)
 }
 
 test "a surveyor gets a station's rate, seasons, steps and position" {
@@ -104,23 +103,12 @@ test "a solution lists the days that it used from every center, and why it left 
   })
 }
 
-fn answers(id: Str) -> List<Text> {
-  paths = [
-    "", "/rates", "/stations/ZIMM", "/stations/ZIMM/position?date=2021-06-01",
-    "/stations/ZIMM/position?date=2030-01-01",
-  ]
-  paths.map(path => {
-    reply = anonymous().get("/solutions/{id}{path}")
-    expect reply.status() == 200
-    copy reply.body
-  })
-}
-
 test "a published solution's answers outlast every later change, and a power failure" {
   with_server(() => {
     post_eventful_station()
     id = published()
-    first = answers(id)
+    (summary, first) = (anonymous().get("/solutions/{id}"), replies_of(id))
+    expect summary.status() == 200
 
     post_record("ZIMM", noisy(exact(1_600), 2))
     expect center().delete("/stations/ZIMM/positions?from=2020-01-01&through=2020-06-30").status()
@@ -131,11 +119,11 @@ test "a published solution's answers outlast every later change, and a power fai
     expect staff().put("/stations/ZIMM", `{"name":"Z","latitude":1,"longitude":1}`).status() == 200
     newer = published()
     expect position_on("2021-06-01").text_at("solution") == newer
-    expect answers(id) == first
+    expect anonymous().get("/solutions/{id}").body == summary.body and replies_of(id) == first
 
     power_loss()
     scenarios.start([])
-    expect answers(id) == first
+    expect anonymous().get("/solutions/{id}").body == summary.body and replies_of(id) == first
   })
 }
 

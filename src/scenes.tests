@@ -55,6 +55,34 @@ pub fn change_antenna(code: Str, day: Int) -> Text {
   technician().post("/equipment-changes", body.finish()).text_at("id")
 }
 
+// Its longitude is that of `add_station`'s stations.
+pub fn earthquake_json(
+  date: Str,
+  magnitude: F64 = 6.0,
+  latitude: F64 = 46.0,
+  radius_km: F64? = none,
+) -> Text {
+  var body = json.object()
+    .put("date", date)
+    .put("latitude", latitude)
+    .put("longitude", 8)
+    .put("magnitude", magnitude)
+  if radius_km is some(km) { body = body.put("radius_km", km) }
+  body.finish()
+}
+
+// Returns the event's id.
+pub fn record_earthquake(
+  date: Str,
+  magnitude: F64 = 6.0,
+  latitude: F64 = 46.0,
+  radius_km: F64? = none,
+) -> Text {
+  reply = technician().post("/earthquakes", earthquake_json(date, magnitude, latitude, radius_km))
+  expect reply.status() == 201
+  reply.text_at("id")
+}
+
 // Confirms that the ground moved, and returns the event's id.
 pub fn confirm(code: Str, date: Str, through: Str? = none) -> Text {
   var body = json.object().put("station", code).put("date", date)
@@ -89,4 +117,21 @@ pub fn is_about(reply: Reply, path: Str, expected: F64, tolerance: F64) -> Bool 
 
 pub fn position_on(date: Str, code: Str = "ZIMM") -> Reply {
   anonymous().get("/solutions/current/stations/{code}/position?date={date}")
+}
+
+// They lie before, in and after the scenes' records, and close around 2020-01-01.
+const sampled_dates: [Str] = [
+  "2009-06-01", "2019-12-27", "2019-12-31", "2020-01-01", "2020-01-05", "2020-01-06", "2021-06-01",
+  "2024-12-31", "2030-01-01",
+]
+
+// A published solution's rates, its part for ZIMM, and ZIMM's position on each of `dates`. Its id
+// is masked, so that two solutions' replies can be compared.
+pub fn replies_of(id: Str, dates: [Str] = sampled_dates) -> List<Text> {
+  paths = ["rates", "stations/ZIMM"] + dates.map(date => "stations/ZIMM/position?date={date}")
+  paths.map(path => {
+    reply = anonymous().get("/solutions/{id}/{path}")
+    expect reply.status() == 200
+    reply.body.replace(id, "ID")
+  })
 }

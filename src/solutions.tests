@@ -4,7 +4,7 @@ import server/scenarios { Reply, anonymous, becomes_true }
 import ./geodesy/synthetic { exact, start }
 import ./scenes {
   add_station, center, change_antenna, confirm, draft, mark_creep, unmark_creep, post_record,
-  published, staff, status_of, technician, with_server,
+  published, record_earthquake, staff, status_of, technician, with_server,
 }
 
 with scenarios
@@ -103,8 +103,7 @@ test "a draft goes stale when an event is added or withdrawn, or a station is mo
 
 test "a draft goes stale when an earthquake is marked, marked again or unmarked" {
   with_one_station(() => {
-    quake = `{"date":"2020-01-10","latitude":46,"longitude":8,"magnitude":6}`
-    id = technician().post("/earthquakes", quake).text_at("id")
+    id = record_earthquake("2020-01-10")
     for body in [`{}`, `{"radius_km":50}`, `{"radius_km":50}`] {
       earlier = draft()
       expect mark_creep(id, body).status() == 200

@@ -6,7 +6,7 @@ import server/scenarios { Reply, anonymous }
 import ./geodesy/enu { Enu }
 import ./geodesy/series { Day, Sample }
 import ./geodesy/synthetic { mm, truth }
-import ./scenes { add_station, is_about, position_on, post_record, published, staff, technician }
+import ./scenes { add_station, is_about, position_on, post_record, published, staff }
 
 pub fn day_of(date: Str) -> Day { (Date.parse(date) else panic("it's a date")).day_number() }
 
@@ -38,12 +38,6 @@ fn with_noise(take samples: List<Sample>, seed: Int) -> List<Sample> {
   }
 
   samples
-}
-
-// Returns the event's id.
-pub fn earthquake(date: Str = "2020-01-01") -> Text {
-  body = "\{\"date\":\"{date}\",\"latitude\":46,\"longitude\":8,\"magnitude\":7.5}"
-  technician().post("/earthquakes", body).text_at("id")
 }
 
 pub fn station(code: Str = "ZIMM") -> Reply {
