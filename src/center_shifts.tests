@@ -15,7 +15,7 @@ test "dates before one center's shift follow the reference, whichever center it 
   (bern, graz) = if shifter == "bern" { (moved, steady()) } else { (steady(), moved) }
   with_server(() => {
     post(bern)
-    post(shifted(graz, mm(bias), day_of("2014-01-01") - start), seed: 2, center: "graz")
+    post(shifted(graz, mm(bias), day_of("2014-01-01") - start), center: "graz")
     expect has_true_rate(solved())
     expect_true_ground("2015-01-01", steady())
     expect is_true("2015-01-01", steady(), "measured")

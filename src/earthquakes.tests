@@ -11,8 +11,8 @@ import ./scenes {
   replies_of, staff, unmark_creep, with_server,
 }
 import ./steady_station {
-  day_of, has_no_jump, has_step, has_true_rate, is_near, is_true, post, solved, station, steady,
-  warnings_on,
+  day_of, expect_true_ground, has_no_jump, has_step, has_true_rate, is_near, is_true, post, solved,
+  station, steady, warnings_on,
 }
 
 with scenarios
@@ -38,11 +38,9 @@ fn has_true_creep(found: Reply) -> Bool {
   found.int_at("creep.size") == 1 and has_creep(found, 0, "2020-01-01", mm(100.0), 30.0)
 }
 
-fn expect_true_ground(real: [Sample]) {
-  for date in ["2019-12-27", "2020-01-06", "2024-12-31"] {
-    expect is_true(date, real) and warnings_on(date) == "[]"
-  }
-
+// Before the earthquake, just after it, at the record's end and a year beyond.
+fn expect_true_throughout(real: [Sample]) {
+  for date in ["2019-12-27", "2020-01-06", "2024-12-31"] { expect_true_ground(date, real) }
   expect is_true("2025-12-31", real) and warnings_on("2025-12-31") == `["outside_record"]`
 }
 
@@ -56,7 +54,7 @@ test "creep is fitted, and reaches neither the rate nor the review" {
     expect found.json_at("creep.0.event_ids") == "[\"{id}\"]"
     expect is_near(found, "creep.0.sigma_mm", mm(0.25, 0.25, 0.25), 0.2)
     expect found.json_at("days.used.1") == `{"from":"2020-01-02","through":"2024-12-31"}`
-    expect_true_ground(creeping())
+    expect_true_throughout(creeping())
   })
 }
 
@@ -66,7 +64,7 @@ test "marking an earthquake that moved nothing does no harm" {
     _ = marked_earthquake()
     found = solved()
     expect has_true_rate(found) and is_near(found, "creep.0.size_mm", enu.zero, 1.0)
-    expect_true_ground(steady())
+    expect_true_throughout(steady())
   })
 }
 

@@ -242,7 +242,7 @@ test "an antenna change after a slide is doubtful only if it's confirmed too" {
 test "a confirmed slide in a handover's step is left out, and the position says so" {
   with_server(() => {
     post(steady(), through: "2019-12-31")
-    post(sliding(308.0), from: "2020-01-01", seed: 2, center: "graz")
+    post(sliding(308.0), from: "2020-01-01", center: "graz")
     _ = confirm("ZIMM", "2020-01-01")
     expect causes(solved()) == ["handover"]
     expect_doubt(steady(), 308.0)

@@ -2,7 +2,7 @@ import ./geodesy/event { Earthquake, EquipmentChange, Event, Kind }
 import ./geodesy/locate { locate }
 import ./geodesy/model { Model }
 import ./geodesy/place { Place }
-import ./geodesy/solving { record }
+import ./geodesy/fixtures { record }
 import ./geodesy/synthetic { exact, is_near, mm, noisy, shifted, start, truth }
 import ./replies { date_of }
 import ./state { Solution, Station }

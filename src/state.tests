@@ -2,7 +2,7 @@
 // if a rule were weakened.
 import ./access { center_role, staff_role, technician_role }
 import ./geodesy/network
-import ./geodesy/solving { record }
+import ./geodesy/fixtures { record }
 import ./geodesy/synthetic { exact }
 
 fn result_of(days: Size) -> StationResult {

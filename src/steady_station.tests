@@ -1,5 +1,5 @@
-// Helpers for the scenes of a station that's posted from 2014 through 2024, and moves 20 mm a year
-// east, with 1 mm of daily noise.
+// Helpers for the scenes that follow one station, with 1 mm of daily noise. Unless a scene says
+// otherwise, it's posted from 2014 through 2024, and moves 20 mm a year east.
 import random
 import time { Date }
 import server/scenarios { Reply, anonymous }
@@ -16,7 +16,10 @@ pub fn steady() -> List<Sample> {
   List.filled_by(4_383, i => Sample { day: first + i, position: truth(first + i, mm(20.0)) })
 }
 
-// bern posts first, so the station is added then.
+const centers: [Str] = ["bern", "graz"]
+
+// Posts `real` with noise added, of which each center has its own. Both dates are included. The
+// station is added if it's new.
 pub fn post(
   real: [Sample],
   from: Str = "2014-01-01",
@@ -26,9 +29,10 @@ pub fn post(
   seed: Int = 1,
   center: Str = "bern",
 ) {
-  if center == "bern" { add_station(code, latitude) }
+  if not anonymous().get("/stations").contains("\"{code}\"") { add_station(code, latitude) }
+  posted = with_noise(real, seed + (centers.find(center) else panic("it's a center")))
   days = (day_of(from), day_of(through))
-  post_record(code, with_noise(real, seed).filter(it => days.0 <= it.day <= days.1), center)
+  post_record(code, posted.filter(it => days.0 <= it.day <= days.1), center)
 }
 
 fn with_noise(take samples: List<Sample>, seed: Int) -> List<Sample> {
@@ -56,7 +60,16 @@ pub fn is_near(reply: Reply, path: Str, expected: Enu, tolerance: F64) -> Bool {
     and is_about(reply, "{path}.height", expected.height, tolerance)
 }
 
-pub fn has_true_rate(found: Reply) -> Bool { is_near(found, "rate.mm_per_year", mm(20.0), 0.3) }
+pub fn has_true_rate(found: Reply, rate: Enu = mm(20.0)) -> Bool {
+  is_near(found, "rate.mm_per_year", rate, 0.3)
+}
+
+// Each step's cause and date.
+pub fn steps_of(found: Reply) -> List<Text> {
+  List.filled_by(found.int_at("steps.size"), k => {
+    "{found.text_at("steps.{k}.cause")} {found.text_at("steps.{k}.date")}"
+  })
+}
 
 pub fn has_step(found: Reply, k: Int, cause: Str, size: Enu) -> Bool {
   found.text_at("steps.{k}.cause") == cause and is_near(found, "steps.{k}.size_mm", size, 2.0)

@@ -1,7 +1,7 @@
 import ./locate { locate }
 import ./model { Model }
 import ./network { Record, Solved }
-import ./solving { antenna, creeping, quake, record }
+import ./fixtures { antenna, creeping, quake, record }
 import ./synthetic { crept, exact, is_near, mm, noisy, shifted, slid, start, true_rate, truth }
 import ./enu
 

@@ -1,4 +1,4 @@
-import ./solving { antenna, creeping, model_of, quake }
+import ./fixtures { antenna, creeping, model_of, quake }
 import ./synthetic { crept, exact, is_near, mm, noisy, shifted, start, true_rate, truth }
 
 test "an earthquake moves the ground, and a new antenna only what's measured" {

@@ -1,9 +1,13 @@
-fn antenna(day: Day) -> Mark { Mark { id: "antenna", day, is_equipment: true } }
-fn quake(day: Day) -> Mark { Mark { id: "quake", day, is_equipment: false } }
+import ./fixtures { antenna, quake }
+import ./synthetic { start }
 
-fn step_with(marks: [Mark], handovers: [Day] = []) -> Step {
-  between(marks, handovers, 10, 20, enu.zero, enu.zero)
+// The step between a made-up record's days 10 and 20.
+fn step_with(marks: [Mark], handovers: [Int] = []) -> Step {
+  between(marks, handovers.map(at => start + at), start + 10, start + 20, enu.zero, enu.zero)
 }
+
+fn Step.cause_and_day(self) -> (Cause, Int) { (@cause, @day - start) }
+fn Step.unsure_days(self) -> (Int, Int) { (@unsure_from - start, @unsure_through - start) }
 
 test "a step's cause is whatever was recorded between its two days" {
   expect step_with([quake(15), antenna(9), antenna(21)]).cause == :earthquake
@@ -13,14 +17,14 @@ test "a step's cause is whatever was recorded between its two days" {
 }
 
 test "a step's day is unsure between its events, or all through an outage if it has none" {
-  expect step_with([quake(17), antenna(12)])
-    is Step { day: 12, unsure_from: 12, unsure_through: 17, .. }
-  expect step_with([]) is Step { day: 20, unsure_from: 11, unsure_through: 19, .. }
+  (marked, plain) = (step_with([quake(17), antenna(12)]), step_with([]))
+  expect marked.day == start + 12 and marked.unsure_days() == (12, 17)
+  expect plain.day == start + 20 and plain.unsure_days() == (11, 19)
 }
 
 test "a handover has its own step, or shares an event's as an equipment change would" {
-  expect step_with([], [each(11, 20)]) is Step { cause: :handover, day: 20, .. }
-  expect step_with([antenna(15)], [20]) is Step { cause: :equipment, day: 15, .. }
-  expect step_with([quake(15)], [11]) is Step { cause: :equipment_and_earthquake, day: 15, .. }
+  expect step_with([], [each(11, 20)]).cause_and_day() == (:handover, 20)
+  expect step_with([antenna(15)], [20]).cause_and_day() == (:equipment, 15)
+  expect step_with([quake(15)], [11]).cause_and_day() == (:equipment_and_earthquake, 15)
   expect step_with([quake(15)], [10, 21]).cause == :earthquake
 }

@@ -1,4 +1,4 @@
-// Helpers that solve made-up records.
+// Helpers that give made-up records their events, and solve them. It has no tests of its own.
 import ./model { Model }
 import ./network { Record }
 import ./place { Place }
