@@ -1,5 +1,7 @@
 import tasks
 import server/scenarios { anonymous, kill }
+import ./geodesy/synthetic { start }
+import ./replies { date_of }
 import ./scenes {
   add_station, center, confirm, earthquake_json, mark_creep, record_earthquake, staff, technician,
   unmark_creep, with_server,
@@ -48,6 +50,18 @@ test "an event needs a known station, a past date and a technician" {
     expect technician().put("/stations/ZIMM", `{"name":"Z","latitude":1,"longitude":1}`).status()
       == 403
     expect anonymous().get("/events").int_at("events.size") == 0
+  })
+}
+
+test "events are listed 500 to a page, as they were recorded, whatever their dates" {
+  with_server(() => {
+    ids = List.filled_by(501, k => record_earthquake("{date_of(start - k)}"))
+    first = json.decode<EventsReply>(anonymous().get("/events").body)
+    expect first.events.map(it => it.id) == ids[..500]
+
+    cursor = first.next else panic("there's another page")
+    last = json.decode<EventsReply>(anonymous().get("/events?cursor={cursor}").body)
+    expect last.events.map(it => it.id) == ids[500..] and last.next is none
   })
 }
 

@@ -4,14 +4,14 @@
 import json
 import server/scenarios { Reply, kill }
 import ./geodesy/series { Sample }
-import ./geodesy/synthetic { mm, shifted, start }
+import ./geodesy/synthetic { crept, mm, shifted, start }
 import ./scenes {
-  change_antenna, confirm, is_about, position_on, post_record, published, record_earthquake,
+  change_antenna, confirm, mark_creep, position_on, post_record, published, record_earthquake,
   replies_of, staff, technician, with_server,
 }
 import ./steady_station {
-  day_of, expect_true_ground, has_no_jump, has_step, is_true, post, solved, station, steady,
-  warnings_on,
+  day_of, expect_doubt, has_east_sigma, has_true_rate, steps_of, expect_true_ground, has_no_jump,
+  has_step, is_true, post, solved, station, steady, warnings_on,
 }
 
 with scenarios
@@ -31,10 +31,6 @@ fn is_confirmed_by(found: Reply, ids: List<Text>) -> Bool {
   causes(found) == ["confirmed"]
     and found.json_at("steps.0.is_ground_movement") == "true"
     and found.json_at("steps.0.events") == json.encode(ids)
-}
-
-fn has_east_sigma(date: Str, sigma: F64, tolerance: F64) -> Bool {
-  is_about(position_on(date), "ground.sigma_mm.east", sigma, tolerance)
 }
 
 const around_slide: [Str] = ["2019-12-31", "2020-01-01", "2024-12-31"]
@@ -174,7 +170,7 @@ test "confirming only casts doubt on a step that has an antenna change or a hand
       expect replies_of(confirmed) == replies_of(unconfirmed)
     }
 
-    expect_doubt(steady(), 40.0)
+    expect_doubt("2024-12-31", steady(), 40.0)
   })
 }
 
@@ -201,11 +197,6 @@ fn post_with_change(date: Str) {
   _ = change_antenna("ZIMM", day_of(date))
 }
 
-fn expect_doubt(real: [Sample], sigma: F64) {
-  expect is_true("2024-12-31", real) and warnings_on("2024-12-31") == `["after_doubtful_step"]`
-  expect has_east_sigma("2024-12-31", sigma, 2.0)
-}
-
 test "a confirmed slide in an antenna change's step is left out, and the position says so" {
   with_server(() => {
     post_with_change(each("2020-01-04", "2020-01-01", "2019-12-28"))
@@ -218,9 +209,33 @@ test "a confirmed slide in an antenna change's step is left out, and the positio
       _ = confirm("ZIMM", "2020-01-01", through)
       expect solved().json_at("steps") == before.json_at("steps") and has_no_jump()
       expect positions("measured") == measured
-      expect_doubt(steady(), 340.0)
+      expect_doubt("2024-12-31", steady(), 340.0)
       expect_true_ground("2019-12-31", steady())
     }
+  })
+}
+
+test "an antenna change's step is in doubt from the confirmed date, on either side of its own" {
+  changed = each("2020-01-04", "2019-12-28")
+  with_server(() => {
+    post_with_change(changed)
+    _ = confirm("ZIMM", "2020-01-01")
+    expect steps_of(solved()) == ["equipment {changed}"]
+    expect_true_ground("2019-12-31", steady())
+    for date in ["2020-01-01", "2020-01-02"] { expect_doubt(date, steady(), 340.0) }
+  })
+}
+
+test "a confirmed antenna change amid creep is in doubt, and the creep still counts" {
+  real = crept(sliding(500.0), mm(100.0), 30.0, 0)
+  with_server(() => {
+    post(shifted(real, mm(40.0), day_of("2020-06-01") - start))
+    expect mark_creep(record_earthquake("2020-01-01")).status() == 200
+    _ = (change_antenna("ZIMM", day_of("2020-06-01")), confirm("ZIMM", "2020-06-01"))
+    found = solved()
+    expect causes(found) == ["earthquake", "equipment"] and has_true_rate(found)
+    expect_true_ground("2020-05-31", real)
+    expect_doubt("2024-12-31", real, 40.0)
   })
 }
 
@@ -235,7 +250,7 @@ test "an antenna change after a slide is doubtful only if it's confirmed too" {
     _ = confirm("ZIMM", "2020-01-01", "2020-12-31")
     expect causes(solved()) == ["confirmed", "equipment"]
     expect position_on("2024-12-31").json_at("ground.position_m") == ground
-    expect_doubt(sliding(300.0), 40.0)
+    expect_doubt("2024-12-31", sliding(300.0), 40.0)
   })
 }
 
@@ -245,6 +260,6 @@ test "a confirmed slide in a handover's step is left out, and the position says 
     post(sliding(308.0), from: "2020-01-01", center: "graz")
     _ = confirm("ZIMM", "2020-01-01")
     expect causes(solved()) == ["handover"]
-    expect_doubt(steady(), 308.0)
+    expect_doubt("2024-12-31", steady(), 308.0)
   })
 }

@@ -14,7 +14,7 @@ pub fn with_saved_server(files: [(Str, [u8])], scene: fn()) {
   settings: List<Text> = [
     "STAFF_TOKENS=sam:{token_of("sam")}",
     "TECHNICIAN_TOKENS=tess:{token_of("tess")}",
-    "CENTER_TOKENS=bern:{token_of("bern")},graz:{token_of("graz")}",
+    "CENTER_TOKENS=bern:{token_of("bern")},graz:{token_of("graz")},oslo:{token_of("oslo")}",
   ]
 
   scenarios.run(main.main, settings: settings, files: files, scene)

@@ -2,9 +2,10 @@
 import server/scenarios
 import ./geodesy/series { Sample }
 import ./geodesy/synthetic { mm, shifted, slid, start }
-import ./scenes { confirm, published, staff, with_server }
+import ./scenes { change_antenna, confirm, published, staff, with_server }
 import ./steady_station {
-  day_of, expect_true_ground, has_no_jump, has_true_rate, post, solved, steady, warnings_on,
+  day_of, has_step, steps_of, expect_true_ground, has_no_jump, has_true_rate, post, solved, steady,
+  warnings_on,
 }
 
 with scenarios
@@ -41,6 +42,17 @@ test "so do thirty jumps the same way, 20 days apart" {
   var real = steady()
   for k in 0..30 { real = shifted(real, mm(50.0), 20 * k) }
   expect_true_once_confirmed(real)
+}
+
+test "a jump that bends a weekly record's fit is found too" {
+  real = shifted(steady(), mm(300.0), day_of("2022-06-29") - start)
+  with_server(() => {
+    post(real.filter(it => (it.day - start) % 7 == 0), from: "2020-01-01")
+    found = solved()
+    expect steps_of(found) == ["unexplained 2022-06-29"] and has_true_rate(found)
+    expect has_step(found, 0, "unexplained", mm(300.0))
+    expect_true_ground("2022-06-15", real)
+  })
 }
 
 // ZIMM is `east` millimeters further on each day from `date` on, beside seven steady stations.
@@ -81,5 +93,19 @@ test "three outliers aren't listed or warned of" {
   with_server(() => {
     _ = post_ongoing(100.0, "2024-12-29")
     expect ends_in_outliers() == "[]" and warnings_on("2024-12-31") == `["outside_record"]`
+  })
+}
+
+test "missing days and an event's day neither count as final outliers nor end them" {
+  real = slid(steady(), mm(1_000.0), day_of("2024-12-21") - start, 10)
+  missing = [day_of("2024-12-28"), day_of("2024-12-29")]
+  with_server(() => {
+    post(real.filter(it => not missing.has(it.day)), from: "2020-01-01")
+    _ = change_antenna("ZIMM", day_of("2024-12-26"))
+    expect ends_in_outliers() == `[{"station":"ZIMM","from":"2024-12-22","outliers":7}]`
+    expect warnings_on("2024-12-21") == "[]"
+    expect warnings_on("2024-12-22") == `["outside_record","ends_in_outliers"]`
+    expect warnings_on("2024-12-31")
+      == `["outside_record","unmeasured_equipment_change","ends_in_outliers"]`
   })
 }

@@ -16,7 +16,7 @@ pub fn steady() -> List<Sample> {
   List.filled_by(4_383, i => Sample { day: first + i, position: truth(first + i, mm(20.0)) })
 }
 
-const centers: [Str] = ["bern", "graz"]
+const centers: [Str] = ["bern", "graz", "oslo"]
 
 // Posts `real` with noise added, of which each center has its own. Both dates are included. The
 // station is added if it's new.
@@ -82,10 +82,20 @@ pub fn is_true(date: Str, real: [Sample], kind: Str = "ground") -> Bool {
 
 pub fn warnings_on(date: Str) -> Text { position_on(date).json_at("warnings") }
 
+pub fn has_east_sigma(date: Str, sigma: F64, tolerance: F64) -> Bool {
+  is_about(position_on(date), "ground.sigma_mm.east", sigma, tolerance)
+}
+
 pub fn has_no_jump() -> Bool {
   staff().get("/solutions/current/review").int_at("unexplained_jumps.size") == 0
 }
 
 pub fn expect_true_ground(date: Str, real: [Sample]) {
   expect is_true(date, real) and warnings_on(date) == "[]"
+}
+
+// The ground is where `real` has it, but a step of about `east` millimeters is in doubt.
+pub fn expect_doubt(date: Str, real: [Sample], east: F64) {
+  expect is_true(date, real) and warnings_on(date) == `["after_doubtful_step"]`
+  expect has_east_sigma(date, east, 2.0)
 }
