@@ -1,11 +1,10 @@
 // Works out which of one station's days to trust and where its record steps, and fits them.
+import ./creep_screen
 import ./jumps
 import ./outliers
 import ./series { Day, Sample, Segment }
 import ./slides
 import ./trajectory { Fit }
-
-const max_creep_fits = 4
 
 pub data Analysis {
   cuts: List<Day>,  // The days of the events and handovers, and of the jumps that were found.
@@ -37,7 +36,7 @@ pub fn analyze(samples: [Sample], known_cuts: [Day], creep_days: [Day] = []) -> 
   plausible = if creep_days.is_empty() {
     outliers.remove(raw, raw)
   } else {
-    outliers.remove(raw, without_creep(raw, creep_days))
+    outliers.remove(raw, creep_screen.without_creep(raw, creep_days))
   }
 
   var screened = plausible.flat_map(segment => segment)
@@ -93,23 +92,6 @@ fn cut_at_jumps(screened: [Sample], edit cuts: List<Day>, creep_days: [Day]) -> 
       cuts += hidden
     }
   }
-}
-
-// Creep can be so fast that its days look like blunders, so they're first judged without it. The
-// record is cut at every break for this fit, so that no blunder or jump can bend it.
-fn without_creep(raw: [Segment], creep_days: [Day]) -> List<Segment> {
-  var flat = copy raw, breaks = outliers.breaks(raw)
-  for _ in 0..max_creep_fits {
-    pieces = series.split(raw.flat_map(segment => segment), breaks)
-    flat = trajectory.fit(pieces, creep_days).flatten(raw)
-
-    // The creep's own first days may have looked like breaks.
-    remaining = outliers.breaks(flat)
-    if remaining == breaks { break }
-    breaks = remaining
-  }
-
-  flat
 }
 
 pub fn Analysis.days(self) -> List<Day> { @segments.flat_map(segment => segment).map(it => it.day) }

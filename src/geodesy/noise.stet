@@ -14,6 +14,9 @@ pub const window = 16
 // No position is trusted to better than 0.5 mm, even if a record is perfectly smooth.
 pub const least_variance = 0.25
 
+// A day that's more standard deviations than this from its level is bad, and not just noisy.
+pub const outlier_sigmas = 5.0
+
 // What's assumed where a record is too short to measure: 3, 3 and 8 mm, and a quarter as flicker.
 const usual_variance = Enu { east: 9.0, north: 9.0, height: 64.0 }
 const usual_flicker_share = 0.25

@@ -1,19 +1,14 @@
-// Finds days whose position is far from those around it.
+// Leaves out a record's bad days, of which there are three kinds. A spike is outvoted by the days
+// around it (spikes.stet). Strays come too thick for that (strays.stet). A lone day has no others
+// to check it.
 import ./enu { Enu }
 import ./noise
-import ./series { Day, Sample, Segment }
+import ./series { Day, Segment }
+import ./spikes
 import ./strays
-import ./trajectory
 
-// The median of seven days follows a step, and ignores up to three bad days in a row.
-pub const neighborhood = 7
-pub const limit_in_sigmas = 5.0
-
-// That of the fastest plates, in millimeters a day.
-pub const fastest_speed = 100.0 / trajectory.days_per_year
-
-// Returns the segments without their outliers, and without any segment that had nothing else.
-// `flat` has the same days as `segments`, and its positions are the ones that are judged.
+// Returns the segments without their spikes and strays, and without any segment that had nothing
+// else. `flat` has the same days as `segments`, and its positions are the ones that are judged.
 pub fn remove(segments: [Segment], flat: [Segment]) -> List<Segment> {
   claim every part in result {
     any segment in segments { series.is_part_of(part, segment) }
@@ -32,7 +27,7 @@ pub fn remove(segments: [Segment], flat: [Segment]) -> List<Segment> {
       any j in 0..k { series.is_part_of(part, segments[j]) }
     }
 
-    bad = bad_days(flat[k], variance, strays.find(flat[k], variance))
+    bad = bad_days(flat[k], variance)
     kept = segment.filter(it => not bad.has(it.day))
     if not kept.is_empty() { cleaned.push(kept) }
   }
@@ -40,29 +35,15 @@ pub fn remove(segments: [Segment], flat: [Segment]) -> List<Segment> {
   cleaned
 }
 
-// Strays go first, since they could outvote good days. What's left among them may be too little to
-// stand, so it's judged again until nothing more goes.
-fn bad_days(flat: Segment, variance: Enu, stray_days: [Day]) -> Set<Day> {
-  var bad = Set.of(stray_days)
-  var rest = flat.filter(it => not bad.has(it.day))
-  factors = noise.local_factors(rest, variance)
-  var limits = List.filled_by(rest.size, i => {
-    (
-      rest[i].day,
-      variance.pair(factors[i], (usual, times) => limit_in_sigmas * (usual * times).sqrt()),
-    )
-  })
+// Strays go first, since they could outvote good days.
+fn bad_days(flat: Segment, variance: Enu) -> Set<Day> {
+  if spikes.is_one_neighborhood(flat) { return spikes.find(flat, variance) }
+  stray_days = Set.of(strays.find(flat, variance))
+  if stray_days.is_empty() { return spikes.find(flat, variance) }
 
-  loop {
-    count = bad.size
-    for i, (day, limit) in limits {
-      if is_outlier(rest, i, limit) { bad.add(day) }
-    }
-
-    if bad.size == count or stray_days.is_empty() { return bad }
-    rest.retain(it => not bad.has(it.day))
-    limits.retain(((day, _)) => not bad.has(day))
-  }
+  // What's left among the strays may be too little to stand once its spikes have gone.
+  rest = flat.filter(it => not stray_days.has(it.day))
+  stray_days.union(spikes.find_repeatedly(rest, variance))
 }
 
 // A day that's alone in its segment sets that level by itself, and nothing can check it. Such days
@@ -86,47 +67,4 @@ pub fn remove_lone_days(take segments: List<Segment>) -> List<Segment> {
 
   if segments.any(it => it.size > 1) { segments.retain(it => it.size > 1) }
   segments
-}
-
-// The days that don't follow smoothly from the one before: each segment's first, and those reached
-// at a speed that the speeds around it don't bear out. They're in order.
-pub fn breaks(segments: [Segment]) -> List<Day> {
-  speeds = segments.filter(it => it.size > 2).map(segment => List.filled_by(segment.size - 1, i => {
-    (from, to) = (segment[i], segment[i + 1])
-    Sample {
-      day: to.day,
-      position: to.position.minus(from.position).times(1.0 / F64(to.day - from.day)),
-    }
-  }))
-
-  // Fast creep has no four speeds that agree, so none is taken for a stray.
-  variance = noise.daily_variance(speeds)
-  smooth = Set.of(speeds.flat_map(own => {
-    bad = bad_days(own, variance, stray_days: [])
-    own.map(it => it.day).filter(day => not bad.has(day))
-  }))
-
-  segments.flat_map(it => it).map(it => it.day).filter(day => not smooth.has(day))
-}
-
-fn is_outlier(segment: Segment, at: Int, limit: Enu) -> Bool {
-  if segment.size == 1 { return false }  // That's for `remove_lone_days` to decide.
-  start = max(min(at - neighborhood / 2, segment.size - neighborhood), 0)
-  around = segment[start..min(start + neighborhood, segment.size)]
-  position = segment[at].position
-
-  // A day that's close to most of the others is close to their median, which is slower to find.
-  close = around.count(other => position.minus(other.position).is_within(limit))
-  if 2 * close > around.size { return false }
-
-  // The median may be this day itself. And of two days that disagree, either may be the wrong one.
-  is_confirmed = around.any(other => confirms(other, segment[at], limit))
-  not (is_confirmed and position.minus(enu.median(around.map(it => it.position))).is_within(limit))
-}
-
-// Days may be years apart, and are first judged before their motion is known.
-fn confirms(other: Sample, sample: Sample, limit: Enu) -> Bool {
-  motion = fastest_speed * F64((other.day - sample.day).abs())
-  other.day != sample.day
-    and other.position.minus(sample.position).is_within(limit.each(it => it + motion))
 }

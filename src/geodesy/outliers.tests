@@ -1,3 +1,4 @@
+import ./series { Sample }
 import ./synthetic { exact, mm, noisy, shifted, start, still }
 
 fn rejected(samples: List<Sample>) -> List<Int> {

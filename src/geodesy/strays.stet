@@ -3,8 +3,8 @@
 import ./enu { Enu }
 import ./jumps
 import ./noise
-import ./outliers
 import ./series { Day, Sample, Segment }
+import ./trajectory
 
 const run_size = jumps.min_days
 
@@ -22,9 +22,6 @@ data Stretch { start: Int, end: Int }
 
 // `variance` is the whole record's daily variance.
 pub fn find(flat: Segment, variance: Enu) -> List<Day> {
-  // The median of so short a segment is that of all of its days, so it leaves just one level.
-  if flat.size <= outliers.neighborhood { return [] }
-
   // This saves measuring the noise, which is slow.
   usual = variance.each(it => it.sqrt())
   if between_runs(flat, _ => usual).is_empty() { return [] }
@@ -66,7 +63,7 @@ fn strays_in(flat: Segment, stretch: Stretch, sigmas: [Enu]) -> List<Day> {
 
   // The runs may be at different levels, and the days that are kept may change level only once.
   fits = List.filled_by(end - start, i => {
-    (earlier[i] <= outliers.limit_in_sigmas, later[i] <= outliers.limit_in_sigmas)
+    (earlier[i] <= noise.outlier_sigmas, later[i] <= noise.outlier_sigmas)
   })
 
   first_later = fits.find((false, true)) else fits.size
@@ -90,7 +87,7 @@ fn distances(flat: Segment, stretch: Stretch, run_at: Int, sigmas: [Enu]) -> Lis
   List.filled_by(count, i => {
     at = stretch.start + i
     missing = (flat[at].day - flat[run_at].day).abs() - (at - run_at).abs()
-    motion = outliers.fastest_speed * F64(missing)
+    motion = trajectory.most_motion_in(missing)
     flat[at].position.minus(level)
       .pair(sigmas[at], (offset, sigma) => max(offset.abs() - motion, 0.0) / sigma)
       .largest()

@@ -34,6 +34,12 @@ pub fn terms_at(day: Day) -> Terms {
   [years, sine, cosine, 2.0 * sine * cosine, cosine * cosine - sine * sine]
 }
 
+// That of the fastest plates, in millimeters a day.
+const fastest_speed = 100.0 / days_per_year
+
+// How far steady motion could take a station in so many days, before its own rate is known.
+pub fn most_motion_in(days: Int) -> F64 { fastest_speed * F64(days) }
+
 pub fn combine(curve: Curve, terms: Terms) -> Enu {
   var total = enu.zero
   for i in 0..term_count { total = total.plus(curve[i].times(terms[i])) }
