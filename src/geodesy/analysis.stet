@@ -48,7 +48,7 @@ pub fn analyze(samples: [Sample], known_cuts: [Day], creep_days: [Day] = []) -> 
     kept = outliers.remove_lone_days(outliers.remove(all, rough.flatten(all)))
 
     // Days that only pass now weren't searched, and may be enough to hold a jump.
-    unsearched = runs_beyond(kept, screened)
+    unsearched = unsearched_in(kept, screened)
     if unsearched.is_empty() {
       return Analysis {
         cuts,
@@ -64,7 +64,7 @@ pub fn analyze(samples: [Sample], known_cuts: [Day], creep_days: [Day] = []) -> 
 }
 
 // The samples that `screened` lacks, where enough for a jump come in a row. Both are in order.
-fn runs_beyond(kept: [Segment], screened: [Sample]) -> List<Sample> {
+fn unsearched_in(kept: [Segment], screened: [Sample]) -> List<Sample> {
   var at = 0
   kept
     .flat_map(segment => segment)
@@ -72,8 +72,8 @@ fn runs_beyond(kept: [Segment], screened: [Sample]) -> List<Sample> {
       while at < screened.size and screened[at].day < it.day { at += 1 }
       screened.get(at)?.day == it.day
     })
-    .filter(run => run.size >= jumps.min_days)
-    .flat_map(run => copy run)
+    .filter(in_a_row => in_a_row.size >= jumps.min_days)
+    .flat_map(in_a_row => copy in_a_row)
 }
 
 // Adds a cut at each jump, and returns the fit that has them all.

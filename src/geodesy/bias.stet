@@ -5,7 +5,7 @@ import ./outliers
 import ./series { Day, Sample, Segment }
 
 // The difference jumps if either side shifts, and one bias for all of it would then carry that
-// error back into the days before. So the first stretch's holds until the longest stretch's takes
+// error back into the days before. So the first segment's holds until the longest segment's takes
 // over.
 pub type Bias { first: Enu, usual: Enu, usual_from: Day }
 
@@ -17,9 +17,9 @@ pub fn Bias.on(self, day: Day) -> Enu {
 pub fn Bias.new(differences: Segment) -> Bias {
   require not differences.is_empty()
 
-  stretches = between_jumps(differences)
-  longest = stretches.max_by(it => it.size) else panic("there's at least one")
-  Bias { first: level_of(stretches[0]), usual: level_of(longest), usual_from: longest[0].day }
+  segments = between_jumps(differences)
+  longest = segments.max_by(it => it.size) else panic("there's at least one")
+  Bias { first: level_of(segments[0]), usual: level_of(longest), usual_from: longest[0].day }
 }
 
 fn between_jumps(differences: Segment) -> List<Segment> {
@@ -29,4 +29,4 @@ fn between_jumps(differences: Segment) -> List<Segment> {
   if cuts.is_empty() { all } else { series.split(screened[0], cuts) }
 }
 
-fn level_of(stretch: Segment) -> Enu { enu.median(stretch.map(it => it.position)) }
+fn level_of(segment: Segment) -> Enu { enu.median(segment.map(it => it.position)) }

@@ -11,7 +11,8 @@ const min_shared_days = 10
 // So that a center's brief trial doesn't set a station's coordinates for good.
 const min_reference_days = 30
 
-// A shorter stretch gets no steps, which would cost precision wherever a center fills a gap.
+// A stretch is as many of the record's days in a row as come from one group. A shorter one than
+// this gets no steps, which would cost precision wherever a center fills a gap.
 const min_stretch_days = 30
 
 // Each of `handovers` is the record's first day after one.

@@ -3,7 +3,7 @@ import ./enu { Enu }
 import ./noise { RunningSums }
 import ./series { Day, Segment }
 
-// A shorter run of shifted days is a run of outliers.
+// Fewer shifted days in a row are outliers.
 pub const min_days = 4
 
 // The long window finds small steps, and the short one finds both ends of a brief excursion.

@@ -31,7 +31,7 @@ const block_size = 120
 // A month of bad days spoils under half of this many days' differences.
 const min_lasting_days = 70
 
-// A few months' variance can seem this many times the record's by chance.
+// By chance, a few months' variance can seem this many times too large, or as many too small.
 const chance_factor = 4.0
 
 pub fn measure(segments: [Segment]) -> Noise {
@@ -70,29 +70,35 @@ pub fn local_factors(segment: Segment, overall: Enu) -> List<Enu> {
   })
 }
 
-// The most that those factors may be in a spell that's truly noisy, and 1 elsewhere. Neither a
-// month of bad days nor a slide can pass for such a spell.
-pub fn lasting_factors(segment: Segment, overall: Enu) -> List<Enu> {
-  factors = factors_by(segment, overall, block => {
-    if block.size < min_lasting_days { return overall }
-    differences = daily_differences(block)
-    own = variance_of(differences)
-    if own.is_within(overall.times(chance_factor)) { return own }
-
-    // A steady slide is in every difference, but not in their changes. Noise gives those three
-    // times the variance, so half of theirs is a safe bound.
-    bound = variance_of(enu.changes(differences)).times(1.0 / 2.0)
-    own.pair(bound, (a, b) => min(a, b))
-  })
-
-  factors.map(factor => {
-    if factor.largest() > chance_factor {
-      factor.times(chance_factor)
-    } else {
-      factor.each(_ => 1.0)
-    }
-  })
+// For each sample, how many times `overall` to allow for in the search for strays. It's 1
+// outside a noisy spell that lasts. Inside one it's the most that the factor could really be, since
+// one that was measured too small would cost the spell its good days.
+pub fn lasting_allowances(segment: Segment, overall: Enu) -> List<Enu> {
+  factors_by(segment, overall, block => lasting_variance(block, overall))
+    .map(factor => if is_noisy_spell(factor) { at_most(factor) } else { factor.each(_ => 1.0) })
 }
+
+// A block's daily variance, measured so that neither a month of bad days nor a slide can pass for a
+// noisy spell.
+fn lasting_variance(block: [Sample], overall: Enu) -> Enu {
+  if block.size < min_lasting_days { return overall }
+  differences = daily_differences(block)
+  own = variance_of(differences)
+  if not is_noisy_spell(factor_of(own, overall)) { return own }
+
+  // A steady slide is in every difference, but not in their changes. Noise gives those three times
+  // the variance, so half of theirs is a safe bound.
+  bound = variance_of(enu.changes(differences)).times(1.0 / 2.0)
+  own.pair(bound, (a, b) => min(a, b))
+}
+
+fn factor_of(local: Enu, overall: Enu) -> Enu { local.pair(overall, (a, b) => a / b) }
+
+// Whether a measured factor is more than chance would give.
+fn is_noisy_spell(factor: Enu) -> Bool { factor.largest() > chance_factor }
+
+// How large a measured factor could really be, if chance made it too small.
+fn at_most(factor: Enu) -> Enu { factor.times(chance_factor) }
 
 fn factors_by(segment: Segment, overall: Enu, variance_in: fn([Sample]) -> Enu) -> List<Enu> {
   block_count = max(segment.size / block_size, 1)
@@ -107,7 +113,7 @@ fn factors_by(segment: Segment, overall: Enu, variance_in: fn([Sample]) -> Enu) 
       worst = worst.pair(near, (x, y) => max(x, y))
     }
 
-    worst.pair(overall, (local, usual) => local / usual)
+    factor_of(worst, overall)
   })
 
   List.filled_by(segment.size, i => factors[i * block_count / segment.size])
@@ -118,7 +124,7 @@ fn factors_by(segment: Segment, overall: Enu, variance_in: fn([Sample]) -> Enu) 
 pub fn error_scales(flat: [Segment], usual: Noise) -> List<F64> {
   flat
     .flat_map(segment => local_factors(segment, usual.white.plus(usual.flicker)))
-    .map(factor => if factor.largest() > chance_factor { factor.largest().sqrt() } else { 1.0 })
+    .map(factor => if is_noisy_spell(factor) { factor.largest().sqrt() } else { 1.0 })
 }
 
 // The variance of values whose differences these are.
@@ -135,7 +141,7 @@ fn window_differences(segment: Segment) -> List<Enu> {
   })
 }
 
-// Gives the mean of any run of a segment at once, as an offset from the segment's first position.
+// Gives the mean of any part of a segment at once, as an offset from the segment's first position.
 pub type RunningSums { sums: List<Enu> }
 
 pub fn RunningSums.new(segment: Segment) -> RunningSums {

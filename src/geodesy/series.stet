@@ -6,7 +6,7 @@ pub type Day = Int
 
 pub data Sample { day: Day, position: Enu }
 
-// A run of samples with no step inside it. It's never empty.
+// Samples in a row with no step among them. It's never empty.
 pub type Segment = List<Sample>
 
 pub spec fn is_in_order(samples: [Sample]) -> Bool {

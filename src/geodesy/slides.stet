@@ -63,8 +63,8 @@ fn without_calm_curve(segments: [Segment], sigma: Enu, creep_days: [Day]) -> Lis
   flat
 }
 
-// The runs of blocks that calm drifts join. The half that are nearest the usual drift are calm,
-// however far off they are.
+// A calm part is a row of blocks that calm drifts join. The half of the drifts that are nearest the
+// usual drift are calm, however far off they are.
 fn calm_parts(
   segments: [Segment],
   drifts: [List<Enu>],
