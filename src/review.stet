@@ -22,21 +22,22 @@ data Unlike is Json {
   limit_mm_per_year: Triple,
 }
 
-data Ending is Json { station: Text, from: Date, outliers: Int }
+data FinalOutliersReply is Json { station: Text, from: Date, outliers: Int }
 
 data Review is Json {
   solution: Text,
   unexplained_jumps: List<Jump>,  // Newest first.
   unlike_neighbors: List<Unlike>,
-  not_compared: List<Text>,                // These have no rate, or too few neighbors with one.
-  ends_in_outliers: List<Ending>? = none,  // It's left out if an older build computed the solution.
+  not_compared: List<Text>,  // These have no rate, or too few neighbors with one.
+  // It's left out if the build that computed the solution didn't look for final outliers.
+  ends_in_outliers: List<FinalOutliersReply>? = none,
 }
 
 fn review(caller: Staff<Text>, request: Request, id: Str) -> Review {
   database.read(request, state => {
     solution = solutions.find_computed(state, caller.role, id)
     var found = Review { solution, unexplained_jumps: [], unlike_neighbors: [], not_compared: [] }
-    var endings = List<Ending>()
+    var final_outliers = List<FinalOutliersReply>()
     for row in state.results.all().under(solution) {
       (station, solved) = (row.key().1, row.value().solved)
       for step in solved.model?.steps else [] {
@@ -49,7 +50,11 @@ fn review(caller: Staff<Text>, request: Request, id: Str) -> Review {
       }
 
       if solved.final_outliers is some(last) {
-        endings.push(Ending { station, from: date_of(last.from), outliers: last.count })
+        final_outliers.push(FinalOutliersReply {
+          station,
+          from: date_of(last.from),
+          outliers: last.count,
+        })
       }
 
       match solved.comparison {
@@ -68,7 +73,7 @@ fn review(caller: Staff<Text>, request: Request, id: Str) -> Review {
 
     found.unexplained_jumps.sort_by(jump => -jump.step.date.day_number())
     if state.solutions.get(solution)?.lists_final_outliers == true {
-      found.ends_in_outliers = endings
+      found.ends_in_outliers = final_outliers
     }
 
     found

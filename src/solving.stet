@@ -9,8 +9,9 @@ import server/saved_state { Tx }
 import ./geodesy/centers { CenterRecord, Combined }
 import ./geodesy/confirmations
 import ./geodesy/enu { Enu }
-import ./geodesy/network { Record }
+import ./geodesy/network
 import ./geodesy/series { Sample }
+import ./geodesy/station_record { Record }
 import ./geodesy/steps
 import ./state { Position, State, StationResult, database }
 

@@ -1,6 +1,7 @@
 import ./locate { locate }
 import ./model { Model }
-import ./network { Record, Solved }
+import ./network { Solved }
+import ./station_record { Record }
 import ./fixtures { antenna, creeping, quake, record }
 import ./synthetic { crept, exact, is_near, mm, noisy, shifted, slid, start, true_rate, truth }
 import ./enu

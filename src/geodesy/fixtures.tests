@@ -1,8 +1,9 @@
 // Helpers that give made-up records their events, and solve them. It has no tests of its own.
 import ./model { Model }
-import ./network { Record }
+import ./network
 import ./place { Place }
 import ./series { Sample }
+import ./station_record { Record }
 import ./steps { Mark }
 import ./synthetic { start }
 

@@ -135,7 +135,7 @@ pub fn locate(model: Model, day: Day) -> Location {
   }
 
   claim result.warnings.has(:ends_in_outliers)
-    == (model.outliers_from is some(from) and from <= day)
+    == (model.final_outliers_from is some(from) and from <= day)
 
   passed = model.steps.filter(step => step.day <= day)
   smooth = smooth_position(model, day)
@@ -189,7 +189,7 @@ fn applies(warning: Warning, model: Model, day: Day) -> Bool {
     :unmeasured_creep => model.marks.any(mark => {
       mark.has_creep and mark.day <= day and not model.creeps.any(it => mark.day <= it.day <= day)
     })
-    :ends_in_outliers => model.outliers_from is some(from) and from <= day
+    :ends_in_outliers => model.final_outliers_from is some(from) and from <= day
   }
 }
 

@@ -45,8 +45,9 @@ pub type Model {
   pub readonly slowest_creeps: List<Creep> = [],
   pub readonly creep_spreads: List<Spread> = [],    // For each size, and then each pace.
   pub readonly confirmed: List<Confirmation> = [],  // In the order that they were recorded.
-  // The first of the outliers that the record ends in, if there are enough to warn of.
-  pub readonly outliers_from: Day? = none,
+  // The first of the outliers that the record ends in, if there are enough to warn of. It repeats
+  // the date in `Solved.final_outliers`, since a position comes from the model alone.
+  pub readonly final_outliers_from: Day? = none,
 }
   // No rate comes from a record of under two and a half years.
   claim if @rate is not none { @last_day - @first_day + 1 >= 913 }
@@ -72,7 +73,7 @@ pub type Model {
     }
   }
 
-pub Model is store.Row
+pub Model is store.Row { final_outliers_from as "outliers_from" }
 
 // Each handover with used days on both sides has a step, which isn't ground movement.
 pub spec fn Model.allows_for(self, handovers: [Day]) -> Bool {
@@ -119,7 +120,7 @@ pub fn Model.new(
   handovers: [Day],
   confirmed: [Confirmation],
   noise: Noise,
-  outliers_from: Day?,
+  final_outliers_from: Day?,
 ) -> Model {
   require not found.segments.is_empty()
   proved require series.are_in_order(found.segments)
@@ -131,7 +132,7 @@ pub fn Model.new(
 
   claim identical(result.curve, found.fit.curve)
   claim if result.rate is some(rate) { identical(rate.value, found.fit.curve[0]) }
-  claim result.marks == marks and result.outliers_from == outliers_from
+  claim result.marks == marks and result.final_outliers_from == final_outliers_from
   claim result.allows_for(handovers)
   claim result.confirmed == confirmed and result.confirms_its_jumps(handovers)
   claim result.doubts_its_steps() and result.drops_nothing_confirmed()
@@ -184,7 +185,7 @@ pub fn Model.new(
     slowest_creeps: errors.creeps(),
     creep_spreads: errors.creep_spreads(),
     confirmed,
-    outliers_from,
+    final_outliers_from,
   }
 }
 

@@ -1,5 +1,6 @@
 import ./locate { locate }
 import ./fixtures { antenna, creeping, model_of, quake, record }
+import ./steps { Mark }
 import ./synthetic { crept, exact, is_near, mm, noisy, shifted, slid, start, true_rate, truth }
 
 fn rate_of(solved: Solved) -> Enu { solved.model?.rate?.value else panic("it has a rate") }
