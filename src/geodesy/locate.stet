@@ -99,23 +99,14 @@ pub fn locate(model: Model, day: Day) -> Location {
   claim result.warnings.has(:no_rate) == (model.rate is none)
   claim result.warnings.has(:outside_record) == not (model.first_day <= day <= model.last_day)
   claim every step in model.steps {
-    (if step.unsure_from <= day <= step.unsure_through { result.warnings.has(:during_step) })
-      and if step.day <= day
-          and step.cause is not :earthquake | :equipment | :handover | :confirmed {
-            result.warnings.has(:after_doubtful_step)
-          }
+    if step.unsure_from <= day <= step.unsure_through { result.warnings.has(:during_step) }
   }
 
-  claim every step in model.steps {
-    if step.doubted_from is some(from) and from <= day { result.warnings.has(:after_doubtful_step) }
-  }
-
-  // Any other step casts doubt only if it holds a confirmed day.
-  claim if result.warnings.has(:after_doubtful_step) {
-    any step in model.steps {
-      (step.day <= day and step.cause is :equipment_and_earthquake | :unexplained)
-        or (step.doubted_from is some(from) and from <= day)
-    }
+  // A jump, or an earthquake's step that isn't its alone, casts doubt from its own day. Any other
+  // step does so only if it's doubted, from the first confirmed day that it holds.
+  claim result.warnings.has(:after_doubtful_step) == any step in model.steps {
+    (step.cause is :unexplained | :equipment_and_earthquake and step.day <= day)
+      or (step.doubted_from is some(from) and from <= day)
   }
 
   claim every mark in model.marks {

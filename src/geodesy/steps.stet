@@ -36,12 +36,6 @@ pub spec fn are_marks_of(marks: [Mark], events: [(Text, Event)], code: Str) -> B
 
 pub fn marks_for(events: [(Text, Event)], code: Str, place: Place) -> List<Mark> {
   // None of the station's equipment changes is missed, or taken for an earthquake.
-  claim every (_, recorded) in events {
-    if recorded.kind is :equipment_change(change) and change.station == code {
-      any mark in result { mark.is_equipment and mark.day == recorded.date.day_number() }
-    }
-  }
-
   claim are_marks_of(result, events, code)
 
   var marks = List<Mark>()
