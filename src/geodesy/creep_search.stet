@@ -9,7 +9,6 @@ import ./matrix { Square }
 import ./noise
 import ./series { Day, Segment }
 import ./trajectory { Fit }
-import ./uncertainty
 
 const least_pace = 1.0
 const greatest_pace = 1_000.0
@@ -208,7 +207,7 @@ fn Problem.without(self, trial: Trial, is_chosen: fn(Int) -> Bool) -> List<Colum
     var left = copy @positions[axis]
     for k, it in trial.creeps {
       if not is_chosen(k) { continue }
-      left = uncertainty.add(left, trial.columns[k].value, -it.size.axes()[axis])
+      left = design.add(left, trial.columns[k].value, -it.size.axes()[axis])
     }
 
     left

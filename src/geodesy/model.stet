@@ -5,6 +5,7 @@ import ./analysis { Analysis }
 import ./confirmations { Confirmation }
 import ./creep { Creep }
 import ./days { Run }
+import ./design { Column }
 import ./enu { Enu }
 import ./noise { Noise }
 import ./series { Day }
@@ -239,15 +240,15 @@ fn measure_steps(
   measured
 }
 
-fn step_weights(errors: Propagation, into_segment: Int) -> uncertainty.Weights {
-  uncertainty.add(errors.level_weights(into_segment), errors.level_weights(into_segment - 1), -1.0)
+fn step_weights(errors: Propagation, into_segment: Int) -> Column {
+  design.add(errors.level_weights(into_segment), errors.level_weights(into_segment - 1), -1.0)
 }
 
 fn level_spreads(all_steps: [Step], errors: Propagation) -> List<Spreads> {
   var ground = errors.level_weights(0), spreads = List<Spreads>()
   for k in 0..=all_steps.size {
     if k > 0 and all_steps[k - 1].is_ground_movement() {
-      ground = uncertainty.add(ground, step_weights(errors, k), 1.0)
+      ground = design.add(ground, step_weights(errors, k), 1.0)
     }
 
     spreads.push(Spreads {

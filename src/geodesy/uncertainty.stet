@@ -8,6 +8,7 @@ import math
 import ./creep { Creep }
 import ./creep_errors { Table }
 import ./creep_search
+import ./design { Column }
 import ./enu { Enu }
 import ./noise { Noise }
 import ./series { Segment }
@@ -15,10 +16,6 @@ import ./trajectory { Curve, Fit, Terms, term_count }
 
 // Flicker is close to a sum of equal processes that forget their past over these numbers of days.
 const memories = [1.0, 4.0, 16.0, 64.0, 256.0, 1_024.0, 4_096.0]
-
-// One for each sample, and then one for each term's pull toward zero. Those last stand for what
-// the record doesn't show, such as the seasons in which it has no days.
-pub type Weights = List<F64>
 
 // A fitted value's variance, and its covariance with each term of the curve and of the creeps.
 pub data Spread { variance: Enu, with_curve: Curve, with_creep: List<Enu> = [] }
@@ -52,8 +49,8 @@ data Link {
 // These are all empty if there's no creep.
 data CreepErrors {
   creeps: List<Creep> = [],
-  terms: List<Weights> = [],
-  columns: List<Weights> = [],  // What the levels and the curve leave of the terms.
+  terms: List<Column> = [],
+  columns: List<Column> = [],  // What the levels and the curve leave of the terms.
   response: Table = [],
   covariance: Table = [],
   curve: List<Link> = List.filled(term_count, Link { shares: [], covariances: [] }),
@@ -65,7 +62,7 @@ pub type Propagation {
   scales: List<F64>,  // For each sample, how many times as large as `noise` its errors are.
   starts: List<Int>,  // Where each segment's samples begin, and then where the last ends.
   mean_terms: List<Terms>,
-  curve: List<Weights>,     // For each term.
+  curve: List<Column>,      // Each term's weights.
   decays: List<List<F64>>,  // For each memory, how much is left at each sample of the one before.
   creep: CreepErrors = CreepErrors {},
 }
@@ -73,20 +70,16 @@ pub type Propagation {
 pub fn Propagation.new(segments: [Segment], fit: Fit, usual: Noise) -> Propagation {
   claim if fit.creeps.is_empty() { result.creep_inflation() == 1.0 }
 
-  var curve = List.filled(term_count, List<F64>()), starts: List<Int> = [0], gaps = List<Int>()
-  var previous = segments[0][0].day
+  rows = design.rows(segments, fit)
+  curve = List.filled_by(term_count, i => rows.map(terms => math.dot(fit.inverse[i], terms)))
+
+  var starts: List<Int> = [0], gaps = List<Int>(), previous = segments[0][0].day
   for k, segment in segments {
     starts.push(starts[k] + segment.size)
     for sample in segment {
-      terms = trajectory.centered_terms(sample.day, fit.mean_terms[k])
-      for i in 0..term_count { curve[i].push(math.dot(fit.inverse[i], terms)) }
       gaps.push(sample.day - previous)
       previous = sample.day
     }
-  }
-
-  for i in 0..term_count {
-    for j in 0..term_count { curve[i].push(fit.inverse[i][j] * trajectory.pull[j].sqrt()) }
   }
 
   decays = memories.map(memory => {
@@ -153,7 +146,7 @@ fn Propagation.of_creep(self, segments: [Segment], fit: Fit) -> CreepErrors {
 }
 
 // `covariance` gives that of the sum by `weights` with a sum by other weights.
-fn CreepErrors.link(self, weights: Weights, covariance: fn(Weights) -> Enu) -> Link {
+fn CreepErrors.link(self, weights: Column, covariance: fn(Column) -> Enu) -> Link {
   with_columns = @columns.map(column => covariance(column))
   Link {
     shares: @terms.map(term => math.dot(weights, term)),
@@ -188,21 +181,18 @@ fn CreepErrors.with_terms(self, link: Link) -> List<Enu> {
   })
 }
 
-pub fn Propagation.level_weights(self, segment: Int) -> Weights {
+pub fn Propagation.level_weights(self, segment: Int) -> Column {
   var weights = List.filled(@curve[0].size, 0.0)
   (start, end) = (@starts[segment], @starts[segment + 1])
   for i in start..end { weights[i] = 1.0 / F64(end - start) }
-  for j, term in @curve { weights = add(weights, term, -@mean_terms[segment][j]) }
+  for j, term in @curve {
+    weights = design.add(weights, term, -@mean_terms[segment][j])
+  }
+
   weights
 }
 
-// Returns `to` plus `factor` times `other`.
-pub fn add(take to: Weights, other: Weights, factor: F64) -> Weights {
-  for i, weight in other { to[i] += factor * weight }
-  to
-}
-
-pub fn Propagation.spread(self, weights: Weights) -> Spread {
+pub fn Propagation.spread(self, weights: Column) -> Spread {
   (white, flicker) = @times_noise(weights)
   own = @creep.link(weights, other => @covariance(white, flicker, other))
   with_creep = @creep.with_terms(own)
@@ -222,23 +212,23 @@ fn through_creep(first: Link, with_creep: [Enu], second: Link) -> Enu {
     .plus(enu.weighted_sum(second.covariances, first.shares))
 }
 
-fn Propagation.times_noise(self, weights: Weights) -> (Weights, Weights) {
+fn Propagation.times_noise(self, weights: Column) -> (Column, Column) {
   scaled = @scale(weights)
   (@scale(scaled), @scale(@correlate(scaled)))
 }
 
 // `white` and `flicker` are one value's weights, times the covariance matrix of that kind of noise.
-fn Propagation.covariance(self, white: Weights, flicker: Weights, other: Weights) -> Enu {
+fn Propagation.covariance(self, white: Column, flicker: Column, other: Column) -> Enu {
   @noise.white.times(math.dot(white, other)).plus(@noise.flicker.times(math.dot(flicker, other)))
 }
 
-fn Propagation.scale(self, take weights: Weights) -> Weights {
+fn Propagation.scale(self, take weights: Column) -> Column {
   for i, scale in @scales { weights[i] *= scale }
   weights
 }
 
 // Multiplies by the flicker's covariance matrix, with a pass each way in place of the matrix.
-fn Propagation.correlate(self, weights: Weights) -> Weights {
+fn Propagation.correlate(self, weights: Column) -> Column {
   count = @starts[@starts.size - 1]
   var product = List.filled(count, 0.0) + weights[count..]
   for decay in @decays {

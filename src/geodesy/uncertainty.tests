@@ -120,7 +120,7 @@ test "with creep, variances are what refitting for each day's error gives" {
   usual = Noise { white: mm(1.0, 2.0, 9.0), flicker: mm(1.0, 2.0, 9.0).times(flicker) }
   errors = Propagation(segments, fit, usual)
   (curve, creeps) = (errors.curve_spreads(), errors.creep_spreads())
-  step = errors.spread(add(errors.level_weights(1), errors.level_weights(0), -1.0))
+  step = errors.spread(design.add(errors.level_weights(1), errors.level_weights(0), -1.0))
   level = errors.spread(errors.level_weights(3))
   stated = [curve[0].variance, step.variance, creeps[0].variance, creeps[1].variance]
     + [start + 505, start + 2_000].map(day => {
