@@ -1,6 +1,7 @@
 // Lays out a record's fit in columns, which the search for creep and the uncertainties both work
 // on.
 import math
+import ./matrix { Square }
 import ./series { Day, Segment }
 import ./trajectory { Fit, Terms, term_count }
 
@@ -41,7 +42,7 @@ pub type Design {
   pub readonly days: List<Day>,
   sizes: List<Int>,     // Of each segment.
   terms: List<Column>,  // The curve's, measured from their means in each segment.
-  inverse: trajectory.Matrix,
+  inverse: Square,
 }
 
 pub fn Design.new(segments: [Segment], fit: Fit) -> Design {

@@ -6,8 +6,8 @@
 import math { tau }
 import ./creep { Creep }
 import ./creep_search
-import ./matrix
 import ./enu { Enu }
+import ./matrix { Square }
 import ./series { Day, Sample, Segment }
 
 pub const days_per_year = 365.25
@@ -15,7 +15,6 @@ pub const term_count = 5
 
 // Years since 2000, and the sine and cosine of the yearly and the half-yearly cycle.
 pub type Terms = [F64; term_count]
-pub type Matrix = [Terms; term_count]
 
 // What each term is multiplied by. The first is the rate, in millimeters a year.
 pub type Curve = [Enu; term_count]
@@ -56,8 +55,8 @@ pub data Fit {
   // For each segment. A position is its segment's level, plus the curve and the creeps.
   levels: List<Enu>,
   mean_terms: List<Terms>,  // For each segment.
-  normal: Matrix,           // This and its inverse are as if there were no creep.
-  inverse: Matrix,
+  normal: Square,           // This and its inverse are as if there were no creep.
+  inverse: Square,
 }
 
 // A creep begins on each of `creep_days`.
@@ -73,22 +72,25 @@ pub fn fit(segments: [Segment], creep_days: [Day] = []) -> Fit {
 fn fit_steady(segments: [Segment]) -> Fit {
   mean_terms = segments.map(segment => mean_terms_of(segment))
   means = segments.map(segment => enu.mean(segment.map(it => it.position)))
-  var normal: Matrix = [[0.0; term_count]; term_count], sums: Curve = [enu.zero; term_count]
-  for i in 0..term_count { normal[i][i] = pull[i] }
+
+  // Every sample adds to each of these, which is faster in arrays than in a Square's lists.
+  var products = [[0.0; term_count]; term_count], sums: Curve = [enu.zero; term_count]
+  for i in 0..term_count { products[i][i] = pull[i] }
   for k, segment in segments {
     for sample in segment {
       terms = centered_terms(sample.day, mean_terms[k])
       offset = sample.position.minus(means[k])
       for i in 0..term_count {
         sums[i] = sums[i].plus(offset.times(terms[i]))
-        for j in 0..term_count { normal[i][j] += terms[i] * terms[j] }
+        for j in 0..term_count { products[i][j] += terms[i] * terms[j] }
       }
     }
   }
 
-  inverse = invert(normal)
+  normal: Square = products.map(row => copy row[..])
+  inverse = matrix.invert(normal)  // The pull makes it positive definite.
   var curve: Curve = [enu.zero; term_count]
-  for i in 0..term_count { curve[i] = combine(sums, inverse[i]) }
+  for i in 0..term_count { curve[i] = enu.weighted_sum(sums, inverse[i]) }
   levels = List.filled_by(segments.size, k => means[k].minus(combine(curve, mean_terms[k])))
   Fit { curve, levels, mean_terms, normal, inverse }
 }
@@ -120,13 +122,4 @@ fn mean_terms_of(segment: Segment) -> Terms {
 
   for i in 0..term_count { mean[i] /= F64(segment.size) }
   mean
-}
-
-// The pull makes the matrix positive definite.
-fn invert(take normal: Matrix) -> Matrix {
-  for i, row in matrix.invert(normal.map(row => copy row[..])) {
-    for j, entry in row { normal[i][j] = entry }
-  }
-
-  normal
 }
