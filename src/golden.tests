@@ -2,8 +2,8 @@
 // golden/replies.txt is what it replied. If a test here fails, a published answer has changed or
 // can no longer be read, so mend the code and never record those files again.
 //
-// LONG has a rate, a step of each cause but a handover, and an event past each end of its record.
-// NEW has two steps and no rate, and NONE has no usable day.
+// LONG has a rate, a step of each cause but `handover` and `confirmed`, and an event past each end
+// of its record. NEW has two steps and no rate, and NONE has no usable day.
 //
 // golden/slides and golden/slides.txt are another such pair. There SLID has a confirmed slide in an
 // antenna change's step, and FAST's record ends in 60 outliers.

@@ -4,7 +4,7 @@
 import json
 import server/scenarios { Reply, kill }
 import ./geodesy/series { Sample }
-import ./geodesy/synthetic { crept, mm, shifted, start }
+import ./geodesy/synthetic { crept, mm, shifted, slid, start }
 import ./scenes {
   change_antenna, confirm, mark_creep, position_on, post_record, published, record_earthquake,
   replies_of, staff, technician, with_server,
@@ -58,8 +58,7 @@ test "a confirmed slide counts in the ground, and changes nothing that was fitte
 
 test "a slow slide's jumps add up to all of it" {
   with_server(() => {
-    var real = steady()
-    for offset in 1..=60 { real = shifted(real, mm(1.0), offset) }
+    real = slid(steady(), mm(60.0), 0, 60)
     post(real)
     _ = confirm("ZIMM", "2019-12-20", "2020-03-15")
     found = causes(solved())

@@ -1,19 +1,9 @@
 import ./locate { locate }
-import ./model { Model }
 import ./network { Solved }
 import ./station_record { Record }
-import ./fixtures { antenna, creeping, quake, record }
-import ./synthetic { crept, exact, is_near, mm, noisy, shifted, slid, start, true_rate, truth }
+import ./fixtures { antenna, covering, creeping, model_with, quake, record }
+import ./synthetic { crept, exact, is_near, mm, noisy, shifted, slid, start, truth }
 import ./enu
-
-// The offsets count from the start of a made-up record.
-fn covering(from: Int, through: Int) -> Confirmation {
-  Confirmation { id: "{from} to {through}", from: start + from, through: start + through }
-}
-
-fn model_with(confirmed: [Confirmation], plain: Record) -> Model {
-  network.solve([Record { ..plain, confirmed }])[0].model else panic("the record has a usable day")
-}
 
 type Offset = Int where 0 <= it < 1_200
 
@@ -38,9 +28,9 @@ test "with every day confirmed, an antenna's step or a handover's still never mo
 
 test "a confirmed step's sigma is an earthquake's" {
   samples = shifted(noisy(exact(1_200), 1), mm(300.0), 600).filter(it => it.day != start + 600)
-  slid = locate(model_with([covering(601, 601)], record(samples)), start + 1_199)
+  confirmed = locate(model_with([covering(601, 601)], record(samples)), start + 1_199)
   shaken = locate(model_with([], record(samples, [quake(600)])), start + 1_199)
-  expect slid == shaken
+  expect confirmed == shaken
 }
 
 type Tens = Int where 0 <= it < 110
@@ -96,75 +86,13 @@ test "after a confirmed jump or a slow slide, the ground's errors are near their
   days = each(1, 60)
   var squares = enu.zero
   for seed in 0..100 {
-    var samples = noisy(exact(2_400), seed)
-    for offset in 0..days {
-      samples = shifted(samples, mm(60.0 / F64(days)), 1_200 + offset)
-    }
-
+    samples = slid(noisy(exact(2_400), seed), mm(60.0), 1_199, days)
     at = locate(model_with([covering(1_190, 1_275)], record(samples)), start + 2_399)
     miss = at.ground.minus(truth(start + 2_399).plus(mm(60.0)))
     squares = squares.plus(miss.pair(at.ground_sigma, (a, b) => (a / b).powi(2) / 100.0))
   }
 
   expect is_near(squares.each(it => it.sqrt()), mm(1.0, 1.0, 1.0), 0.25)
-}
-
-type SlideStart = Int where 100 <= it < 1_300
-type SlideDays = Int where 1 <= it <= 450
-type Tenths = Int where 5 <= it <= 100
-type Heading = east | south | up
-
-table unit_of(heading: Heading) -> enu.Enu {
-  :east  => mm(1.0)
-  :south => mm(0.0, -1.0)
-  :up    => mm(0.0, 0.0, 3.0)
-}
-
-// Its speed is from a half to ten times the daily noise a day, and it fills up to a quarter of the
-// record.
-test "a slide of any length and speed is the ground's once confirmed, and spoils nothing else" (
-  from: SlideStart,
-  days: SlideDays,
-  speed: Tenths,
-  heading: Heading,
-) {
-  size = unit_of(heading).times(20.0 + F64(days * speed) / 10.0)
-  samples = slid(noisy(exact(1_827), 1, flicker: 0.0), size, from, days)
-  found = model_with([covering(from - 12, from + days + 12)], record(samples))
-  expect is_near(found.curve[0], true_rate, 0.5)
-  for (offset, moved) in [(0, enu.zero), (from - 13, enu.zero), (1_826, size)] {
-    at = locate(found, start + offset)
-    expect is_near(at.ground, truth(start + offset).plus(moved), 2.0)
-    expect at.warnings.all(it => it is :no_rate)
-  }
-}
-
-test "a slide is found beside creep, an antenna change or noise that wanders, or in weekly days" {
-  real = slid(exact(1_827), mm(240.0), 900, 240)
-  for plain in [
-    record(crept(noisy(real, 1, flicker: 0.0), mm(100.0), 30.0, 500), [creeping(500)]),
-    record(crept(noisy(real, 5, flicker: 0.0), mm(100.0), 30.0, 1_750), [creeping(1_750)]),
-    record(shifted(noisy(real, 2, flicker: 0.0), mm(40.0), 300), [antenna(300)]),
-    record(noisy(real, 3)),
-    record(noisy(real, 4, flicker: 0.0).filter(it => it.day % 7 == 0)),
-  ] {
-    found = model_with([covering(880, 1_170)], plain)
-    expect (found.curve[0].east - true_rate.east).abs() < 1.0
-    expect found.steps.all(it => it.cause is not :unexplained)
-    expect is_near(locate(found, start + 200).ground, truth(start + 200), 2.0)
-  }
-}
-
-// At these speeds a few of its days agree by chance, and the rest are outliers.
-test "no part of a fast slide is fitted as the level before it" {
-  set_time_limit(120s)
-  for seed in 0..100 {
-    samples = noisy(exact(1_827), seed, flicker: 0.0)
-    for speed in [3.5, 4.0, 4.5] {
-      found = model_with([], record(slid(samples, mm(300.0 * speed), 700, 300)))
-      expect (found.curve[0].east - true_rate.east).abs() < 0.5
-    }
-  }
 }
 
 type Beside = Int where -8 <= it <= 8

@@ -1,4 +1,5 @@
 // Helpers that give made-up records their events, and solve them. It has no tests of its own.
+import ./confirmations { Confirmation }
 import ./model { Model }
 import ./network
 import ./place { Place }
@@ -7,7 +8,7 @@ import ./station_record { Record }
 import ./steps { Mark }
 import ./synthetic { start }
 
-// `offset` counts from the start of a made-up record.
+// Each offset in this file counts from the start of a made-up record.
 pub fn antenna(offset: Int) -> Mark {
   Mark { id: "antenna", day: start + offset, is_equipment: true }
 }
@@ -29,6 +30,13 @@ pub fn record(samples: [Sample], marks: [Mark] = [], handovers: [Int] = []) -> R
 }
 
 pub fn model_of(samples: [Sample], marks: [Mark] = [], handovers: [Int] = []) -> Model {
-  network.solve([record(samples, marks, handovers)])[0].model
-    else panic("the record has a usable day")
+  model_with([], record(samples, marks, handovers))
+}
+
+pub fn covering(from: Int, through: Int) -> Confirmation {
+  Confirmation { id: "{from} to {through}", from: start + from, through: start + through }
+}
+
+pub fn model_with(confirmed: [Confirmation], plain: Record) -> Model {
+  network.solve([Record { ..plain, confirmed }])[0].model else panic("the record has a usable day")
 }

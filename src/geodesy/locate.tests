@@ -179,15 +179,15 @@ test "every date has a finite position and uncertainty" (day: AnyDay) {
   }
 }
 
-const slide = Enu { east: 100.0, north: -60.0, height: 20.0 }
+const creep_size = Enu { east: 100.0, north: -60.0, height: 20.0 }
 
 // An earthquake on day 1,000 moves it 500 mm east, and it then creeps.
-fn sliding(take samples: List<series.Sample>) -> List<series.Sample> {
-  crept(shifted(samples, mm(500.0), 1_000), slide, 30.0, 1_000)
+fn quaked_and_crept(take samples: List<series.Sample>) -> List<series.Sample> {
+  crept(shifted(samples, mm(500.0), 1_000), creep_size, 30.0, 1_000)
 }
 
 test "creep moves both positions, through a new antenna, a handover and an outage, and beyond" {
-  real = sliding(exact(4_000))
+  real = quaked_and_crept(exact(4_000))
   samples = shifted(shifted(real[..2_000], mm(40.0), 1_060), mm(7.0), 1_100)
     .filter(it => not (1_200 < it.day - start < 1_500))
   found = model_of(samples, [creeping(1_000), antenna(1_060)], [1_100])
@@ -200,15 +200,15 @@ test "creep moves both positions, through a new antenna, a handover and an outag
 }
 
 test "a record that begins after the earthquake follows its creep back to that day, and no further" {
-  found = model_of(sliding(exact(4_000))[1_009..], [creeping(1_000)])
+  found = model_of(quaked_and_crept(exact(4_000))[1_009..], [creeping(1_000)])
   for offset in [0, 999, 1_000, 1_001, 1_008] {
-    expected = crept(shifted(exact(1_009), mm(500.0), 0), slide, 30.0, 1_000)[offset].position
+    expected = crept(shifted(exact(1_009), mm(500.0), 0), creep_size, 30.0, 1_000)[offset].position
     expect is_near(locate(found, start + offset).ground, expected, 0.02)
   }
 }
 
 test "a creeping station with no rate is held at each end, and its uncertainty covers the creep" {
-  real = sliding(exact(2_000))
+  real = quaked_and_crept(exact(2_000))
   found = model_of(real[1_020..1_120], [creeping(1_000)])
   for (offset, end) in [(1_001, 1_020), (1_200, 1_119), (1_999, 1_119)] {
     at = locate(found, start + offset)
@@ -227,7 +227,7 @@ test "the size of an antenna's step never shows in the creep or the ground" (
 ) {
   plain = noisy(exact(1_400), 1)
   (samples, marks) =
-    (if is_creeping { sliding(plain) } else { plain }, [creeping(1_000), antenna(at)])
+    (if is_creeping { quaked_and_crept(plain) } else { plain }, [creeping(1_000), antenna(at)])
   expected = model_of(samples, marks)
   moved = model_of(shifted(samples, mm(F64(size.0), 0.0, F64(size.1)), at), marks)
   expect is_near(moved.creeps[0].size, expected.creeps[0].size, 1e-3)
@@ -277,10 +277,10 @@ test "a creep is fitted if it has 30 days of its own, and is otherwise warned of
 test "after a month of creep or years of it, errors on every axis are near their sigmas" {
   set_time_limit(120s)
   length = each(1_031, 1_800)
-  real = sliding(exact(2_827))
+  real = quaked_and_crept(exact(2_827))
   var squares = List.filled(5, enu.zero)
   for seed in 0..200 {
-    found = model_of(sliding(noisy(exact(length), seed)), [creeping(1_000)])
+    found = model_of(quaked_and_crept(noisy(exact(length), seed)), [creeping(1_000)])
     rate = found.rate else panic("the record is long enough")
 
     // Noise alone makes a jump in a few records, so this may not be the first step.
@@ -289,7 +289,10 @@ test "after a month of creep or years of it, errors on every axis are near their
     for i, (miss, sigma) in [
       (rate.value.minus(true_rate), rate.sigma),
       (step.size.minus(mm(500.0)), step.sigma),
-      (found.creeps[0].size.minus(slide), found.creep_spreads[0].variance.each(it => it.sqrt())),
+      (
+        found.creeps[0].size.minus(creep_size),
+        found.creep_spreads[0].variance.each(it => it.sqrt()),
+      ),
       (last.ground.minus(real[length - 1].position), last.ground_sigma),
       (ahead.ground.minus(real[2_826].position), ahead.ground_sigma),
     ] {
@@ -304,7 +307,7 @@ test "after a month of creep or years of it, errors on every axis are near their
 
 test "creep that a month leaves open is still covered years ahead" {
   set_time_limit(120s)
-  (size, pace) = each((slide, 300.0), (slide, 1_000.0), (slide.times(0.1), 30.0))
+  (size, pace) = each((creep_size, 300.0), (creep_size, 1_000.0), (creep_size.times(0.1), 30.0))
   real = crept(exact(2_827), size, pace, 1_000)[2_826]
   var covered = [0; 3]
   for seed in 0..60 {
