@@ -72,22 +72,19 @@ pub fn fit(segments: [Segment], creep_days: [Day] = []) -> Fit {
 fn fit_steady(segments: [Segment]) -> Fit {
   mean_terms = segments.map(segment => mean_terms_of(segment))
   means = segments.map(segment => enu.mean(segment.map(it => it.position)))
-
-  // Every sample adds to each of these, which is faster in arrays than in a Square's lists.
-  var products = [[0.0; term_count]; term_count], sums: Curve = [enu.zero; term_count]
-  for i in 0..term_count { products[i][i] = pull[i] }
+  var normal = matrix.zeros(term_count), sums: Curve = [enu.zero; term_count]
+  for i in 0..term_count { normal[i][i] = pull[i] }
   for k, segment in segments {
     for sample in segment {
       terms = centered_terms(sample.day, mean_terms[k])
       offset = sample.position.minus(means[k])
       for i in 0..term_count {
         sums[i] = sums[i].plus(offset.times(terms[i]))
-        for j in 0..term_count { products[i][j] += terms[i] * terms[j] }
+        for j in 0..term_count { normal[i][j] += terms[i] * terms[j] }
       }
     }
   }
 
-  normal: Square = products.map(row => copy row[..])
   inverse = matrix.invert(normal)  // The pull makes it positive definite.
   var curve: Curve = [enu.zero; term_count]
   for i in 0..term_count { curve[i] = enu.weighted_sum(sums, inverse[i]) }
