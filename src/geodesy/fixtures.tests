@@ -1,7 +1,9 @@
 // Helpers that give made-up records their events, and solve them. It has no tests of its own.
 import ./confirmations { Confirmation }
+import ./days { Run }
+import ./enu { Enu }
 import ./model { Model }
-import ./network
+import ./network { Solved }
 import ./place { Place }
 import ./series { Sample }
 import ./station_record { Record }
@@ -40,3 +42,13 @@ pub fn covering(from: Int, through: Int) -> Confirmation {
 pub fn model_with(confirmed: [Confirmation], plain: Record) -> Model {
   network.solve([Record { ..plain, confirmed }])[0].model else panic("the record has a usable day")
 }
+
+pub fn rate_of(solved: Solved) -> Enu { solved.model?.rate?.value else panic("it has a rate") }
+
+// The offset of each day in the runs.
+pub fn listed(runs: [Run]) -> List<Int> {
+  runs.flat_map(run => List.filled_by(run.through - run.from + 1, i => run.from + i - start))
+}
+
+// What a drawn test does to one day of a record.
+pub type DayKind = good | wild | missing | antenna_day | quake_day | handover_day

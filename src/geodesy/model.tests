@@ -1,5 +1,32 @@
+import ./fixtures { antenna, creeping, model_of, quake }
 import ./locate { Location, locate }
-import ./synthetic { is_near, mm }
+import ./synthetic { crept, exact, is_near, mm, shifted }
+
+test "a rate takes two and a half years of days that were used" {
+  expect model_of(exact(913)).rate is not none and model_of(exact(913)).amplitudes() is not none
+  expect model_of(exact(912)).rate is none and model_of(exact(912)).amplitudes() is none
+  expect model_of(shifted(exact(913), mm(500.0), 912)).rate is none
+  expect model_of(exact(913), [antenna(0)]).rate is none
+}
+
+test "a change of antenna every spring leaves the rate tangled with the seasons" {
+  expect model_of(exact(1_826), List.filled_by(5, year => antenna(100 + 365 * year))).rate is none
+  expect model_of(exact(1_826), [antenna(100), antenna(900), antenna(1_300)]).rate is not none
+
+  // Three pieces of about a year each say little more about the seasons than one does.
+  pieces = model_of(exact(1_096), [antenna(400), quake(700)])
+  expect pieces.rate is none and pieces.no_rate_reason == :tangled_with_seasons
+}
+
+test "a rate is withheld for creep only if no other reason applies" {
+  samples = crept(exact(1_827), mm(0.0, 0.0, 300.0), 30.0, 0)
+  expect model_of(samples[9..], [creeping(0)]).rate is not none
+  expect model_of(samples[30..], [creeping(0)]).no_rate_reason == :tangled_with_creep
+  expect model_of(samples[915..], [creeping(0)]).no_rate_reason == :record_too_short
+
+  yearly = List.filled_by(5, year => antenna(100 + 365 * year))
+  expect model_of(samples[30..], yearly + [creeping(0)]).no_rate_reason == :tangled_with_seasons
+}
 
 // Stands for a model that was published long ago.
 fn saved_model() -> Model {
