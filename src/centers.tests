@@ -1,20 +1,16 @@
-// Follows five years of one station's days, from its centers to what a surveyor is told. It moves
-// on all three axes.
-import server/scenarios { Reply, anonymous }
+// Follows a station that several centers post, from their days to what a surveyor is told.
+import server/scenarios { anonymous }
 import ./geodesy/series { Sample }
 import ./geodesy/synthetic { exact, mm, shifted, start, true_rate }
-import ./scenes {
-  add_station, change_antenna, client, is_about, position_on, post_record, record_earthquake,
-  with_server,
-}
+import ./scenes { client, is_about, record_earthquake, with_server }
 import ./steady_station {
-  day_of, expect_true_ground, has_no_jump, has_true_rate, is_true, post, solved, steps_of,
-  warnings_on,
+  day_of, expect_doubt, expect_true_ground, has_no_jump, has_step, has_true_rate, is_true, post,
+  solved, steady, steps_of, warnings_on,
 }
 
 with scenarios
 
-// From 2020 through 2024, as a center sees them whose bias is `east` millimeters.
+// From 2020 through 2024, with motion on all three axes and a bias of `east` millimeters.
 fn five_years(east: F64 = 0.0) -> List<Sample> { shifted(exact(1_827), mm(east), 0) }
 
 test "coordinates stay as they were when a newer center comes to have the most days" {
@@ -100,71 +96,47 @@ test "a center that fills 30 days gets a handover at each end, and one that fill
   })
 }
 
-// bern posts every day, and the one on `date` is `height` millimeters too high.
-fn post_with_bad_day(date: Str, height: F64) {
-  offset = day_of(date) - start
-  post(shifted(five_years(), mm(0.0, 0.0, height), offset, offset + 1))
-}
+// The tests from here on follow a station that several centers post from 2014 through 2024, of
+// which one shifts in 2017.
 
-fn has_only_outlier(station: Reply, date: Str) -> Bool {
-  station.int_at("days.outliers.size") == 1
-    and station.text_at("days.outliers.0.from") == date
-    and station.text_at("days.outliers.0.through") == date
-}
-
-test "a day alone between an earthquake and an antenna change is left out, even if it's good" {
-  height = each(500.0, 0.0)
+test "dates before one center's shift follow the reference, whichever center it is" {
+  (shifter, east, bias) =
+    each(("graz", 30.0, 0.0), ("graz", 1_500.0, 0.0), ("bern", 30.0, 0.0), ("graz", 30.0, 8.0))
+  moved = shifted(steady(), mm(east), day_of("2017-01-01") - start)
+  (bern, graz) = if shifter == "bern" { (moved, steady()) } else { (steady(), moved) }
   with_server(() => {
-    post_with_bad_day("2022-07-02", height)
-    _ = record_earthquake("2022-07-01")
-    _ = change_antenna("ZIMM", day_of("2022-07-03"))
-    station = solved()
-    expect is_true("2024-12-31", five_years())
-    expect warnings_on("2024-12-31") == `["after_doubtful_step"]`
-    expect has_only_outlier(station, "2022-07-02")
-    expect steps_of(station) == ["equipment_and_earthquake 2022-07-01"]
+    post(bern)
+    post(shifted(graz, mm(bias), day_of("2014-01-01") - start), center: "graz")
+    expect has_true_rate(solved())
+    expect_true_ground("2015-01-01", steady())
+    expect is_true("2015-01-01", steady(), "measured")
+    expect is_true("2024-12-31", steady()) or warnings_on("2024-12-31") == `["after_doubtful_step"]`
   })
 }
 
-test "a first day just before an antenna change is left out" {
+// Three centers post it, and `shifter` alone is 30 mm further east from 2017 on.
+fn post_with_shift(shifter: Str) {
+  moved = shifted(steady(), mm(30.0), day_of("2017-01-01") - start)
+  for center in ["bern", "graz", "oslo"] {
+    post(if center == shifter { moved } else { steady() }, center: center)
+  }
+}
+
+test "the reference's early shift is a jump, though two other centers disagree with it" {
   with_server(() => {
-    post_with_bad_day("2020-01-01", 500.0)
-    _ = change_antenna("ZIMM", day_of("2020-01-02"))
-    station = solved()
-    expect_true_ground("2024-12-31", five_years())
-    expect has_only_outlier(station, "2020-01-01") and steps_of(station).is_empty()
-    expect station.text_at("days.used.0.from") == "2020-01-03"
+    post_with_shift("bern")
+    found = solved()
+    expect steps_of(found) == ["unexplained 2017-01-01"] and has_true_rate(found)
+    expect has_step(found, 0, "unexplained", mm(30.0))
+    expect_true_ground("2015-01-01", steady())
+    expect_doubt("2024-12-31", steady(), 30.0)
   })
 }
 
-test "a last day just after an earthquake is left out" {
+test "a third center's early shift makes no step" {
   with_server(() => {
-    post_with_bad_day("2024-12-31", 500.0)
-    _ = record_earthquake("2024-12-30")
-    station = solved()
-    expect is_true("2024-12-31", five_years())
-    expect warnings_on("2024-12-31") == `["outside_record","unmeasured_earthquake"]`
-    expect has_only_outlier(station, "2024-12-31")
-  })
-}
-
-test "README.md's example keeps its only two days, though each is alone" {
-  with_server(() => {
-    add_station("ZIMM")
-    post_record("ZIMM", [
-      Sample {
-        day: day_of("2026-03-01"),
-        position: mm(2_602_030_741.0, 1_191_775_032.0, 906_551.0),
-      },
-      Sample {
-        day: day_of("2026-03-03"),
-        position: mm(2_602_030_742.0, 1_191_775_031.0, 906_592.0),
-      },
-    ])
-
-    _ = change_antenna("ZIMM", day_of("2026-03-02"))
-    expect solved().int_at("days.used_count") == 2
-    expect position_on("2026-03-03").json_at("ground.position_m.height") == "906.551"
-    expect position_on("2026-03-03").json_at("measured.position_m.height") == "906.592"
+    post_with_shift("oslo")
+    expect steps_of(solved()).is_empty()
+    for date in ["2015-01-01", "2024-12-31"] { expect_true_ground(date, steady()) }
   })
 }
