@@ -10,8 +10,9 @@ import sys
 from concurrent.futures import ThreadPoolExecutor
 
 sys.dont_write_bytecode = True
-from network import DATES, call, call_on, connect, solve, start_server
+from harness import call, call_on, connect, dates_of, solve, start_server
 
+DATES = dates_of(years=10)
 MAX_EVENTS = 100_000
 TECHNICIANS = 20
 JUMPS = {2_000 + 20 * k: 0.05 for k in range(30)}  # Meters east, by day.
