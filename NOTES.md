@@ -33,8 +33,8 @@ These are the ones that neither SPEC.md nor README.md gives.
 - An earthquake gives a step to each station within 10^(magnitude / 2 − 0.79) km, unless it has a
   radius of its own.
 - The position on an equipment change's or an earthquake's own day isn't used.
-- An antenna change and an earthquake with no used day between them share a step, after which
-  positions warn `after_doubtful_step`.
+- An antenna change and an earthquake with no used day between them share a step. Positions warn
+  `after_doubtful_step` from the date of any `equipment_and_earthquake` or `unexplained` step.
 - Only a `confirmed` step lists confirmations in its `events`.
 - A step that a handover shares with an event has the event's date. A handover alone gives no
   warning, even on the days of an outage that it falls in, unless a confirmation makes it doubtful.

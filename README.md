@@ -1,38 +1,56 @@
 # How Survey Stations Move
 
-An HTTP service that turns daily positions of fixed survey stations into ground movement rates. It
-removes the daily wobble that the network shares, and fits each station's steady motion, seasons,
-steps and creep after earthquakes. Staff review a draft solution and publish it. Surveyors then ask
-it for a station's position on any date, with its uncertainty.
+This is an HTTP service for a mapping agency that wants to know how its fixed survey stations move.
+It turns their daily positions into yearly rates of ground movement, and gives a station's position
+on any date, with its uncertainty.
+
+Processing centers post the positions, and technicians record equipment changes and earthquakes.
+Staff then ask for a *solution*. The service removes the daily *wobble* that the whole network
+shares, and fits each station's steady motion, its seasons, its sudden *steps* and any *creep* after
+earthquakes. Staff review the draft and publish it. Surveyors can then read it without signing in,
+and its answers never change.
 
 ## Running it
-Build it with `stet build`. Each kind of caller has a list of `name:token` pairs, separated by
-commas. A center's positions are kept under its name.
+Build the service and start it. Each kind of caller has a list of `name:token` pairs, separated by
+commas, and a center's positions are kept under its name.
 
+    stet build
     export STAFF_TOKENS=sam:staff-token-0123456789
     export TECHNICIAN_TOKENS=tess:technician-token-0123456789
     export CENTER_TOKENS=bern:center-token-0123456789
     tmp/main
 
 It listens on `HOST` (127.0.0.1) and `PORT` (8080), and keeps its data in the folder `DATA` (data).
-In another terminal:
 
-    as() { role=$1 path=$2; shift 2; curl -s "127.0.0.1:8080$path" -H "authorization: Bearer $role-token-0123456789" "$@"; }
+## A first solution
+Run this in another terminal. It needs curl and Python 3. It adds a station and posts four made-up
+years, in which the station moves 20 mm a year east, and a new antenna makes it seem 40 mm higher. It
+then records that change, and computes, reviews and publishes a solution.
+
+    as() { role=$1 route=$2; shift 2; curl -s -w '\n' "127.0.0.1:8080$route" -H "authorization: Bearer $role-token-0123456789" "$@"; }
 
     as staff /stations/ZIMM -X PUT --json '{"name": "Zimmerwald", "latitude": 46.877, "longitude": 7.465}'
-    as center /positions --json '{"positions": [
-      {"station": "ZIMM", "date": "2026-03-01", "east": 2602030.741, "north": 1191775.032, "height": 906.551},
-      {"station": "ZIMM", "date": "2026-03-03", "east": 2602030.742, "north": 1191775.031, "height": 906.592}]}'
-    as technician /equipment-changes --json '{"station": "ZIMM", "date": "2026-03-02", "equipment": "antenna"}'
-    id=$(as staff /solutions --json '{"title": "March 2026"}' | cut -d'"' -f4)
-    sleep 1
+    python3 -c 'import datetime, json; print(json.dumps({"positions": [
+      {"station": "ZIMM", "date": str(datetime.date(2022, 1, 1) + datetime.timedelta(day)),
+       "east": 2602030 + 0.02 * day / 365.25, "north": 1191775, "height": 906.5 if day < 730 else 906.54}
+      for day in range(1461)]}))' | as center /positions --json @-
+    as technician /equipment-changes --json '{"station": "ZIMM", "date": "2024-01-01", "equipment": "antenna"}'
+
+    id=$(as staff /solutions --json '{"title": "2022 to 2025"}' | cut -d'"' -f4)
+    while as staff /solutions/$id | grep -q computing; do sleep 1; done
     as staff /solutions/$id/review
     as staff /solutions/$id/publish -X POST
-    curl -s '127.0.0.1:8080/solutions/current/stations/ZIMM/position?date=2026-03-03'
 
-The last reply has two positions. `ground` moves only with steady motion, the seasons, recorded
-earthquakes, their creep and confirmed steps, so its height is still 906.551. `measured` is what that
-day's equipment would report, 906.592. Each has `sigma_mm`, one standard deviation.
+Anyone can now ask for the rates, or for a position:
+
+    curl -s -w '\n' '127.0.0.1:8080/solutions/current/rates'
+    curl -s -w '\n' '127.0.0.1:8080/solutions/current/stations/ZIMM/position?date=2025-01-01'
+
+The first reply gives the station's rate as `"mm_per_year":{"east":20,"north":0,"height":0}`. The
+second has two positions. `ground` moves only with steady motion, the seasons, recorded earthquakes,
+their creep and confirmed steps. It's tied to the equipment on the first day that was used, so its
+height is still 906.5. `measured` is what that date's equipment would report, which is 906.54. Each
+has `sigma_mm`, which is one standard deviation.
 
 ## Routes
 Bodies are JSON. Positions are in meters, on whichever grid a station's centers share, and dates are
@@ -41,7 +59,7 @@ in UTC. Every length in a reply but a raw position has its unit in its name.
 | Route | Who | What |
 |-|-|-|
 | `PUT /stations/:code` | staff | Adds or corrects a station: `name`, `latitude`, `longitude` |
-| `GET /stations` | anyone | |
+| `GET /stations` | anyone | Lists the stations |
 | `POST /positions` | center | Up to 10,000 `positions`, saved all or none. A repost replaces that center's day |
 | `GET /stations/:code/positions?from=&through=` | any token | Every center's, as posted |
 | `DELETE /stations/:code/positions?from=&through=` | center | Withdraws its own |
@@ -50,7 +68,7 @@ in UTC. Every length in a reply but a raw position has its unit in its name.
 | `PUT /earthquakes/:id/creep` | technician, staff | Marks it as creeping. Optionally `radius_km`, which defaults to its own and can't exceed it |
 | `DELETE /earthquakes/:id/creep` | technician, staff | Unmarks it |
 | `POST /ground-movements` | technician, staff | Confirms that the ground moved: `station`, `date`, and optionally `through` and `note` |
-| `GET /events?station=&cursor=` | anyone | All three kinds, in pages. Pass `next` as the `cursor` |
+| `GET /events?station=&cursor=` | anyone | Lists all three kinds as they were recorded, 500 to a page. Pass `next` as the `cursor` |
 | `DELETE /events/:id` | technician, staff | Withdraws one |
 | `POST /solutions` | staff | `title`. Its `status` goes from `computing` to `draft`, or `failed` |
 | `GET /solutions/:id/review` | staff | Unexplained jumps, stations that move unlike their neighbors, and records that end in outliers |
@@ -59,8 +77,8 @@ in UTC. Every length in a reply but a raw position has its unit in its name.
 | `GET /solutions`, `GET /solutions/:id` | anyone | Only staff see those that aren't published |
 | `GET /solutions/:id/rates` | anyone | Each station's yearly rate, or null |
 | `GET /solutions/:id/stations/:code` | anyone | Its rate, seasons, steps and any creep, and the days used and left out |
-| `GET /solutions/:id/stations/:code/position?date=` | anyone | |
-| `GET /healthz` | anyone | |
+| `GET /solutions/:id/stations/:code/position?date=` | anyone | Its `ground` and `measured` positions, and any `warnings` |
+| `GET /healthz` | anyone | Answers while the service is up |
 
 In a `GET`, the id `current` means the solution that was published last. To get the same answer
 again, use the id in the reply. A position's `warnings` can be:
@@ -74,6 +92,27 @@ again, use the id in the reply. A position's `warnings` can be:
 | `unmeasured_earthquake`, `unmeasured_equipment_change` | One lies between the record and the date. The uncertainty doesn't cover it |
 | `unmeasured_creep` | The latest creep to have begun had too few days to be fitted. The uncertainty doesn't cover it |
 | `ends_in_outliers` | The record ends in four or more outliers, from this date or before. The uncertainty doesn't cover any movement in them |
+
+## Rates, steps and drafts
+A station gets a rate once its used days span two and a half years, with each outage counted as 30
+days at most. Until then its `no_rate_reason` is `record_too_short`. The reason is
+`tangled_with_seasons` if fitting the seasons more than doubles the rate's variance, as when steps cut
+a record into pieces of about a year.
+
+Each step in a station's record has one of these causes:
+
+| `cause` | What happened | Does it count in `ground`? |
+|-|-|-|
+| `earthquake` | A recorded earthquake reached the station | Yes |
+| `equipment` | An equipment change was recorded | No |
+| `handover` | Another center took over the record | No |
+| `equipment_and_earthquake` | An earthquake shares its step with one of those two | No |
+| `unexplained` | The record steps where nothing was recorded. This is a *jump* | No |
+| `confirmed` | It's a jump that someone has confirmed as ground movement | Yes |
+
+The review lists the jumps. Record the event that explains each one, and ask for a new solution. A
+draft goes *stale*, and can't be published, if an event is added, withdrawn, marked or unmarked, or a
+station is corrected, after its computation began. New positions don't make it stale.
 
 ## Creep
 After a large earthquake the ground keeps sliding for years, ever more slowly. To allow for that,
@@ -102,7 +141,7 @@ add up, and those of one date count as one. The station's reply lists them in `c
 - Uncertainties include the errors of both size and pace.
 
 ## Confirming that the ground moved
-Ground also moves without earthquakes. Such a slide shows as unexplained jumps, which are left out of
+Ground also moves without earthquakes. Such a *slide* shows as unexplained jumps, which are left out of
 `ground`. If the review shows ten at a station that really slid in January and February, say so:
 
     as technician /ground-movements --json '{"station": "ZIMM", "date": "2019-12-20",
@@ -114,7 +153,7 @@ dates, both ends included:
 - has the cause `confirmed`, is ground movement, and lists in `events` the confirmations that cover
   it, in the order they were recorded
 - counts in `ground`, once, with only its fitted error in the uncertainty
-- no longer gives `after_doubtful_step`, though `during_step` is as before
+- doesn't give `after_doubtful_step`, though it can still give `during_step`
 - leaves the review.
 
 Take the dates from the review. A jump is dated on the first day used after it, so one in an outage
@@ -162,87 +201,141 @@ lists it in `ends_in_outliers`, in order of station code, with `station`, `from`
 and `outliers` (how many). Missing days and events' days neither count nor break the run. Positions on
 and after `from` warn `ends_in_outliers`, last among their warnings, even if those dates are confirmed.
 
-## Lone days
 Nothing can check a day that's alone between two equipment changes, earthquakes or handovers, or
-between one and an end of the record. It's left out as an outlier, however good it looks.
+between one and an end of the record. Such a *lone day* is left out as an outlier, however good it
+looks.
 
 ## Limits
-- If leaving out its lone days would leave a station no day, they're all kept, as in the example
-  above. Their errors then stay in its positions, with no warning.
+These are the known cases in which an answer can be wrong, missing or slow. None gives a warning of
+its own, unless it says so. The figures come from made-up records with 1 mm of daily noise.
+
+### Bad days
+- Positions must be given to a millimeter or better. Coarser ones aren't refused, but make steady
+  motion look like a row of jumps, and give a wrong rate.
+- If leaving out its lone days would leave a station no day, they're all kept. Their errors then stay
+  in its positions.
 - Bad days that are under about ten times the daily noise can pass for noise or make small jumps. So
-  can larger ones that spoil half of a short record, or go on for two months. Where a week or less lies
-  between two events, or an event and an end of the record, the majority is believed.
-- A stretch of under 30 days from another group gets no handover. Its bias stays in the record,
-  unless it's large enough to be taken for jumps or outliers.
-- Centers aren't grouped afresh after an equipment change. If they see it 3 mm apart, and one later
-  takes over with no overlap, there's no handover. In a made-up record of five years, that made a
-  rate of 20 mm a year 21.0 ± 0.1, with no warning. To cure it, record an `other` equipment change
-  on the day that the center takes over.
-- If a center shifts by too little to make a jump, about three times the daily noise, up to half of
-  that can reach earlier dates. Centers that drift apart are averaged. Neither gives a warning.
-- The error of a center's shift isn't in the uncertainty. Where one takes over with just 10 shared
-  days, five-year rates were typically 0.15 mm a year off, or twice the stated sigma.
-- `ground` is tied to the first day that was used. If that day is another group's, coordinates
-  follow that group and not the reference, with no warning. That takes a reference whose first days
-  are all left out, or an earlier group whose centers each have under 30 days.
-- The reference changes if a center that began earlier reaches 30 days, or if days are posted or
-  withdrawn so that another begins first. The next solution's coordinates then shift, with no
-  warning.
-- A jump that's too small to find biases the rate, with no warning.
-- A confirmation only renames or doubts the steps that were found. Movement that's too slow to make jumps, is
-  taken for noise or wobble, or lies outside the record is treated as before, with no new warning.
+  can larger ones that spoil half of a short record, or go on for two months.
+- Where a week or less lies between two events, or an event and an end of the record, the majority is
+  believed, even if that's two bad days that agree. Between an earthquake and the next event, the
+  earthquake's step takes in their error. If they begin the record, all of `ground` has it.
+- An outlier is left out of its own station's fit, but counts toward other stations' wobble.
+
+### Jumps and rates
+- A jump that's too small to find biases the rate. In five years, one of 1.5 mm made a rate of 20 mm a
+  year 20.4 ± 0.1.
+- A record of a few months can hide even a large jump. One of 300 mm in the middle of a 160-day record
+  isn't found, and left `ground` 140 mm off just before it.
+- A lasting change of speed is averaged. A station that went from 20 to 30 mm a year halfway through
+  11 years got a rate of 25, and `ground` was up to 14 mm off with a sigma of 0.3 mm.
+- Yearly snow can cost a record its rate. Five days of it each winter, 30 mm off, made 60 jumps in 30
+  years, and the rate was withheld as `tangled_with_seasons`.
+
+### What an event's step takes in
+- An earthquake's step takes in other shifts that come just after it, which then count in `ground` for
+  good. That happens to an unrecorded jump two days later, and to an antenna change on the next day
+  that's recorded two days late. It also happens to the bias of another group's center that stands in
+  for under 30 days.
+- What the ground does at an equipment change's or a handover's step is missing from `ground`.
+  Positions warn of that only if it's confirmed. An antenna change within about four days of a sudden
+  slide takes all of it, and one amid a slide of 1 mm a day left `ground` 7 mm short for good.
+
+### Slides and confirmations
 - A slide can't be told from steady motion if it's too slow or fills too much of a record. It then
-  biases the rate and every position, with no warning. With 1 mm of daily noise, it has to move about
-  0.5 mm a day, and 1 mm if the noise also wanders. It may fill a quarter of a three-year record, or a
-  third of one of five years or more, and less if the seasons move the station nearly as fast. In a
-  record that's too short for a rate, it can be taken for the seasons, and missed or given false jumps.
+  biases the rate and every position. It has to move about 0.5 mm a day, and 1 mm if the noise also
+  wanders. It may fill a quarter of a three-year record, or a third of one of five years or more, and
+  less if the seasons move the station nearly as fast. In a record that's too short for a rate, it can
+  be taken for the seasons, and missed or given false jumps.
+- During a slow slide, positions follow it in stairs, and the uncertainty doesn't cover that. At 1 mm
+  a day, `ground` was up to 3 mm off with a sigma under 1 mm, and true afterwards. The first stair can
+  begin a day or two early. That's rare at 1 mm a day, and happens one time in ten at 4.
+- A confirmation only renames or doubts the steps that were found. It does nothing for movement that's
+  too slow to make jumps, is taken for noise or wobble, or lies outside the record.
+- A confirmation takes every jump in its dates on trust, even one from a center's bias, or from an
+  equipment change that nobody recorded or that was dated a few days late. So confirm no more dates
+  than you need.
+
+### Movement that most stations share
+- A slide that most stations share is taken for wobble while it lasts. Midway through one of 300 mm,
+  `ground` was 150 mm off. It can also give small false jumps to stations that never moved.
+- A shift that most stations share is taken for wobble too if it comes in the records' last three
+  days. Those days are listed as used, and their positions have none of the shift.
+
+### Creep
+- Creep that isn't marked, or is too new to fit, biases the rate and can make false jumps. It can put
+  dates before its earthquake off too. If most stations have it, some is taken for wobble, and reaches
+  the others.
+- Only one shape of curve is fitted to creep. Whatever the ground does besides stays in the record,
+  where it can bias the rate or be taken for jumps.
 - A slide that comes after a marked earthquake, or runs through one, can be taken in part for its
-  creep. That can put false jumps in the creep, or bias the rate with no warning of its own.
-- During a slow slide, positions follow it in stairs, and the uncertainty doesn't cover that. In a
-  made-up slide of 1 mm a day, `ground` was up to 3 mm off with a sigma under 1 mm, and true after.
-  The first stair can begin a day or two early. That's rare at 1 mm a day, and one time in ten at 4.
-- What the ground does at an equipment change's or a handover's step is missing from `ground` even if
-  it's confirmed, though positions then warn. An antenna change amid that slide left it 7 mm short for
-  good, and one within about four days of a sudden slide takes all of it. Unconfirmed, nothing warns.
-- A confirmation takes every jump in its dates on trust, even one from a center's bias or from an
-  equipment change that nobody recorded. So confirm no more dates than you need.
-- Creep that isn't marked, or is too new to fit, still biases the rate and can make false jumps. If
-  most stations have it, some is taken for wobble, and reaches the others.
-- Only that one curve is fitted to creep. Whatever the ground does besides stays in the record, where
-  it can bias the rate or be taken for jumps, with no warning of its own.
+  creep. That can put false jumps in the creep, or bias the rate.
 - Where creeps begin within a few months of each other, and mostly with three or more, the search
-  can stop short of the best paces. It then shares out their sizes wrongly, with no warning.
+  can stop short of the best paces. It then shares out their sizes wrongly.
+- Small creep in a long outage has too small a sigma. With a size of 10 mm, a pace of 10 days and no
+  positions for two years, `ground` on the day after the earthquake was up to 18 mm off, with a sigma
+  under 4 mm.
 - A station that's held has its nearer end's position, creep included. So if its record begins after
   an earthquake, a date before the earthquake gets the creep up to that first day. It warns `no_rate`
   and `outside_record`, and that creep is added to its uncertainty.
-- Positions must be given to a millimeter or better. Coarser ones aren't refused, but make steady
-  motion look like a row of jumps, and give a wrong rate.
+
+### Centers
+- A stretch of under 30 days from another group gets no handover. Its bias stays in the record,
+  unless it's large enough to be taken for jumps or outliers.
+- Centers aren't grouped afresh after an equipment change. If they see it 3 mm apart, and one later
+  takes over with no overlap, there's no handover. In five years, that made a rate of 20 mm a year
+  21.0 ± 0.1. To cure it, record an `other` equipment change on the day that the center takes over.
+- If a center shifts by too little to make a jump, about three times the daily noise, up to half of
+  that can reach earlier dates.
+- Centers that drift apart are averaged, and the uncertainty shows nothing of it. When a second center
+  posted the wrong station, which moved 30 mm a year, a rate of 20 became 25.0 ± 0.02.
+- The error of a center's shift isn't in the uncertainty. Where one takes over with just 10 shared
+  days, five-year rates were typically 0.15 mm a year off, or twice the stated sigma.
+- If the first day that was used is another group's, coordinates follow that group and not the
+  reference. That takes a reference whose first days are all left out, or an earlier group whose
+  centers each have under 30 days.
+- The reference changes if a center that began earlier reaches 30 days, or if days are posted or
+  withdrawn so that another begins first. One day is enough for that. All of the station's coordinates
+  then shift in the next solution.
+
+### Drafts and published solutions
+- A draft can be published after its positions were withdrawn, and is then final.
 - A published solution doesn't warn of events that were recorded later, so that its replies never
-  change.
+  change. It shows such an event's step as a jump, or misses it if it's small. The next solution takes
+  the event in.
 - A solution that was stored before there were doubtful steps and `ends_in_outliers` has neither, and
   its review has no such list. Compute a new one to get them.
-- An outlier is left out of its own station's fit, but counts toward other stations' wobble.
+
+### Slow or very large inputs
+- Many jumps with creep are slow. With five creeps and ten days of snow each winter, a 30-year station
+  took nearly 5 seconds, against 0.3 without the snow. A thousand such stations would take over an
+  hour, after which a solution fails.
+- Deleting a solution doesn't stop its computation, and the next one waits for it.
+- A solution can be too large to save, as when 99,000 earthquakes reach each of ten stations. It then
+  stays `computing`, and neither finishes nor fails.
+- A station's reply lists every confirmation at every step. With three million ids in all, as when
+  100,000 confirmations each cover 30 jumps, that reply fails with 500. The station's rate and
+  positions are served as usual.
 
 ## Size
-All data is kept in memory. 1,000 stations with 30 years each took 350 MB on disk, and a solution
-of them took 19 to 24 seconds and 2.7 GB of memory at its peak. 5,000 stations with six years each
-took 25 to 39 seconds and 2.9 GB. Those are four runs of each on one machine with four cores, and
-`slow/national.sh` repeats them. Each solution that's kept adds some kilobytes for each station.
-The times here and below leave out the checks for runs of bad days and for slides, which added about a
-tenth to both networks in one run side by side. A station with a slide of two years takes 0.3 seconds,
-and one that slides for 15 years of 45 takes about five.
+All data is kept in memory as well as on disk. These figures are each from one run, on a machine with
+four cores. `slow/national.sh` repeats those with no creep, and `slow/national.sh 1` the others.
 
-With one marked earthquake that reaches every station, those two solutions took 34 and 38 seconds,
-and about as much memory. `slow/national.sh 1` repeats them. That's one run of each, on a day when
-they took 14 and 15 seconds with nothing marked. If 20 creeps reach a station, it takes about 1.4
-seconds for 30 years and 0.2 for six, so either network would take about 20 minutes. A solution
-fails after an hour.
+| Network | On disk | Peak memory | A solution | With one creep at every station |
+|-|-|-|-|-|
+| 1,000 stations with 30 years each | 350 MB | 2.7 GB | 18 seconds | 39 seconds |
+| 5,000 stations with six years each | 360 MB | 2.9 GB | 23 seconds | 35 seconds |
 
-With 100,000 confirmations that each cover all of a station's 30 jumps, its solution takes under a
-second, and its rate and positions are served as usual. But its own reply lists every confirmation at
-every step. A million ids in all took half a second, and with three million that reply fails with 500.
+Each solution that's kept adds some kilobytes for each station. Some stations take far longer than
+the rest to solve:
+- One with a slide of two years takes 0.2 seconds, and one that slides for 15 years of 45 takes five.
+- One that 20 creeps reach takes 1.3 seconds for 30 years, and 0.3 for six. So either network would
+  take about 25 minutes with that many.
+- One with 100,000 confirmations that each cover all of its 30 jumps takes 0.2 seconds. With a third
+  as many, its own reply lists a million ids and takes 0.3 seconds.
 
 ## What's proved
+`stet prove` checks the rules below for every input, and `stet test --scripts` runs the tests.
+
 A station's *model* is what a solution stores for it: its motion, steps, creep and events. The proofs
 are about how models are made, kept and read. They don't say that a model matches the ground, or that
 a jump is found. These gaps apply to all of the rules below:
@@ -328,11 +421,11 @@ a jump is found. These gaps apply to all of the rules below:
   or earthquake with no step, and an equipment change that's confirmed or put down to an earthquake.
 
 ## What's only tested
-All of the numerical work: the fit, creep, the wobble, outliers, jumps, neighbors and uncertainties.
-It's tested on made-up records whose true motion is known, and hasn't been tried on real ones. Over
-hundreds of evenly noisy records, the typical error is 0.75 to 1.25 times the stated uncertainty.
-It's smaller where a record leaves a creep's pace open. The limits above, and the bugs in REVIEWS.md,
-are where it's known to be larger.
+All of the numerical work is only tested: the fit, creep, the wobble, outliers, jumps, neighbors and
+uncertainties. The tests use made-up records whose true motion is known, and the service hasn't been
+tried on real ones. Over hundreds of evenly noisy records, the typical error is 0.75 to 1.25 times
+the stated uncertainty. It's smaller where a record leaves a creep's pace open. The limits above are
+where it's known to be larger.
 
 A published position is worked out afresh on each request, so two sets of tests pin it:
 - src/geodesy/model.tests has models with and without a rate, with a step of each cause or with

@@ -104,7 +104,7 @@ test "a last day just after an earthquake is left out" {
   })
 }
 
-test "README.md's example keeps its only two days, though each is alone" {
+test "a station keeps its only two days, though each is alone" {
   with_server(() => {
     add_station("ZIMM")
     post_record("ZIMM", [
